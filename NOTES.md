@@ -1,0 +1,14 @@
+# Notes
+
+## Open questions about the spec
+- **How many valid words make a line protected?** SPEC.md doesn't say. Here it's two of four. With three, a second flip could make a protected line pass for raw data, and its packed bits would be returned as if they were right. The price is that about 1 raw line in 11,000 is misleading, and not 1 in 4 million.
+- **Is the side table safe from flips?** It's taken to be, as a memory controller's own storage would be. It has no check bits.
+
+## Rules that must always hold
+1. When nothing has flipped, I read back exactly what I last wrote, even if it resembles a protected line.
+2. If any one bit of a protected line flips, I still read what I wrote.
+3. If two bits of a protected line flip, I read what I wrote or get a failure, and never wrong data.
+4. A write fails only if it needs a place in a full side table, and then it changes nothing.
+5. Writing or reading one line never changes another.
+6. A line takes 64 bytes, and nothing else records whether it's protected.
+7. The coverage report counts each line once, as it's really stored.

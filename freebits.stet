@@ -1,0 +1,3 @@
+// A memory that squeezes each 64-byte line to make room for error correction.
+
+pub module

@@ -1,0 +1,48 @@
+import random
+import ./limbs { flipped }
+
+// The plain version of parities, which looks at one bit at a time.
+fn plain_parities(line: Limbs) -> Parities {
+  var sums: u32 = 0
+  for bit in 0..512 {
+    if (line[bit / 64] >> (bit % 64)) & 1 == 0 { continue }
+    for nibble, check in [0, 1, 2, 16, 4, 32, 64, 8] {
+      if (bit / 4) & check == check { sums ^= u32(1) << (4 * nibble + bit % 4) }
+    }
+  }
+
+  sums
+}
+
+fn random_packed_line(seed: u64) -> Limbs {
+  var rng = random.new(seed), line = [u64(0); 8]
+  for i in 0..8 { line[i] = rng.next() }
+  line[0] &= ~low_half
+  line
+}
+
+test "each bit is covered by the checks that its position names" {
+  for bit in 0..512 {
+    line = flipped([0; 8], bit)
+    expect parities(line) == plain_parities(line)
+  }
+}
+
+test "the parities of a whole line are the plain version's" (line: Limbs) {
+  expect parities(line) == plain_parities(line)
+}
+
+test "a sealed line passes every check, and unseals to what it was" (seed: u64, salt: u32) {
+  packed = random_packed_line(seed)
+  line = seal(packed, salt)
+  expect plain_parities(line) == salt
+  expect unseal(line) == packed
+}
+
+test looks_protected {
+  0x0000_0000 => true
+  0x8888_8888 => true
+  0x1000_0004 => true
+  0x0102_0040 => false
+  0x0000_f000 => false
+}

@@ -8,7 +8,7 @@
 // check bits, each of which covers the positions that have its bit set, and position 0 covers the
 // whole word. A nibble of the line holds the same position of all four words.
 
-import ./limbs { Limbs }
+import ./limbs { Limbs, flipped }
 
 // The parities of all eight checks, a nibble for each, with a bit in each nibble for each word.
 // From the low nibble up, they're the checks at positions 0, 1, 2, 16, 4, 32, 64 and 8. That order
@@ -104,4 +104,31 @@ pub inline fn unseal(line: Limbs) -> Limbs {
   var packed = swap_outer_checks(line)
   packed[0] &= ~low_half
   packed
+}
+
+// A line with its flips undone, and how many there were.
+pub data Repair { line: Limbs, flips: Int }
+
+// Undoes one flip in each word that has one. Returns none if a word has two, since its checks
+// can't say where they are.
+pub fn repair(line: Limbs, failed: Parities) -> Repair? {
+  var repaired = line, flips = 0
+  for word in 0..4 {
+    checks = (failed >> word) & 0x1111_1111
+    if checks == 0 { continue }
+
+    // An even number of flips leaves the parity of the whole word as it was.
+    if checks & 1 == 0 { return none }
+    repaired = flipped(repaired, 4 * position_of(checks) + word)
+    flips += 1
+  }
+
+  Repair { line: repaired, flips }
+}
+
+// The checks that one flip breaks add up to its position in the word.
+inline fn position_of(checks: Parities) -> Int {
+  low = ((checks >> 4) & 1) | ((checks >> 7) & 2) | ((checks >> 14) & 4) | ((checks >> 25) & 8)
+  high = ((checks >> 8) & 16) | ((checks >> 15) & 32) | ((checks >> 18) & 64)
+  Int(low | high)
 }

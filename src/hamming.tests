@@ -1,5 +1,4 @@
 import random
-import ./limbs { flipped }
 
 // The plain version of parities, which looks at one bit at a time.
 fn plain_parities(line: Limbs) -> Parities {
@@ -45,4 +44,31 @@ test looks_protected {
   0x1000_0004 => true
   0x0102_0040 => false
   0x0000_f000 => false
+}
+
+test "any one flip is noticed and undone" (seed: u64, salt: u32) {
+  line = seal(random_packed_line(seed), salt)
+  for bit in 0..512 {
+    hit = flipped(line, bit)
+    failed = syndrome(hit, salt)
+    expect failed != 0 and looks_protected(failed)
+    expect repair(hit, failed) == Repair { line, flips: 1 }
+  }
+}
+
+test "any two flips are undone if they're in different words, and otherwise refused" {
+  salt = salt_for(7)
+  line = seal(random_packed_line(1), salt)
+  for first in 0..512 {
+    for second in 0..first {
+      hit = flipped(flipped(line, first), second)
+      failed = syndrome(hit, salt)
+      expect failed != 0 and looks_protected(failed)
+      if first % 4 == second % 4 {
+        expect repair(hit, failed) is none
+      } else {
+        expect repair(hit, failed) == Repair { line, flips: 2 }
+      }
+    }
+  }
 }

@@ -1,7 +1,7 @@
 // Simple packings, each of which frees the first 32 bits of a line for check bits.
 //
 // A packed line's first limb has those 32 free bits, and then a tag of 3 that names the packing.
-// The 35 bits that were there are moved into bits of the other limbs whose values the tag implies.
+// The 35 bits that were there are moved into other bits of the line, whose values the tag implies.
 // Everything else stays where it is, so there's no stream of bits to shift.
 
 import ./limbs { Limbs }
@@ -16,8 +16,11 @@ pub type Packing =
   | small_integers
   // The 8-byte values after the first are floats whose sizes are from 2^-31 up to 2^33.
   | moderate_floats
+  // At least three of the line's 32 pairs of bytes are zero, as padding and empty fields are.
+  | zero_pairs
 
-// The low bit of a tag is kept for a packing that needs more room.
+// The tag for zero pairs is just the low bit, and the 15 bits above it say where the pairs were.
+const zero_pairs_tag: u64 = 0b1
 const shared_high_bits_tag: u64 = 0b000
 const text_tag: u64 = 0b010
 const small_integers_tag: u64 = 0b100
@@ -46,17 +49,18 @@ pub inline fn pack(line: Limbs) -> Limbs? {
   } else if has_implied_high_bits(line, moderate_floats_tag) {
     pack_numbers(line, moderate_floats_tag)
   } else {
-    none
+    pack_zero_pairs(line)
   }
 }
 
-// Returns the line that was packed, or none if the tag names no packing.
+// Returns the line that was packed, or none if `pack` never writes such a tag.
 pub inline fn unpack(packed: Limbs) -> Limbs? {
   match try packing_of(packed) {
     :shared_high_bits => unpack_numbers(packed, shared_high_bits_tag)
     :text => unpack_text(packed)
     :small_integers => unpack_numbers(packed, small_integers_tag)
     :moderate_floats => unpack_numbers(packed, moderate_floats_tag)
+    :zero_pairs => unpack_zero_pairs(packed)
   }
 }
 
@@ -66,7 +70,10 @@ pub inline fn packing_of(packed: Limbs) -> Packing? {
     packing.text_tag => :text
     packing.small_integers_tag => :small_integers
     packing.moderate_floats_tag => :moderate_floats
-    else => none
+    else => {
+      (first, second, third) = zero_pair_places(packed)
+      if first < second < third { :zero_pairs } else { none }
+    }
   }
 }
 
@@ -133,5 +140,75 @@ inline fn unpack_text(packed: Limbs) -> Limbs {
     line[i] &= ~text_top_bits
   }
 
+  line
+}
+
+type PairIndex = Int where 0 <= it < 32
+
+// Bit i of the result is set if pair i is zero.
+inline fn zero_pair_mask(line: Limbs) -> u32 {
+  var mask: u32 = 0
+  for half in 0..2 {
+    // This puts the flag for pair k of the half's limb i at bit 16 * k + 4 * i.
+    var flags: u64 = 0
+    for i in 0..4 { flags |= zero_pair_flags(line[4 * half + i]) >> (15 - 4 * i) }
+    flags |= flags >> 30
+    flags |= flags >> 15
+    mask |= u32(flags & 0xffff) << (16 * half)
+  }
+
+  mask
+}
+
+// Sets the top bit of each pair that's zero. Adding carries into it from any lower bit that's set.
+inline fn zero_pair_flags(limb: u64) -> u64 {
+  low_bits: u64 = 0x7fff_7fff_7fff_7fff
+  ~(((limb & low_bits) + low_bits) | limb | low_bits)
+}
+
+// Exchanges one of the first limb's pairs with any pair of the line.
+inline fn swap_pairs(edit line: Limbs, front: PairIndex, other: PairIndex) {
+  require front < 4
+
+  shift = 16 * (other & 3)
+  difference = ((line[0] >> (16 * front)) ^ (line[other >> 2] >> shift)) & 0xffff
+  line[other >> 2] ^= difference << shift
+  line[0] ^= difference << (16 * front)
+}
+
+// Swaps the first three zero pairs to the front. They go in ascending order, so that no swap moves
+// a zero that a later one needs.
+inline fn pack_zero_pairs(line: Limbs) -> Limbs? {
+  zeros = zero_pair_mask(line)
+  after_first = zeros & (zeros -% 1)
+  after_second = after_first & (after_first -% 1)
+  if after_second == 0 { return none }
+
+  first = zeros.trailing_zeros()
+  second = after_first.trailing_zeros()
+  third = after_second.trailing_zeros()
+
+  var packed = line
+  swap_pairs(edit packed, 0, first)
+  swap_pairs(edit packed, 1, second)
+  swap_pairs(edit packed, 2, third)
+  places = u64(first) | (u64(second) << 5) | (u64(third) << 10)
+  packed[0] |= ((places << 1) | zero_pairs_tag) << tag_shift
+  packed
+}
+
+inline fn zero_pair_places(packed: Limbs) -> (PairIndex, PairIndex, PairIndex) {
+  places = packed[0] >> (tag_shift + 1)
+  (Int(places & 31), Int((places >> 5) & 31), Int((places >> 10) & 31))
+}
+
+inline fn unpack_zero_pairs(packed: Limbs) -> Limbs {
+  (first, second, third) = zero_pair_places(packed)
+
+  var line = packed
+  line[0] &= 0xffff << 48
+  swap_pairs(edit line, 2, third)
+  swap_pairs(edit line, 1, second)
+  swap_pairs(edit line, 0, first)
   line
 }

@@ -1,4 +1,4 @@
-import ./limbs { flipped, from_bytes }
+import ./limbs { flipped, from_bytes, to_bytes }
 import ./samples { Kind, sample }
 
 // The plain version of the choice of a packing, written from their descriptions.
@@ -11,7 +11,8 @@ fn plain_packing(line: Limbs) -> Packing? {
     return :moderate_floats
   }
 
-  none
+  zero_pairs = to_bytes(line).chunks(2).list().count(pair => pair == [0, 0])
+  if zero_pairs >= 3 { :zero_pairs } else { none }
 }
 
 fn packing_for(line: Limbs) -> Packing? { packing_of(try pack(line)) }
@@ -31,6 +32,7 @@ test packing_for_kind {
   :ascii    => :text
   :integers => :small_integers
   :floats   => :moderate_floats
+  :padded   => :zero_pairs
   :noise    => none
 }
 
@@ -40,4 +42,21 @@ test "so does a line that's one bit away from a typical one" (kind: Kind, seed: 
   line = from_bytes(sample(kind, seed))
   check_round_trip(line)
   for bit in 0..512 { check_round_trip(flipped(line, bit)) }
+}
+
+test "three zero pairs are enough wherever they are, and two aren't" {
+  for third in 0..32 {
+    for second in 0..third {
+      var bytes = sample(:noise, 1)
+      bytes.store_le16(2 * third, 0)
+      bytes.store_le16(2 * second, 0)
+      expect pack(from_bytes(bytes)) is none
+      for first in 0..second {
+        var padded = copy bytes
+        padded.store_le16(2 * first, 0)
+        expect packing_for(from_bytes(padded)) == :zero_pairs
+        check_round_trip(from_bytes(padded))
+      }
+    }
+  }
 }

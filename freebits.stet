@@ -1,3 +1,112 @@
 // A memory that squeezes each 64-byte line to make room for error correction.
+//
+// A line that can be squeezed by four bytes is stored with Hamming check bits, and any other is
+// stored raw. No flag says which is which: a protected line is known by its valid codewords. The
+// rare raw line that has them by chance is diverted to a small side table.
 
 pub module
+
+import ./src/hamming
+import ./src/limbs { Limbs }
+import ./src/packing
+
+pub const line_size = 64
+
+// How a line is kept. Only a protected one has check bits.
+pub type Placement = protected | raw | diverted
+
+// The line at this address had to be diverted, and there was no room for it.
+pub data SideTableFull { address: Size, capacity: Size }
+
+SideTableFull is Shown {
+  fn text(self) -> Text {
+    "line {@address} needs a place in the side table, but its capacity of {@capacity} is used up"
+  }
+}
+
+// The line at this address has flips that can't be repaired. Writing to it makes it usable again.
+pub data Damaged { address: Size }
+
+Damaged is Shown {
+  fn text(self) -> Text { "line {@address} has more flipped bits than can be repaired" }
+}
+
+// An address is the number of a line, from 0 up to `line_count()`.
+pub type Memory {
+  lines: List<Limbs>,
+  side_table: Map<Size, Limbs>,
+  pub readonly side_capacity: Size,
+}
+  claim @side_table.size <= @side_capacity
+
+// Makes a memory of zeros. The side table's default capacity is well over twice what it needs if
+// every line is random.
+pub fn Memory.new(line_count: Size, side_capacity: Size? = none) -> Memory {
+  zeros = packing.pack([0; 8]) else panic("a line of zeros always packs")
+  Memory {
+    lines: List.filled_by(line_count, address => hamming.seal(zeros, hamming.salt_for(address))),
+    side_table: Map(),
+    side_capacity: side_capacity else (16 + line_count / 4096),
+  }
+}
+
+pub fn Memory.line_count(self) -> Size { @lines.size }
+
+// Stores 64 bytes, with check bits if there's room for them. A write that fails changes nothing.
+pub fn Memory.write(edit self, address: Size, bytes: [u8]) -> ignorable Placement
+    fails SideTableFull {
+  require address < @line_count(), bytes.size == line_size
+
+  line = limbs.from_bytes(bytes)
+  salt = hamming.salt_for(address)
+  if packing.pack(line) is some(packed) {
+    @store(address, hamming.seal(packed, salt))
+    :protected
+  } else if hamming.looks_protected(hamming.syndrome(line, salt)) {
+    @divert(address, line)
+    :diverted
+  } else {
+    @store(address, line)
+    :raw
+  }
+}
+
+inline fn Memory.store(edit self, address: Size, stored: Limbs) {
+  require address < @lines.size
+
+  @lines[address] = stored
+  @side_table.swap_remove(address)
+}
+
+// The line's own place gets a sealed marker, so that reading other lines needs no lookup.
+fn Memory.divert(edit self, address: Size, line: Limbs) fails SideTableFull {
+  require address < @lines.size
+
+  if @side_table.size == @side_capacity and not @side_table.has(address) {
+    fail SideTableFull { address, capacity: @side_capacity }
+  }
+
+  @side_table[address] = line
+  @lines[address] = hamming.seal(packing.no_line, hamming.salt_for(address))
+}
+
+// Returns the 64 bytes that were last written.
+pub fn Memory.read(self, address: Size) -> [u8; line_size] fails Damaged {
+  require address < @line_count()
+
+  stored = @lines[address]
+  failed = hamming.syndrome(stored, hamming.salt_for(address))
+  if not hamming.looks_protected(failed) { return limbs.to_bytes(stored) }
+  if failed == 0 and packing.unpack(hamming.unseal(stored)) is some(line) {
+    return limbs.to_bytes(line)
+  }
+
+  limbs.to_bytes(@side_table.get(address) else fail Damaged { address })
+}
+
+// Returns what the memory really holds at an address, with its packing, check bits and flips.
+pub fn Memory.stored_bytes(self, address: Size) -> [u8; line_size] {
+  require address < @line_count()
+
+  limbs.to_bytes(@lines[address])
+}

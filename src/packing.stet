@@ -38,6 +38,10 @@ const high_bits: u64 = 0b11111 << high_shift
 const text_low_bits: u64 = 0x01_0101_0101
 const text_top_bits: u64 = 0x80_8080_8080
 
+// Something to seal in place of a line that's kept elsewhere. It names the same zero pair three
+// times, so it isn't the packing of any line.
+pub const no_line: Limbs = [zero_pairs_tag << tag_shift, 0, 0, 0, 0, 0, 0, 0]
+
 // Returns the line with its first 32 bits free, or none if no packing fits it.
 pub inline fn pack(line: Limbs) -> Limbs? {
   if has_implied_high_bits(line, shared_high_bits_tag) {

@@ -1,0 +1,89 @@
+import ./src/samples { Kind, sample }
+
+// Returns a line that can't be packed, and looks protected at this address. It's what a memory
+// stores there for some other line, which is the worst that raw data could resemble.
+fn impostor(address: Size, seed: u64) -> [u8; 64] {
+  var memory = Memory(address + 1), attempt = seed
+  loop {
+    memory.write(address, sample(:pointers, attempt))
+    stored = memory.stored_bytes(address)
+    if packing.pack(limbs.from_bytes(stored)) is none { return stored }
+    attempt +%= 1
+  }
+}
+
+test "a new memory is all zeros" {
+  var memory = Memory(3)
+  expect memory.line_count() == 3
+  expect memory.read(each(0..3)) == [u8(0); 64]
+  expect Memory(0).line_count() == 0
+}
+
+test "each kind of line reads back" (kind: Kind, seed: u64) {
+  var memory = Memory(2)
+  placement = memory.write(1, sample(kind, seed))
+  expect kind is :noise or placement == :protected
+  expect memory.read(1) == sample(kind, seed)
+}
+
+test "noise is stored as it is" {
+  var memory = Memory(1)
+  expect memory.write(0, sample(:noise, 1)) == :raw
+  expect memory.stored_bytes(0) == sample(:noise, 1)
+}
+
+test "a raw line that resembles a protected one is diverted, and reads back" (seed: u64) {
+  var memory = Memory(6)
+  expect memory.write(5, impostor(5, seed)) == :diverted
+  expect memory.read(5) == impostor(5, seed)
+}
+
+test "a raw line is diverted exactly when two or more of its words are valid" {
+  spoiled = each(0..16)
+  var line = limbs.from_bytes(impostor(0, 1)), memory = Memory(1)
+  for word in 0..4 {
+    if (spoiled >> word) & 1 == 1 { line = limbs.flipped(line, 200 + word) }
+  }
+
+  placement = memory.write(0, limbs.to_bytes(line))
+  expect placement == if u8(spoiled).count_ones() <= 2 { :diverted } else { :raw }
+  expect memory.read(0) == limbs.to_bytes(line)
+}
+
+test "data that's a copy of a diverted line's marker reads back" {
+  var memory = Memory(1)
+  memory.write(0, impostor(0, 1))
+  marker = memory.stored_bytes(0)
+  memory.write(0, marker)
+  expect memory.read(0) == marker
+}
+
+test "a write that needs a full side table fails, and changes nothing" {
+  var memory = Memory(2, side_capacity: 1)
+  memory.write(0, impostor(0, 1))
+  memory.write(1, sample(each(Kind.all), 1))
+  before = copy memory
+  expect memory.write(1, impostor(1, 2)) fails SideTableFull { address: 1, capacity: 1 }
+  expect memory == before
+}
+
+test "a full side table still lets a diverted line be replaced by another" {
+  var memory = Memory(1, side_capacity: 1)
+  memory.write(0, impostor(0, 1))
+  expect memory.write(0, impostor(0, 100)) == :diverted
+  expect memory.read(0) == impostor(0, 100)
+}
+
+test "overwriting a diverted line frees its place" {
+  var memory = Memory(2, side_capacity: 1)
+  memory.write(0, impostor(0, 1))
+  memory.write(0, sample(each(Kind.all), 1))
+  expect memory.write(1, impostor(1, 1)) == :diverted
+}
+
+test "filling a memory with one misleading line doesn't fill the side table" {
+  var memory = Memory(20_000)
+  line = impostor(0, 1)
+  for address in 0..20_000 { memory.write(address, line) }
+  expect 1 <= memory.side_table.size <= 6
+}

@@ -12,6 +12,8 @@ import ./src/packing
 
 pub const line_size = 64
 
+pub type BitIndex = limbs.BitIndex
+
 // How a line is kept. Only a protected one has check bits.
 pub type Placement = protected | raw | diverted
 
@@ -36,6 +38,8 @@ pub type Memory {
   lines: List<Limbs>,
   side_table: Map<Size, Limbs>,
   pub readonly side_capacity: Size,
+  // How many flips the check bits have undone so far.
+  pub readonly repaired_bits: Int = 0,
 }
   claim @side_table.size <= @side_capacity
 
@@ -78,7 +82,6 @@ inline fn Memory.store(edit self, address: Size, stored: Limbs) {
   @side_table.swap_remove(address)
 }
 
-// The line's own place gets a sealed marker, so that reading other lines needs no lookup.
 fn Memory.divert(edit self, address: Size, line: Limbs) fails SideTableFull {
   require address < @lines.size
 
@@ -87,21 +90,45 @@ fn Memory.divert(edit self, address: Size, line: Limbs) fails SideTableFull {
   }
 
   @side_table[address] = line
-  @lines[address] = hamming.seal(packing.no_line, hamming.salt_for(address))
+  @lines[address] = marker(address)
 }
 
-// Returns the 64 bytes that were last written.
-pub fn Memory.read(self, address: Size) -> [u8; line_size] fails Damaged {
+// What's stored in a diverted line's own place, so that reading other lines needs no lookup.
+fn marker(address: Size) -> Limbs { hamming.seal(packing.no_line, hamming.salt_for(address)) }
+
+// Returns the 64 bytes that were last written. If a protected line has flips, this repairs the
+// stored line too, so that they can't pile up. A flip in a raw line goes unnoticed.
+pub fn Memory.read(edit self, address: Size) -> [u8; line_size] fails Damaged {
   require address < @line_count()
 
-  stored = @lines[address]
-  failed = hamming.syndrome(stored, hamming.salt_for(address))
-  if not hamming.looks_protected(failed) { return limbs.to_bytes(stored) }
-  if failed == 0 and packing.unpack(hamming.unseal(stored)) is some(line) {
-    return limbs.to_bytes(line)
+  failed = hamming.syndrome(@lines[address], hamming.salt_for(address))
+  if failed != 0 {
+    if not hamming.looks_protected(failed) { return limbs.to_bytes(@lines[address]) }
+    @repair(address, failed)
   }
 
+  if packing.unpack(hamming.unseal(@lines[address])) is some(line) { return limbs.to_bytes(line) }
   limbs.to_bytes(@side_table.get(address) else fail Damaged { address })
+}
+
+fn Memory.repair(edit self, address: Size, failed: hamming.Parities) fails Damaged {
+  require address < @lines.size
+
+  if hamming.repair(@lines[address], failed) is some(repaired) {
+    @lines[address] = repaired.line
+    @repaired_bits += repaired.flips
+  } else if @side_table.has(address) {
+    @lines[address] = marker(address)
+  } else {
+    fail Damaged { address }
+  }
+}
+
+// Flips one stored bit, as a fault in the hardware would. Bit b is bit b % 8 of byte b / 8.
+pub fn Memory.flip(edit self, address: Size, bit: BitIndex) {
+  require address < @line_count()
+
+  @lines[address] = limbs.flipped(@lines[address], bit)
 }
 
 // Returns what the memory really holds at an address, with its packing, check bits and flips.

@@ -87,3 +87,70 @@ test "filling a memory with one misleading line doesn't fill the side table" {
   for address in 0..20_000 { memory.write(address, line) }
   expect 1 <= memory.side_table.size <= 6
 }
+
+test "any one flip in a protected line is repaired, in the memory too" (kind: Kind, seed: u64) {
+  var memory = Memory(3)
+  if memory.write(2, sample(kind, seed)) != :protected { return }
+  stored = memory.stored_bytes(2)
+  for bit in 0..512 {
+    memory.flip(2, bit)
+    expect memory.stored_bytes(2) != stored
+    expect memory.read(2) == sample(kind, seed)
+    expect memory.stored_bytes(2) == stored and memory.repaired_bits == bit + 1
+  }
+}
+
+test "two flips in a protected line never give wrong data" (
+  kind: Kind,
+  seed: u64,
+  first: BitIndex,
+) {
+  var memory = Memory(1)
+  line = sample(kind, seed)
+  for second in 0..512 {
+    if second == first or memory.write(0, line) != :protected { continue }
+    memory.flip(0, first)
+    memory.flip(0, second)
+    if first % 4 == second % 4 {
+      before = copy memory
+      expect memory.read(0) fails Damaged { address: 0 }
+      expect memory == before
+    } else {
+      expect memory.read(0) == line
+    }
+  }
+}
+
+test "a diverted line survives two flips in its marker" (first: BitIndex) {
+  var memory = Memory(1)
+  line = impostor(0, 1)
+  memory.write(0, line)
+  stored = memory.stored_bytes(0)
+  for second in 0..512 {
+    memory.flip(0, first)
+    memory.flip(0, second)
+    expect memory.read(0) == line and memory.stored_bytes(0) == stored
+  }
+}
+
+test "overwriting a diverted line frees its place, even if its marker is ruined" {
+  var memory = Memory(2, side_capacity: 1)
+  memory.write(0, impostor(0, 1))
+  for bit in 40..44 { memory.flip(0, bit) }
+  memory.write(0, sample(:ascii, 1))
+  expect memory.write(1, impostor(1, 1)) == :diverted
+}
+
+test "a flip in a raw line goes unnoticed" {
+  var memory = Memory(1), line = sample(:noise, 1)
+  memory.write(0, line)
+  memory.flip(0, 9)
+  line[1] ^= 2
+  expect memory.read(0) == line and memory.repaired_bits == 0
+}
+
+test "failures say which line they're about" {
+  expect "{Damaged { address: 3 }}" == "line 3 has more flipped bits than can be repaired"
+  expect "{SideTableFull { address: 3, capacity: 2 }}"
+    == "line 3 needs a place in the side table, but its capacity of 2 is used up"
+}

@@ -6,6 +6,7 @@
 
 pub module
 
+import ./src/coverage { Finding }
 import ./src/hamming
 import ./src/limbs { Limbs }
 import ./src/packing
@@ -13,6 +14,8 @@ import ./src/packing
 pub const line_size = 64
 
 pub type BitIndex = limbs.BitIndex
+pub type Coverage = coverage.Coverage
+pub type Packing = packing.Packing
 
 // How a line is kept. Only a protected one has check bits.
 pub type Placement = protected | raw | diverted
@@ -122,6 +125,37 @@ fn Memory.repair(edit self, address: Size, failed: hamming.Parities) fails Damag
   } else {
     fail Damaged { address }
   }
+}
+
+// Repairs every line that can be repaired, and returns the addresses of those that can't. Call it
+// now and then, so that a line that's seldom read doesn't collect a second flip.
+pub fn Memory.scrub(edit self) -> List<Size> {
+  var damaged = List<Size>()
+  for address in 0..@line_count() {
+    _ = @read(address) catch _ { damaged.push(address) }
+  }
+
+  damaged
+}
+
+// Counts the lines by how they're stored. There are no flags to count, so this looks at each line.
+pub fn Memory.coverage(self) -> Coverage {
+  coverage.of_lines(@line_count(), address => @inspect(address))
+}
+
+inline fn Memory.inspect(self, address: Size) -> Finding {
+  require address < @lines.size
+
+  stored = @lines[address]
+  failed = hamming.syndrome(stored, hamming.salt_for(address))
+  if not hamming.looks_protected(failed) { return :raw }
+
+  sealed = if failed == 0 { some(stored) } else { hamming.repair(stored, failed)?.line }
+  if sealed is some(line) and packing.packing_of(hamming.unseal(line)) is some(used) {
+    return :protected(used)
+  }
+
+  if @side_table.has(address) { :diverted } else { :damaged }
 }
 
 // Flips one stored bit, as a fault in the hardware would. Bit b is bit b % 8 of byte b / 8.

@@ -154,3 +154,43 @@ test "failures say which line they're about" {
   expect "{SideTableFull { address: 3, capacity: 2 }}"
     == "line 3 needs a place in the side table, but its capacity of 2 is used up"
 }
+
+// Lines 0 to 4 have one packing each, 5 is raw, 6 is diverted, and 7 is still zeros.
+fn mixed_memory() -> Memory {
+  var memory = Memory(8)
+  for address, kind in Kind.all { memory.write(address, sample(kind, 1)) }
+  memory.write(6, impostor(6, 1))
+  memory
+}
+
+test "coverage counts each line once" {
+  report = mixed_memory().coverage()
+  expect Packing.all.map(used => report.protected_by(used)) == [2, 1, 1, 1, 1]
+  expect "{report}" == "6 of 8 lines protected (75.0%), 1 raw, 1 diverted, 0 damaged"
+}
+
+test "a line that can be repaired is still covered, and one that can't is damaged" {
+  var memory = mixed_memory()
+  for address in [0, 1, 2, 3, 4, 6, 7] { memory.flip(address, 33) }
+  expect memory.coverage() == mixed_memory().coverage()
+  for address in [1, 6] { memory.flip(address, 37) }
+  expect "{memory.coverage()}" == "5 of 8 lines protected (62.5%), 1 raw, 1 diverted, 1 damaged"
+}
+
+test "only full coverage is shown as 100%" {
+  var memory = Memory(5000)
+  expect "{memory.coverage()}".contains("(100.0%)")
+    and "{Memory(0).coverage()}".contains("(100.0%)")
+  memory.write(0, sample(:noise, 1))
+  expect "{memory.coverage()}".contains("(99.9%)")
+}
+
+test "a scrub repairs what it can, and lists the rest" {
+  var memory = mixed_memory()
+  for address in [0, 1, 2, 3, 4, 6, 7] { memory.flip(address, 100) }
+  for address in [1, 3] { memory.flip(address, 104) }
+  expect memory.scrub() == [1, 3] and memory.repaired_bits == 5
+
+  for address in [1, 3] { memory.write(address, sample(Kind.all[address], 1)) }
+  expect memory.lines == mixed_memory().lines and memory.scrub() == []
+}

@@ -1,0 +1,51 @@
+// The report of how much of a memory is protected.
+
+import ./packing { Packing }
+
+// What a look at one stored line finds.
+pub type Finding = protected(Packing) | raw | diverted | damaged
+
+// Each line is counted once: as protected, raw, diverted, or damaged beyond repair.
+pub type Coverage {
+  by_packing: [Size; Packing.all.size] = [0; Packing.all.size],
+  pub readonly raw: Size = 0,
+  pub readonly diverted: Size = 0,
+  pub readonly damaged: Size = 0,
+}
+
+pub Coverage is Equal
+
+pub inline fn of_lines(line_count: Size, finding_at: fn(Size) -> Finding) -> Coverage {
+  var coverage = Coverage {}
+  for address in 0..line_count {
+    match finding_at(address) {
+      :protected(packing) => coverage.by_packing[Int(packing)] += 1
+      :raw => coverage.raw += 1
+      :diverted => coverage.diverted += 1
+      :damaged => coverage.damaged += 1
+    }
+  }
+
+  coverage
+}
+
+pub fn Coverage.protected(self) -> Int { @by_packing.sum() }
+
+// A line that several packings fit is counted under the first.
+pub fn Coverage.protected_by(self, packing: Packing) -> Size { @by_packing[Int(packing)] }
+
+pub fn Coverage.line_count(self) -> Int { @protected() + @raw + @diverted + @damaged }
+
+// From 0 to 100. A memory with no lines has none that's unprotected, so it gets 100.
+pub fn Coverage.percent_protected(self) -> F64 {
+  if @line_count() == 0 { 100.0 } else { 100.0 * F64(@protected()) / F64(@line_count()) }
+}
+
+pub Coverage is Shown {
+  fn text(self) -> Text {
+    // This rounds down, so that only full coverage is shown as 100%.
+    percent = ((10.0 * @percent_protected()).floor() / 10.0).to_fixed(1)
+    "{@protected()} of {@line_count()} lines protected ({percent}%), "
+      + "{@raw} raw, {@diverted} diverted, {@damaged} damaged"
+  }
+}

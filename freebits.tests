@@ -194,3 +194,52 @@ test "a scrub repairs what it can, and lists the rest" {
   for address in [1, 3] { memory.write(address, sample(Kind.all[address], 1)) }
   expect memory.lines == mixed_memory().lines and memory.scrub() == []
 }
+
+type Address = Int where 0 <= it < 4
+
+type Step =
+  | write(Address, Kind, u8)
+  | write_impostor(Address, u8)
+  | write_stored_bytes(Address, Address)
+  | flip(Address, BitIndex)
+  | scrub
+
+// A memory with no packing and no faults. It only learns each line's placement from the real one.
+type Model { lines: List<[u8; 64]>, placements: List<Placement> }
+
+fn Model.count(self, placement: Placement) -> Int { @placements.count(other => other == placement) }
+
+fn write_both(edit memory: Memory, edit model: Model, address: Address, line: [u8; 64]) {
+  before = copy memory
+  model.placements[address] = memory.write(address, line) catch _ {
+    expect model.count(:diverted) == memory.side_capacity and model.placements[address] != :diverted
+    expect memory == before
+    return
+  }
+
+  model.lines[address] = line
+}
+
+test "it behaves like a plain list of lines" (side_capacity: Address, steps: List<Step>) {
+  var memory = Memory(4, side_capacity)
+  var model = Model { lines: List.filled(4, [0; 64]), placements: List.filled(4, :protected) }
+  for step in steps {
+    match step {
+      :write(address, kind, seed) =>
+        write_both(edit memory, edit model, address, sample(kind, seed))
+      :write_impostor(address, seed) => {
+        write_both(edit memory, edit model, address, impostor(address, seed))
+      }
+      :write_stored_bytes(address, source) => {
+        write_both(edit memory, edit model, address, memory.stored_bytes(source))
+      }
+      :flip(address, bit) => if model.placements[address] != :raw { memory.flip(address, bit) }
+      :scrub => expect memory.scrub() == []
+    }
+
+    report = memory.coverage()
+    expect report.protected() == model.count(:protected) and report.raw == model.count(:raw)
+    expect report.diverted == model.count(:diverted) and report.diverted <= side_capacity
+    for address, line in model.lines { expect memory.read(address) == line }
+  }
+}

@@ -1,0 +1,100 @@
+// Times each call on several kinds of data, and checks that every line reads back. Its argument is
+// the size of the memory in MiB.
+
+import freebits { Memory, line_size }
+import random
+
+type Kind = pointers | text | integers | floats | padded | noise | mixed
+
+// The data repeats after this many lines, so that making it doesn't count toward the time.
+const sample_lines = 1 << 14
+
+// Small memories are gone over several times, so that each timing covers this many lines.
+const min_lines_timed = 1 << 23
+
+fn sample_value(kind: Kind, edit rng: random.Rng) -> u64 {
+  bits = rng.next()
+  match kind {
+    :pointers => 0x7f3a_0000_0000 | (bits >> 32)
+    :text => bits & 0x7f7f_7f7f_7f7f_7f7f
+    :integers => (bits >> 8) -% (1 << 55)
+    :floats => (10.0 * rng.normal()).bits()
+    :padded | :noise | :mixed => bits
+  }
+}
+
+fn sample_data(kind: Kind) -> List<u8> {
+  var rng = random.new(1), bytes = List<u8>()
+  for _ in 0..sample_lines {
+    line_kind = if kind is :mixed { Kind.all[rng.below(Int(Kind.mixed))] } else { kind }
+    start = bytes.size
+    for _ in 0..8 { bytes.put_le64(sample_value(line_kind, edit rng)) }
+    if line_kind is :padded {
+      for third in 0..3 { bytes.store_le16(start + 20 * third + 2 * rng.below(10), 0) }
+    }
+  }
+
+  bytes
+}
+
+inline fn line_for(data: [u8], address: Size) -> [u8] {
+  start = address % sample_lines * line_size
+  data[start..start + line_size]
+}
+
+// Returns the nanoseconds that a pass takes for each line.
+fn time<E>(line_count: Size, pass: fn() fails E) -> Text fails E {
+  passes = min_lines_timed.ceil_div(line_count)
+  start = Clock.monotonic()
+  for _ in 0..passes { pass() }
+  seconds = (Clock.monotonic() - start).float_seconds()
+  (1e9 * seconds / F64(passes * line_count)).to_fixed(1).pad_start(10)
+}
+
+fn check_every_line(edit memory: Memory, data: [u8]) {
+  for address in 0..memory.line_count() {
+    if memory.read(address) != line_for(data, address) { panic("line {address} changed") }
+  }
+}
+
+fn time_memory(line_count: Size, kind: Kind) {
+  data = sample_data(kind)
+  var memory = Memory(line_count)
+
+  write = time(line_count, () => {
+    for address in 0..line_count { memory.write(address, line_for(data, address)) }
+  })
+
+  reading = time(line_count, () => check_every_line(edit memory, data))
+
+  var report = memory.coverage()
+  counting = time(line_count, () => { report = memory.coverage() })
+
+  repair = if report.raw > 0 {
+    "-".pad_start(10)
+  } else {
+    time(line_count, () => {
+      for address in 0..line_count {
+        memory.flip(address, address * 37 % 512)
+        if memory.read(address) != line_for(data, address) { panic("line {address} changed") }
+      }
+    })
+  }
+
+  Console.print("{kind.name.pad_end(8)}{write}{reading}{repair}{counting}  {report}")
+}
+
+fn main() -> u8 {
+  [argument] = Env.args() else return usage()
+  mebibytes = argument.to_int() else return usage()
+  if not (1 <= mebibytes <= 1 << 20) { return usage() }
+
+  Console.print("ns/line      write      read    repair  coverage")
+  for kind in Kind.all { time_memory((mebibytes << 20) / line_size, kind) }
+  0
+}
+
+fn usage() -> u8 {
+  Log.line("usage: bench MEBIBYTES")
+  2
+}

@@ -48,7 +48,7 @@ pub type Memory {
 
 // Makes a memory of zeros. The side table's default capacity is well over twice what it needs if
 // every line is random.
-pub fn Memory.new(line_count: Size, side_capacity: Size? = none) -> Memory {
+pub simd fn Memory.new(line_count: Size, side_capacity: Size? = none) -> Memory {
   zeros = packing.pack([0; 8]) else panic("a line of zeros always packs")
   Memory {
     lines: List.filled_by(line_count, address => hamming.seal(zeros, hamming.salt_for(address))),
@@ -60,7 +60,7 @@ pub fn Memory.new(line_count: Size, side_capacity: Size? = none) -> Memory {
 pub fn Memory.line_count(self) -> Size { @lines.size }
 
 // Stores 64 bytes, with check bits if there's room for them. A write that fails changes nothing.
-pub fn Memory.write(edit self, address: Size, bytes: [u8]) -> ignorable Placement
+pub simd fn Memory.write(edit self, address: Size, bytes: [u8]) -> ignorable Placement
     fails SideTableFull {
   require address < @line_count(), bytes.size == line_size
 
@@ -82,7 +82,7 @@ inline fn Memory.store(edit self, address: Size, stored: Limbs) {
   require address < @lines.size
 
   @lines[address] = stored
-  @side_table.swap_remove(address)
+  if not @side_table.is_empty() { @side_table.swap_remove(address) }
 }
 
 fn Memory.divert(edit self, address: Size, line: Limbs) fails SideTableFull {
@@ -101,7 +101,7 @@ fn marker(address: Size) -> Limbs { hamming.seal(packing.no_line, hamming.salt_f
 
 // Returns the 64 bytes that were last written. If a protected line has flips, this repairs the
 // stored line too, so that they can't pile up. A flip in a raw line goes unnoticed.
-pub fn Memory.read(edit self, address: Size) -> [u8; line_size] fails Damaged {
+pub simd fn Memory.read(edit self, address: Size) -> [u8; line_size] fails Damaged {
   require address < @line_count()
 
   failed = hamming.syndrome(@lines[address], hamming.salt_for(address))
@@ -114,7 +114,7 @@ pub fn Memory.read(edit self, address: Size) -> [u8; line_size] fails Damaged {
   limbs.to_bytes(@side_table.get(address) else fail Damaged { address })
 }
 
-fn Memory.repair(edit self, address: Size, failed: hamming.Parities) fails Damaged {
+inline fn Memory.repair(edit self, address: Size, failed: hamming.Parities) fails Damaged {
   require address < @lines.size
 
   if hamming.repair(@lines[address], failed) is some(repaired) {
@@ -139,7 +139,7 @@ pub fn Memory.scrub(edit self) -> List<Size> {
 }
 
 // Counts the lines by how they're stored. There are no flags to count, so this looks at each line.
-pub fn Memory.coverage(self) -> Coverage {
+pub simd fn Memory.coverage(self) -> Coverage {
   coverage.of_lines(@line_count(), address => @inspect(address))
 }
 
@@ -159,7 +159,7 @@ inline fn Memory.inspect(self, address: Size) -> Finding {
 }
 
 // Flips one stored bit, as a fault in the hardware would. Bit b is bit b % 8 of byte b / 8.
-pub fn Memory.flip(edit self, address: Size, bit: BitIndex) {
+pub simd fn Memory.flip(edit self, address: Size, bit: BitIndex) {
   require address < @line_count()
 
   @lines[address] = limbs.flipped(@lines[address], bit)

@@ -8,7 +8,7 @@
 // check bits, each of which covers the positions that have its bit set, and position 0 covers the
 // whole word. A nibble of the line holds the same position of all four words.
 
-import ./limbs { Limbs, flipped }
+import ./limbs { Limbs, Shifts, flipped, union, with_first }
 
 // The parities of all eight checks, a nibble for each, with a bit in each nibble for each word.
 // From the low nibble up, they're the checks at positions 0, 1, 2, 16, 4, 32, 64 and 8. That order
@@ -24,31 +24,36 @@ const low_nibbles: u64 = 0x0f0f_0f0f_0f0f_0f0f
 const low_bytes: u64 = 0x00ff_00ff_00ff_00ff
 const low_pairs: u64 = 0x0000_ffff_0000_ffff
 
-// XORs a limb's sixteen nibbles together.
-inline fn fold(limb: u64) -> u64 {
-  var sum = limb ^ (limb >> 32)
-  sum ^= sum >> 16
-  sum ^= sum >> 8
-  (sum ^ (sum >> 4)) & 0xf
-}
+// The checks at positions 0 to 8 are in the first limb. The outer checks, at 16, 32 and 64, are the
+// low nibbles of limbs 1, 2 and 4. These tables say where each is, and where Parities has it.
+const outer_masks: Limbs = [0, 0xf, 0xf, 0, 0xf, 0, 0, 0]
+const outer_shifts: Shifts = [0, 12, 20, 0, 24, 0, 0, 0]
+
+// The outer checks that cover each limb, as their nibbles in Parities.
+const covered_by: Limbs = [
+  0, 0x000_f000, 0x0f0_0000, 0x0f0_f000, 0xf00_0000, 0xf00_f000, 0xff0_0000, 0xff0_f000,
+]
+
+// The check at position 8 is nibble 8 of the first limb, and nibble 7 of Parities.
+const nibble_7: u64 = 0xf << 28
+const nibble_8: u64 = 0xf << 32
 
 inline fn parities(line: Limbs) -> Parities {
-  last_pair = line[6] ^ line[7]
-  second_pair = line[2] ^ line[3]
-  under_16 = line[1] ^ line[3] ^ line[5] ^ line[7]
-  under_32 = second_pair ^ last_pair
-  under_64 = line[4] ^ line[5] ^ last_pair
+  var total: u64 = 0
+  for i in 0..8 {
+    // After these steps, nibble n is the XOR of all the nibbles whose number has all of n's bits.
+    // So nibbles 0, 1, 2, 4 and 8 are this limb's share of the checks at those positions.
+    var sums = line[i] ^ (line[i] >> 32)
+    sums ^= (sums >> 16) & low_pairs
+    sums ^= (sums >> 8) & low_bytes
+    sums ^= (sums >> 4) & low_nibbles
 
-  // After these steps, nibble n is the XOR of all the nibbles whose number has all of n's bits.
-  // So nibbles 0, 1, 2, 4 and 8 are the checks at those positions.
-  var sums = line[0] ^ line[1] ^ second_pair ^ under_64
-  sums ^= sums >> 32
-  sums ^= (sums >> 16) & low_pairs
-  sums ^= (sums >> 8) & low_bytes
-  sums ^= (sums >> 4) & low_nibbles
+    whole = sums & 0xf
+    outer = ((whole << 12) | (whole << 20) | (whole << 24)) & covered_by[i]
+    total ^= (sums & 0xf_000f_0fff) | outer
+  }
 
-  in_first_limb = (sums & 0x000f_0fff) | ((sums >> 4) & 0xf000_0000)
-  u32(in_first_limb | (fold(under_16) << 12) | (fold(under_32) << 20) | (fold(under_64) << 24))
+  u32.wrap(total | ((total & nibble_8) >> 4))
 }
 
 // The parities that a protected line has at this address. If they were the same everywhere, a raw
@@ -61,49 +66,56 @@ pub inline fn salt_for(address: Size) -> Parities {
 // The checks that fail. A word is a valid codeword if none of its checks do.
 pub inline fn syndrome(line: Limbs, salt: Parities) -> Parities { parities(line) ^ salt }
 
-pub inline fn looks_protected(failed: Parities) -> Bool {
+// Bit w of the result is set if word w fails any check.
+inline fn invalid_words(failed: Parities) -> u32 {
   var invalid = failed | (failed >> 16)
   invalid |= invalid >> 8
-  invalid |= invalid >> 4
-  4 - (invalid & 0xf).count_ones() >= min_valid_words
+  (invalid | (invalid >> 4)) & 0xf
 }
 
-// Packing frees the low half of the first limb, but four of the checks belong outside it, at
-// positions 8, 16, 32 and 64. This swaps those nibbles with the four in it that aren't checks.
-inline fn swap_outer_checks(line: Limbs) -> Limbs {
-  at_8 = (line[0] ^ (line[0] >> 4)) & 0xf000_0000
-  at_16 = (line[1] ^ (line[0] >> 12)) & 0xf
-  at_32 = (line[2] ^ (line[0] >> 20)) & 0xf
-  at_64 = (line[4] ^ (line[0] >> 24)) & 0xf
-
-  var swapped = line
-  swapped[0] ^= at_8 | (at_8 << 4) | (at_16 << 12) | (at_32 << 20) | (at_64 << 24)
-  swapped[1] ^= at_16
-  swapped[2] ^= at_32
-  swapped[4] ^= at_64
-  swapped
+pub inline fn looks_protected(failed: Parities) -> Bool {
+  4 - invalid_words(failed).count_ones() >= min_valid_words
 }
 
-// Makes four valid codewords of a packed line, whose first 32 bits are free.
+// Returns what's in the outer checks' places, at their nibbles in Parities.
+inline fn outer_nibbles(line: Limbs) -> u64 {
+  var nibbles = [u64(0); 8]
+  for i in 0..8 {
+    nibbles[i] = (line[i] & outer_masks[i]) <<% Int(outer_shifts[i])
+  }
+
+  union(nibbles)
+}
+
+// Replaces the first limb, and fills the outer checks' places from their nibbles of `outer`.
+inline fn with_checks(line: Limbs, first: u64, outer: u64) -> Limbs {
+  var changed = line
+  for i in 0..8 {
+    changed[i] = (line[i] & ~outer_masks[i]) | ((outer >> Int(outer_shifts[i])) & outer_masks[i])
+  }
+
+  with_first(changed, first)
+}
+
+// Makes four valid codewords of a packed line, whose first 32 bits are free. Four of the checks
+// belong outside those bits, so the data in their places moves to the free nibbles that are left.
 pub inline fn seal(packed: Limbs, salt: Parities) -> Limbs {
-  require packed[0] & low_half == 0
-
-  var line = swap_outer_checks(packed)
-  failed = u64(syndrome(line, salt))
+  moved = ((packed[0] & nibble_8) >> 4) | outer_nibbles(packed)
+  first = (packed[0] & ~(nibble_8 | low_half)) | moved
+  failed = u64(syndrome(with_checks(packed, first, 0), salt))
 
   // Position 0 covers the other checks too, so it has to make up for each one that's set here.
-  line[0] |= (failed & 0x000f_0ff0) | ((failed & 0xf000_0000) << 4) | fold(failed)
-  line[1] |= (failed >> 12) & 0xf
-  line[2] |= (failed >> 20) & 0xf
-  line[4] |= (failed >> 24) & 0xf
-  line
+  var whole = failed ^ (failed >> 16)
+  whole ^= whole >> 8
+  whole ^= whole >> 4
+  inner = (whole & 0xf) | (failed & 0x000f_0ff0) | ((failed & nibble_7) << 4)
+  with_checks(packed, first | inner, failed)
 }
 
 // Returns the packed line that was sealed.
 pub inline fn unseal(line: Limbs) -> Limbs {
-  var packed = swap_outer_checks(line)
-  packed[0] &= ~low_half
-  packed
+  first = (line[0] & ~(nibble_8 | low_half)) | ((line[0] & nibble_7) << 4)
+  with_checks(line, first, line[0])
 }
 
 // A line with its flips undone, and how many there were.
@@ -111,22 +123,24 @@ pub data Repair { line: Limbs, flips: Int }
 
 // Undoes one flip in each word that has one. Returns none if a word has two, since its checks
 // can't say where they are.
-pub fn repair(line: Limbs, failed: Parities) -> Repair? {
-  var repaired = line, flips = 0
-  for word in 0..4 {
-    checks = (failed >> word) & 0x1111_1111
-    if checks == 0 { continue }
+pub inline fn repair(line: Limbs, failed: Parities) -> Repair? {
+  // An even number of flips leaves the parity of the whole word as it was.
+  var words = invalid_words(failed)
+  if words != failed & 0xf { return none }
 
-    // An even number of flips leaves the parity of the whole word as it was.
-    if checks & 1 == 0 { return none }
-    repaired = flipped(repaired, 4 * position_of(checks) + word)
-    flips += 1
+  var repaired = line
+  while words != 0 {
+    decreases words
+
+    word = words.trailing_zeros()
+    repaired = flipped(repaired, 4 * position_of(failed >> word) + word)
+    words &= words - 1
   }
 
-  Repair { line: repaired, flips }
+  Repair { line: repaired, flips: (failed & 0xf).count_ones() }
 }
 
-// The checks that one flip breaks add up to its position in the word.
+// The checks that one flip breaks add up to its position. This reads the low bit of each nibble.
 inline fn position_of(checks: Parities) -> Int {
   low = ((checks >> 4) & 1) | ((checks >> 7) & 2) | ((checks >> 14) & 4) | ((checks >> 25) & 8)
   high = ((checks >> 8) & 16) | ((checks >> 15) & 32) | ((checks >> 18) & 64)

@@ -4,7 +4,7 @@
 // The 35 bits that were there are moved into other bits of the line, whose values the tag implies.
 // Everything else stays where it is, so there's no stream of bits to shift.
 
-import ./limbs { Limbs }
+import ./limbs { Limbs, Shifts, union, with_first }
 
 // The ways to squeeze a line, in the order that they're tried.
 pub type Packing =
@@ -19,7 +19,7 @@ pub type Packing =
   // At least three of the line's 32 pairs of bytes are zero, as padding and empty fields are.
   | zero_pairs
 
-// The tag for zero pairs is just the low bit, and the 15 bits above it say where the pairs were.
+// The tag for zero pairs is just the low bit, and the 15 bits above it say where the pairs are.
 const zero_pairs_tag: u64 = 0b1
 const shared_high_bits_tag: u64 = 0b000
 const text_tag: u64 = 0b010
@@ -34,9 +34,18 @@ const header: u64 = (1 << 35) - 1
 const high_shift = 58
 const high_bits: u64 = 0b11111 << high_shift
 
-// The low bit and the top bit of each byte that the header touches.
-const text_low_bits: u64 = 0x01_0101_0101
+// The top bit of each byte that the header touches.
 const text_top_bits: u64 = 0x80_8080_8080
+
+// Holes are the bits that a packing frees in each limb, and the header is shifted left to fill
+// them. For numbers, each later limb takes the header's next five bits. For text, it takes the next
+// bit of each of the header's bytes, which have only seven.
+const number_holes = in_later_limbs(high_bits)
+const number_shifts: Shifts = [0, 58, 53, 48, 43, 38, 33, 28]
+const text_holes = in_later_limbs(text_top_bits)
+const text_shifts: Shifts = [0, 7, 6, 5, 4, 3, 2, 1]
+
+fn in_later_limbs(mask: u64) -> Limbs { [0, mask, mask, mask, mask, mask, mask, mask] }
 
 // Something to seal in place of a line that's kept elsewhere. It names the same zero pair three
 // times, so it isn't the packing of any line.
@@ -45,13 +54,13 @@ pub const no_line: Limbs = [zero_pairs_tag << tag_shift, 0, 0, 0, 0, 0, 0, 0]
 // Returns the line with its first 32 bits free, or none if no packing fits it.
 pub inline fn pack(line: Limbs) -> Limbs? {
   if has_implied_high_bits(line, shared_high_bits_tag) {
-    pack_numbers(line, shared_high_bits_tag)
+    fill_holes(line, number_holes, number_shifts, shared_high_bits_tag)
   } else if is_text(line) {
-    pack_text(line)
+    fill_holes(line, text_holes, text_shifts, text_tag)
   } else if has_implied_high_bits(line, small_integers_tag) {
-    pack_numbers(line, small_integers_tag)
+    fill_holes(line, number_holes, number_shifts, small_integers_tag)
   } else if has_implied_high_bits(line, moderate_floats_tag) {
-    pack_numbers(line, moderate_floats_tag)
+    fill_holes(line, number_holes, number_shifts, moderate_floats_tag)
   } else {
     pack_zero_pairs(line)
   }
@@ -61,7 +70,7 @@ pub inline fn pack(line: Limbs) -> Limbs? {
 pub inline fn unpack(packed: Limbs) -> Limbs? {
   match try packing_of(packed) {
     :shared_high_bits => unpack_numbers(packed, shared_high_bits_tag)
-    :text => unpack_text(packed)
+    :text => empty_holes(packed, text_holes, text_shifts)
     :small_integers => unpack_numbers(packed, small_integers_tag)
     :moderate_floats => unpack_numbers(packed, moderate_floats_tag)
     :zero_pairs => unpack_zero_pairs(packed)
@@ -75,8 +84,7 @@ pub inline fn packing_of(packed: Limbs) -> Packing? {
     packing.small_integers_tag => :small_integers
     packing.moderate_floats_tag => :moderate_floats
     else => {
-      (first, second, third) = zero_pair_places(packed)
-      if first < second < third { :zero_pairs } else { none }
+      if place_of(packed, 0) != place_of(packed, 1) { :zero_pairs } else { none }
     }
   }
 }
@@ -86,62 +94,46 @@ pub inline fn packing_of(packed: Limbs) -> Packing? {
 inline fn implied_high_bits(first: u64, limb: u64, tag: u64) -> u64 {
   match tag {
     packing.shared_high_bits_tag => first & high_bits
-    packing.small_integers_tag => (limb >> 63) * high_bits
+    packing.small_integers_tag => (0 -% (limb >> 63)) & high_bits
     // An exponent that's near its bias begins with 100000 or 011111.
     else => (0b10000 - ((limb >> (high_shift - 1)) & 1)) << high_shift
   }
 }
 
 inline fn has_implied_high_bits(line: Limbs, tag: u64) -> Bool {
-  var differences: u64 = 0
-  for i in 1..8 {
-    differences |= line[i] ^ implied_high_bits(line[0], line[i], tag)
+  var differences = [u64(0); 8]
+  for i in 0..8 {
+    differences[i] = (line[i] ^ implied_high_bits(line[0], line[i], tag)) & number_holes[i]
   }
 
-  differences & high_bits == 0
+  union(differences) == 0
 }
 
-inline fn pack_numbers(line: Limbs, tag: u64) -> Limbs {
+inline fn is_text(line: Limbs) -> Bool { union(line) & text_top_bits == 0 }
+
+// Moves the header into the holes, and leaves a tag in its place.
+inline fn fill_holes(line: Limbs, holes: Limbs, shifts: Shifts, tag: u64) -> Limbs {
   var packed = line
-  packed[0] = (line[0] & ~header) | (tag <<% tag_shift)
-  for i in 1..8 {
-    packed[i] = (line[i] & ~high_bits) | ((line[0] <<% (high_shift - 5 * (i - 1))) & high_bits)
+  for i in 0..8 {
+    packed[i] = (line[i] & ~holes[i]) | ((line[0] <<% Int(shifts[i])) & holes[i])
   }
 
-  packed
+  with_first(packed, (line[0] & ~header) | (tag <<% tag_shift))
+}
+
+// Moves the header back, and leaves zeros in the holes.
+inline fn empty_holes(packed: Limbs, holes: Limbs, shifts: Shifts) -> Limbs {
+  var moved = [u64(0); 8], line = packed
+  for i in 0..8 { moved[i] = (packed[i] & holes[i]) >> Int(shifts[i]) }
+
+  for i in 0..8 { line[i] &= ~holes[i] }
+  with_first(line, (packed[0] & ~header) | union(moved))
 }
 
 inline fn unpack_numbers(packed: Limbs, tag: u64) -> Limbs {
-  var line = packed
-  line[0] &= ~header
-  for i in 1..8 {
-    line[0] |= (packed[i] & high_bits) >> (high_shift - 5 * (i - 1))
-    line[i] = (packed[i] & ~high_bits) | implied_high_bits(packed[0], packed[i], tag)
-  }
-
-  line
-}
-
-inline fn is_text(line: Limbs) -> Bool {
-  var all: u64 = 0
-  for i in 0..8 { all |= line[i] }
-  all & text_top_bits == 0
-}
-
-// Each of the seven later limbs takes one bit of each ASCII byte that the header touches.
-inline fn pack_text(line: Limbs) -> Limbs {
-  var packed = line
-  packed[0] = (line[0] & ~header) | (text_tag << tag_shift)
-  for i in 1..8 { packed[i] |= ((line[0] >> (i - 1)) & text_low_bits) << 7 }
-  packed
-}
-
-inline fn unpack_text(packed: Limbs) -> Limbs {
-  var line = packed
-  line[0] &= ~header
-  for i in 1..8 {
-    line[0] |= (packed[i] & text_top_bits) >> (8 - i)
-    line[i] &= ~text_top_bits
+  var line = empty_holes(packed, number_holes, number_shifts)
+  for i in 0..8 {
+    line[i] |= implied_high_bits(packed[0], packed[i], tag) & number_holes[i]
   }
 
   line
@@ -149,70 +141,64 @@ inline fn unpack_text(packed: Limbs) -> Limbs {
 
 type PairIndex = Int where 0 <= it < 32
 
-// Bit i of the result is set if pair i is zero.
+// The line's first three pairs, which the packing for zero pairs gives up.
+type FrontPair = Int where 0 <= it < 3
+
+const front_pairs: u64 = (1 << 48) - 1
+const first_pair_of: Shifts = [0, 4, 8, 12, 16, 20, 24, 28]
+
+// Bit p of the result is set if pair p is zero.
 inline fn zero_pair_mask(line: Limbs) -> u32 {
-  var mask: u32 = 0
-  for half in 0..2 {
-    // This puts the flag for pair k of the half's limb i at bit 16 * k + 4 * i.
-    var flags: u64 = 0
-    for i in 0..4 { flags |= zero_pair_flags(line[4 * half + i]) >> (15 - 4 * i) }
+  low_bits: u64 = 0x7fff_7fff_7fff_7fff
+  var masks = [u64(0); 8]
+  for i in 0..8 {
+    // The sum carries into a pair's top bit if any lower bit is set.
+    var flags = ~(((line[i] & low_bits) +% low_bits) | line[i] | low_bits) >> 15
     flags |= flags >> 30
     flags |= flags >> 15
-    mask |= u32(flags & 0xffff) << (16 * half)
+    masks[i] = (flags & 0xf) <<% Int(first_pair_of[i])
   }
 
-  mask
+  u32.wrap(union(masks))
 }
 
-// Sets the top bit of each pair that's zero. Adding carries into it from any lower bit that's set.
-inline fn zero_pair_flags(limb: u64) -> u64 {
-  low_bits: u64 = 0x7fff_7fff_7fff_7fff
-  ~(((limb & low_bits) + low_bits) | limb | low_bits)
+// Returns limb i of a line that's all zeros, apart from a value at one pair.
+inline fn pair_in_limb(i: Int, place: PairIndex, value: u16) -> u64 {
+  if i == place >> 2 { u64(value) << (16 * (place & 3)) } else { 0 }
 }
 
-// Exchanges one of the first limb's pairs with any pair of the line.
-inline fn swap_pairs(edit line: Limbs, front: PairIndex, other: PairIndex) {
-  require front < 4
-
-  shift = 16 * (other & 3)
-  difference = ((line[0] >> (16 * front)) ^ (line[other >> 2] >> shift)) & 0xffff
-  line[other >> 2] ^= difference << shift
-  line[0] ^= difference << (16 * front)
-}
-
-// Swaps the first three zero pairs to the front. They go in ascending order, so that no swap moves
-// a zero that a later one needs.
+// Moves each front pair into the next zero pair behind them. One that's zero already needs no room,
+// so its place is its own index.
 inline fn pack_zero_pairs(line: Limbs) -> Limbs? {
   zeros = zero_pair_mask(line)
-  after_first = zeros & (zeros -% 1)
-  after_second = after_first & (after_first -% 1)
-  if after_second == 0 { return none }
+  if zeros.count_ones() < 3 { return none }
 
-  first = zeros.trailing_zeros()
-  second = after_first.trailing_zeros()
-  third = after_second.trailing_zeros()
+  var packed = line, tag = zero_pairs_tag, spare = zeros & ~0b111
+  for front in 0..3 {
+    choices = spare | (zeros & (u32(1) << front))
+    place = choices.trailing_zeros()
+    spare &= choices - 1
+    tag |= u64(place) << (1 + 5 * front)
+    for i in 0..8 {
+      packed[i] |= pair_in_limb(i, place, u16.wrap(line[0] >> (16 * front)))
+    }
+  }
 
-  var packed = line
-  swap_pairs(edit packed, 0, first)
-  swap_pairs(edit packed, 1, second)
-  swap_pairs(edit packed, 2, third)
-  places = u64(first) | (u64(second) << 5) | (u64(third) << 10)
-  packed[0] |= ((places << 1) | zero_pairs_tag) << tag_shift
-  packed
+  with_first(packed, (packed[0] & ~front_pairs) | (tag << tag_shift))
 }
 
-inline fn zero_pair_places(packed: Limbs) -> (PairIndex, PairIndex, PairIndex) {
-  places = packed[0] >> (tag_shift + 1)
-  (Int(places & 31), Int((places >> 5) & 31), Int((places >> 10) & 31))
+inline fn place_of(packed: Limbs, front: FrontPair) -> PairIndex {
+  Int((packed[0] >> (tag_shift + 1 + 5 * front)) & 31)
 }
 
 inline fn unpack_zero_pairs(packed: Limbs) -> Limbs {
-  (first, second, third) = zero_pair_places(packed)
+  source = with_first(packed, packed[0] & ~front_pairs)
+  var line = copy source, moved: u64 = 0
+  for front in 0..3 {
+    place = place_of(packed, front)
+    moved |= ((source[place >> 2] >> (16 * (place & 3))) & 0xffff) << (16 * front)
+    for i in 0..8 { line[i] &= ~pair_in_limb(i, place, 0xffff) }
+  }
 
-  var line = packed
-  line[0] &= 0xffff << 48
-  swap_pairs(edit line, 2, third)
-  swap_pairs(edit line, 1, second)
-  swap_pairs(edit line, 0, first)
-  line
+  with_first(line, line[0] | moved)
 }

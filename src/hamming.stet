@@ -8,7 +8,9 @@
 // check bits, each of which covers the positions that have its bit set, and position 0 covers the
 // whole word. A nibble of the line holds the same position of all four words.
 
-import ./limbs { Limbs, Shifts, flipped, union, with_first }
+part proofs/hamming
+
+import ./limbs { BitIndex, Limbs, Shifts, flipped, union, with_first }
 
 // The parities of all eight checks, a nibble for each, with a bit in each nibble for each word.
 // From the low nibble up, they're the checks at positions 0, 1, 2, 16, 4, 32, 64 and 8. That order
@@ -124,6 +126,9 @@ pub data Repair { line: Limbs, flips: Int }
 // Undoes one flip in each word that has one. Returns none if a word has two, since its checks
 // can't say where they are.
 pub inline fn repair(line: Limbs, failed: Parities) -> Repair? {
+  claim (result is none) == (invalid_words(failed) != failed & 0xf)
+  claim if result is some(done) { done.line == flipped_back(line, failed, failed & 0xf) }
+
   // An even number of flips leaves the parity of the whole word as it was.
   var words = invalid_words(failed)
   if words != failed & 0xf { return none }
@@ -131,18 +136,30 @@ pub inline fn repair(line: Limbs, failed: Parities) -> Repair? {
   var repaired = line
   while words != 0 {
     decreases words
+    invariant words < 16
+    invariant flipped_back(repaired, failed, words) == flipped_back(line, failed, failed & 0xf)
 
-    word = words.trailing_zeros()
-    repaired = flipped(repaired, 4 * position_of(failed >> word) + word)
+    repaired = flipped(repaired, flipped_bit(failed, words))
     words &= words - 1
   }
 
   Repair { line: repaired, flips: (failed & 0xf).count_ones() }
 }
 
-// The checks that one flip breaks add up to its position. This reads the low bit of each nibble.
-inline fn position_of(checks: Parities) -> Int {
+// Finds the flip in the first of a set of words. The checks that it breaks add up to its position.
+inline fn flipped_bit(failed: Parities, words: u32) -> BitIndex {
+  require 0 < words < 16
+
+  word = words.trailing_zeros()
+  checks = failed >> word
   low = ((checks >> 4) & 1) | ((checks >> 7) & 2) | ((checks >> 14) & 4) | ((checks >> 25) & 8)
   high = ((checks >> 8) & 16) | ((checks >> 15) & 32) | ((checks >> 18) & 64)
-  Int(low | high)
+  4 * Int(low | high) + word
+}
+
+spec fn flipped_back(line: Limbs, failed: Parities, words: u32) -> Limbs {
+  decreases words
+
+  if words == 0 or words >= 16 { return line }
+  flipped_back(flipped(line, flipped_bit(failed, words)), failed, words & (words - 1))
 }

@@ -1,0 +1,90 @@
+part of hamming
+
+pub proof fn sealed_line_is_valid(packed: Limbs, salt: Parities) {
+  claim syndrome(seal(packed, salt), salt) == 0 by bits
+}
+
+pub proof fn unseal_undoes_seal(packed: Limbs, salt: Parities) {
+  require u32.wrap(packed[0]) == 0
+
+  claim unseal(seal(packed, salt)) == packed by bits
+}
+
+// The checks that cover one bit.
+spec fn checks_on(bit: BitIndex) -> Parities { parities(flipped([0; 8], bit)) }
+
+spec fn word_of(bit: BitIndex) -> u32 { u32(1) << (bit & 3) }
+
+proof fn flip_toggles_its_checks(line: Limbs, salt: Parities, bit: BitIndex) {
+  claim syndrome(flipped(line, bit), salt) == syndrome(line, salt) ^ checks_on(bit) by bits
+}
+
+proof fn flips_cancel(line: Limbs, first: BitIndex, second: BitIndex) {
+  claim flipped(flipped(line, first), first) == line
+  claim flipped(flipped(line, first), second) == flipped(flipped(line, second), first)
+}
+
+proof fn checks_name_one_bit(bit: BitIndex) {
+  spec failed = checks_on(bit)
+  claim invalid_words(failed) == word_of(bit) by bits
+  claim failed & 0xf == word_of(bit) by bits
+  claim flipped_bit(failed, word_of(bit)) == bit by bits
+  claim failed != 0 and looks_protected(failed) by bits
+}
+
+pub proof fn one_flip_is_undone(line: Limbs, salt: Parities, bit: BitIndex) {
+  require syndrome(line, salt) == 0
+
+  spec hit = flipped(line, bit)
+  spec failed = syndrome(hit, salt)
+  claim failed != 0 and looks_protected(failed)
+  claim repair(hit, failed) is some(done) and done.line == line
+
+  flip_toggles_its_checks(line, salt, bit)
+  prove failed == checks_on(bit)
+  checks_name_one_bit(bit)
+  flips_cancel(line, bit, bit)
+  prove 0 < word_of(bit) < 16 and word_of(bit) & (word_of(bit) - 1) == 0
+  prove flipped_back(hit, failed, word_of(bit)) == line by {
+    unfold flipped_back(hit, failed, word_of(bit)) 2
+  }
+}
+
+proof fn checks_name_two_bits(first: BitIndex, second: BitIndex) {
+  require first != second, first & 3 <= second & 3
+
+  spec failed = checks_on(first) ^ checks_on(second)
+  spec words = word_of(first) | word_of(second)
+  claim failed != 0 and looks_protected(failed) by bits
+  claim invalid_words(failed) == words by bits
+  claim (failed & 0xf == words) == (first & 3 != second & 3) by bits
+  claim if first & 3 != second & 3 { flipped_bit(failed, words) == first } by bits
+  claim if first & 3 != second & 3 { flipped_bit(failed, word_of(second)) == second } by bits
+  claim if first & 3 != second & 3 { words & (words - 1) == word_of(second) } by bits
+}
+
+pub proof fn two_flips_are_undone_or_refused(
+  line: Limbs,
+  salt: Parities,
+  first: BitIndex,
+  second: BitIndex,
+) {
+  require syndrome(line, salt) == 0, first != second, first & 3 <= second & 3
+
+  spec hit = flipped(flipped(line, second), first)
+  spec failed = syndrome(hit, salt)
+  claim failed != 0 and looks_protected(failed)
+  claim (repair(hit, failed) is none) == (first & 3 == second & 3)
+  claim if repair(hit, failed) is some(done) { done.line == line }
+
+  flip_toggles_its_checks(line, salt, second)
+  flip_toggles_its_checks(flipped(line, second), salt, first)
+  prove failed == checks_on(first) ^ checks_on(second)
+  checks_name_two_bits(first, second)
+  flips_cancel(flipped(line, second), first, first)
+  flips_cancel(line, second, second)
+  prove 0 < word_of(second) < 16 and word_of(second) & (word_of(second) - 1) == 0
+  prove if first & 3 != second & 3 { flipped_back(hit, failed, failed & 0xf) == line } by {
+    unfold flipped_back(hit, failed, failed & 0xf) 3
+  }
+}

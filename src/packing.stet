@@ -4,6 +4,8 @@
 // The 35 bits that were there are moved into other bits of the line, whose values the tag implies.
 // Everything else stays where it is, so there's no stream of bits to shift.
 
+part proofs/packing
+
 import ./limbs { Limbs, Shifts, union, with_first }
 
 // The ways to squeeze a line, in the order that they're tried.
@@ -84,7 +86,8 @@ pub inline fn packing_of(packed: Limbs) -> Packing? {
     packing.small_integers_tag => :small_integers
     packing.moderate_floats_tag => :moderate_floats
     else => {
-      if place_of(packed, 0) != place_of(packed, 1) { :zero_pairs } else { none }
+      places = places_in(packed[0])
+      if places.first != places.second { :zero_pairs } else { none }
     }
   }
 }
@@ -141,8 +144,8 @@ inline fn unpack_numbers(packed: Limbs, tag: u64) -> Limbs {
 
 type PairIndex = Int where 0 <= it < 32
 
-// The line's first three pairs, which the packing for zero pairs gives up.
-type FrontPair = Int where 0 <= it < 3
+// The packing for zero pairs gives up the line's first three pairs. This says where each is kept.
+data Places { first: PairIndex, second: PairIndex, third: PairIndex }
 
 const front_pairs: u64 = (1 << 48) - 1
 const first_pair_of: Shifts = [0, 4, 8, 12, 16, 20, 24, 28]
@@ -162,43 +165,79 @@ inline fn zero_pair_mask(line: Limbs) -> u32 {
   u32.wrap(union(masks))
 }
 
-// Returns limb i of a line that's all zeros, apart from a value at one pair.
-inline fn pair_in_limb(i: Int, place: PairIndex, value: u16) -> u64 {
-  if i == place >> 2 { u64(value) << (16 * (place & 3)) } else { 0 }
+inline fn pair_at(line: Limbs, place: PairIndex) -> u16 {
+  u16.wrap(line[place >> 2] >> (16 * (place & 3)))
 }
 
-// Moves each front pair into the next zero pair behind them. One that's zero already needs no room,
-// so its place is its own index.
-inline fn pack_zero_pairs(line: Limbs) -> Limbs? {
-  zeros = zero_pair_mask(line)
-  if zeros.count_ones() < 3 { return none }
-
-  var packed = line, tag = zero_pairs_tag, spare = zeros & ~0b111
-  for front in 0..3 {
-    choices = spare | (zeros & (u32(1) << front))
-    place = choices.trailing_zeros()
-    spare &= choices - 1
-    tag |= u64(place) << (1 + 5 * front)
-    for i in 0..8 {
-      packed[i] |= pair_in_limb(i, place, u16.wrap(line[0] >> (16 * front)))
-    }
+inline fn xor_pair(line: Limbs, place: PairIndex, value: u16) -> Limbs {
+  var changed = line
+  for i in 0..8 {
+    changed[i] ^= if i == place >> 2 { u64(value) << (16 * (place & 3)) } else { 0 }
   }
 
-  with_first(packed, (packed[0] & ~front_pairs) | (tag << tag_shift))
+  changed
 }
 
-inline fn place_of(packed: Limbs, front: FrontPair) -> PairIndex {
-  Int((packed[0] >> (tag_shift + 1 + 5 * front)) & 31)
+// Replaces the three front pairs with the low 48 bits of `front`.
+inline fn with_front(line: Limbs, front: u64) -> Limbs {
+  with_first(line, (line[0] & ~front_pairs) | (front & front_pairs))
+}
+
+// Gives each front pair the next zero pair behind them. One that's zero already needs no room, so
+// its place is its own index.
+inline fn choose_places(zeros: u32) -> Places {
+  require zeros.count_ones() >= 3
+
+  claim never panics
+
+  for_first = zeros & ~0b110
+  for_second = without_lowest(for_first) | (zeros & 0b010)
+  for_third = without_lowest(for_second) | (zeros & 0b100)
+  prove for_first != 0 and for_second != 0 and for_third != 0 by bits
+  Places {
+    first: for_first.trailing_zeros(),
+    second: for_second.trailing_zeros(),
+    third: for_third.trailing_zeros(),
+  }
+}
+
+inline fn without_lowest(bits: u32) -> u32 { bits & (bits -% 1) }
+
+inline fn zero_pairs_header(places: Places) -> u64 {
+  fields = (u64(places.first) << 1) | (u64(places.second) << 6) | (u64(places.third) << 11)
+  (zero_pairs_tag | fields) << tag_shift
+}
+
+inline fn places_in(first_limb: u64) -> Places {
+  fields = first_limb >> tag_shift
+  Places {
+    first: Int((fields >> 1) & 31),
+    second: Int((fields >> 6) & 31),
+    third: Int((fields >> 11) & 31),
+  }
+}
+
+inline fn pack_zero_pairs(line: Limbs) -> Limbs? {
+  zeros = zero_pair_mask(line)
+  if zeros.count_ones() < 3 { none } else { move_front_pairs(line, choose_places(zeros)) }
+}
+
+inline fn move_front_pairs(line: Limbs, places: Places) -> Limbs {
+  var packed = xor_pair(line, places.first, pair_at(line, 0))
+  packed = xor_pair(packed, places.second, pair_at(line, 1))
+  packed = xor_pair(packed, places.third, pair_at(line, 2))
+  with_front(packed, zero_pairs_header(places))
 }
 
 inline fn unpack_zero_pairs(packed: Limbs) -> Limbs {
-  source = with_first(packed, packed[0] & ~front_pairs)
-  var line = copy source, moved: u64 = 0
-  for front in 0..3 {
-    place = place_of(packed, front)
-    moved |= ((source[place >> 2] >> (16 * (place & 3))) & 0xffff) << (16 * front)
-    for i in 0..8 { line[i] &= ~pair_in_limb(i, place, 0xffff) }
-  }
+  places = places_in(packed[0])
+  rest = with_front(packed, 0)
+  first = pair_at(rest, places.first)
+  second = pair_at(rest, places.second)
+  third = pair_at(rest, places.third)
 
-  with_first(line, line[0] | moved)
+  var line = xor_pair(rest, places.first, first)
+  line = xor_pair(line, places.second, second)
+  line = xor_pair(line, places.third, third)
+  with_front(line, u64(first) | (u64(second) << 16) | (u64(third) << 32))
 }

@@ -6,6 +6,8 @@
 
 pub module
 
+part src/proofs/freebits
+
 import ./src/coverage { Finding }
 import ./src/hamming
 import ./src/limbs { Limbs }
@@ -64,6 +66,16 @@ pub simd fn Memory.write(edit self, address: Size, bytes: [u8]) -> ignorable Pla
     fails SideTableFull {
   require address < @line_count(), bytes.size == line_size
 
+  spec wanted = limbs.from_bytes(bytes)
+  claim fails
+    == (placement_for(wanted, address) is :diverted and not (old self).has_room_for(address))
+  claim if fails { identical(self, old self) }
+  claim if succeeds {
+    result == placement_for(wanted, address) and @slot(address) == slot_for(wanted, address)
+  }
+
+  claim @changes_only(address, old self)
+
   line = limbs.from_bytes(bytes)
   salt = hamming.salt_for(address)
   if packing.pack(line) is some(packed) {
@@ -104,6 +116,12 @@ fn marker(address: Size) -> Limbs { hamming.seal(packing.no_line, hamming.salt_f
 pub simd fn Memory.read(edit self, address: Size) -> [u8; line_size] fails Damaged {
   require address < @line_count()
 
+  spec contents = contents_of((old self).slot(address), address)
+  claim if contents is some(line) { succeeds and result == limbs.to_bytes(line) } else { fails }
+  claim @slot(address) == after_read((old self).slot(address), address)
+  claim @changes_only(address, old self)
+
+  proof marker_is_sound(address)
   failed = hamming.syndrome(@lines[address], hamming.salt_for(address))
   if failed != 0 {
     if not hamming.looks_protected(failed) { return limbs.to_bytes(@lines[address]) }
@@ -162,6 +180,9 @@ inline fn Memory.inspect(self, address: Size) -> Finding {
 pub simd fn Memory.flip(edit self, address: Size, bit: BitIndex) {
   require address < @line_count()
 
+  claim @slot(address) == with_flip((old self).slot(address), bit)
+  claim @changes_only(address, old self)
+
   @lines[address] = limbs.flipped(@lines[address], bit)
 }
 
@@ -170,4 +191,63 @@ pub fn Memory.stored_bytes(self, address: Size) -> [u8; line_size] {
   require address < @line_count()
 
   limbs.to_bytes(@lines[address])
+}
+
+// The claims above are written in terms of these definitions, which are never compiled.
+
+// All that a memory keeps for one address.
+internal data Slot { stored: Limbs, diverted: Limbs? }
+
+internal spec fn Memory.slot(self, address: Size) -> Slot {
+  require address < @lines.size
+
+  Slot { stored: @lines[address], diverted: @side_table.get(address) }
+}
+
+internal spec fn Memory.changes_only(self, address: Size, before: Memory) -> Bool {
+  @lines.size == before.lines.size
+    and @side_capacity == before.side_capacity
+    and every other in 0..@lines.size { other == address or @slot(other) == before.slot(other) }
+}
+
+spec fn Memory.has_room_for(self, address: Size) -> Bool {
+  @side_table.size < @side_capacity or @side_table.has(address)
+}
+
+internal spec fn placement_for(line: Limbs, address: Size) -> Placement {
+  if packing.pack(line) is not none { return :protected }
+  if hamming.looks_protected(hamming.syndrome(line, hamming.salt_for(address))) {
+    :diverted
+  } else {
+    :raw
+  }
+}
+
+internal spec fn slot_for(line: Limbs, address: Size) -> Slot {
+  if packing.pack(line) is some(packed) {
+    Slot { stored: hamming.seal(packed, hamming.salt_for(address)), diverted: none }
+  } else if placement_for(line, address) is :diverted {
+    Slot { stored: marker(address), diverted: line }
+  } else {
+    Slot { stored: line, diverted: none }
+  }
+}
+
+internal spec fn with_flip(slot: Slot, bit: BitIndex) -> Slot {
+  Slot { ..slot, stored: limbs.flipped(slot.stored, bit) }
+}
+
+internal spec fn after_read(slot: Slot, address: Size) -> Slot {
+  failed = hamming.syndrome(slot.stored, hamming.salt_for(address))
+  if failed == 0 or not hamming.looks_protected(failed) { return slot }
+  if hamming.repair(slot.stored, failed) is some(done) { return Slot { ..slot, stored: done.line } }
+  if slot.diverted is none { slot } else { Slot { ..slot, stored: marker(address) } }
+}
+
+// The line that a read finds, or none if it's damaged.
+internal spec fn contents_of(slot: Slot, address: Size) -> Limbs? {
+  failed = hamming.syndrome(slot.stored, hamming.salt_for(address))
+  if failed != 0 and not hamming.looks_protected(failed) { return slot.stored }
+  if failed != 0 and hamming.repair(slot.stored, failed) is none { return slot.diverted }
+  packing.unpack(hamming.unseal(after_read(slot, address).stored)) else slot.diverted
 }

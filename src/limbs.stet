@@ -53,3 +53,9 @@ pub inline fn flipped(limbs: Limbs, bit: BitIndex) -> Limbs {
 
   changed
 }
+
+pub proof fn bytes_round_trip(bytes: [u8]) {
+  require bytes.size == 64
+
+  claim to_bytes(from_bytes(bytes)) == bytes
+}

@@ -19,7 +19,7 @@ proof fn flip_toggles_its_checks(line: Limbs, salt: Parities, bit: BitIndex) {
   claim syndrome(flipped(line, bit), salt) == syndrome(line, salt) ^ checks_on(bit) by bits
 }
 
-proof fn flips_cancel(line: Limbs, first: BitIndex, second: BitIndex) {
+pub proof fn flips_cancel(line: Limbs, first: BitIndex, second: BitIndex) {
   claim flipped(flipped(line, first), first) == line
   claim flipped(flipped(line, first), second) == flipped(flipped(line, second), first)
 }

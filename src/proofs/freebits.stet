@@ -1,0 +1,58 @@
+part of freebits
+
+proof fn marker_is_sound(address: Size) {
+  claim hamming.syndrome(marker(address), hamming.salt_for(address)) == 0
+  claim packing.unpack(hamming.unseal(marker(address))) is none
+
+  hamming.sealed_line_is_valid(packing.no_line, hamming.salt_for(address))
+  hamming.unseal_undoes_seal(packing.no_line, hamming.salt_for(address))
+  packing.marker_is_no_line()
+}
+
+internal proof fn written_line_is_found(line: Limbs, address: Size) {
+  spec slot = slot_for(line, address)
+  claim contents_of(slot, address) == line and after_read(slot, address) == slot
+  claim if placement_for(line, address) is not :raw {
+    hamming.syndrome(slot.stored, hamming.salt_for(address)) == 0
+  }
+
+  marker_is_sound(address)
+  packing.unpack_undoes_pack(line)
+  prove hamming.looks_protected(0)
+  if packing.pack(line) is some(packed) {
+    hamming.sealed_line_is_valid(packed, hamming.salt_for(address))
+    hamming.unseal_undoes_seal(packed, hamming.salt_for(address))
+  }
+}
+
+internal proof fn line_survives_one_flip(line: Limbs, address: Size, bit: BitIndex) {
+  require placement_for(line, address) is not :raw
+
+  spec slot = slot_for(line, address)
+  claim contents_of(with_flip(slot, bit), address) == line
+  claim after_read(with_flip(slot, bit), address) == slot
+
+  written_line_is_found(line, address)
+  hamming.one_flip_is_undone(slot.stored, hamming.salt_for(address), bit)
+}
+
+internal proof fn two_flips_never_mislead(
+  line: Limbs,
+  address: Size,
+  first: BitIndex,
+  second: BitIndex,
+) {
+  require placement_for(line, address) is :protected, first != second
+
+  spec slot = slot_for(line, address)
+  spec found = contents_of(with_flip(with_flip(slot, first), second), address)
+  claim if first % 4 == second % 4 { found is none } else { found == line }
+
+  written_line_is_found(line, address)
+  if second & 3 <= first & 3 {
+    hamming.two_flips_are_undone_or_refused(slot.stored, hamming.salt_for(address), second, first)
+  } else {
+    hamming.two_flips_are_undone_or_refused(slot.stored, hamming.salt_for(address), first, second)
+    hamming.flips_cancel(slot.stored, first, second)
+  }
+}

@@ -8,6 +8,8 @@ pub module
 
 part src/proofs/freebits
 
+must only panic explicitly
+
 import ./src/coverage { Finding }
 import ./src/hamming
 import ./src/limbs { Limbs }
@@ -120,6 +122,7 @@ pub simd fn Memory.read(edit self, address: Size) -> [u8; line_size] fails Damag
   claim if contents is some(line) { succeeds and result == limbs.to_bytes(line) } else { fails }
   claim @slot(address) == after_read((old self).slot(address), address)
   claim @changes_only(address, old self)
+  claim never allocates
 
   proof marker_is_sound(address)
   failed = hamming.syndrome(@lines[address], hamming.salt_for(address))
@@ -137,7 +140,8 @@ inline fn Memory.repair(edit self, address: Size, failed: hamming.Parities) fail
 
   if hamming.repair(@lines[address], failed) is some(repaired) {
     @lines[address] = repaired.line
-    @repaired_bits += repaired.flips
+    @repaired_bits = @repaired_bits.checked_add(repaired.flips)
+      else panic("repairing 2^63 bits would take centuries")
   } else if @side_table.has(address) {
     @lines[address] = marker(address)
   } else {
@@ -148,8 +152,17 @@ inline fn Memory.repair(edit self, address: Size, failed: hamming.Parities) fail
 // Repairs every line that can be repaired, and returns the addresses of those that can't. Call it
 // now and then, so that a line that's seldom read doesn't collect a second flip.
 pub fn Memory.scrub(edit self) -> List<Size> {
+  claim @line_count() == (old self).line_count()
+  claim every address in 0..@line_count() {
+    @slot(address) == after_read((old self).slot(address), address)
+  }
+
   var damaged = List<Size>()
   for address in 0..@line_count() {
+    invariant @line_count() == (old self).line_count()
+    invariant every done in 0..address { @slot(done) == after_read((old self).slot(done), done) }
+    invariant every later in address..@line_count() { @slot(later) == (old self).slot(later) }
+
     _ = @read(address) catch _ { damaged.push(address) }
   }
 

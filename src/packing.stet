@@ -142,7 +142,7 @@ inline fn unpack_numbers(packed: Limbs, tag: u64) -> Limbs {
   line
 }
 
-type PairIndex = Int where 0 <= it < 32
+pub type PairIndex = Int where 0 <= it < 32
 
 // The packing for zero pairs gives up the line's first three pairs. This says where each is kept.
 data Places { first: PairIndex, second: PairIndex, third: PairIndex }

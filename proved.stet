@@ -1,0 +1,109 @@
+// The package's promises, as functions that make the real calls. This file is only here for its
+// proofs, and has no "pub module" line, so the package's users can't import it.
+
+import ./freebits { BitIndex, Memory, line_size }
+import ./src/limbs
+
+// Whatever else may happen to a memory between a write and a read.
+pub type Step = write(Size, [u8; line_size]) | read(Size) | flip(Size, BitIndex) | scrub
+
+// Takes each step, apart from those that would overwrite or flip the watched line.
+fn carry_on(edit memory: Memory, watched: Size, steps: [Step]) {
+  require watched < memory.line_count()
+
+  proved require freebits.after_read(memory.slot(watched), watched) == memory.slot(watched)
+  claim memory.line_count() == (old memory).line_count()
+  claim memory.slot(watched) == (old memory).slot(watched)
+
+  for step in steps {
+    invariant memory.line_count() == (old memory).line_count()
+    invariant memory.slot(watched) == (old memory).slot(watched)
+
+    match step {
+      :write(other, bytes) if other < memory.line_count() and other != watched => {
+        _ = memory.write(other, bytes) catch _ { continue }
+      }
+      :flip(other, bit) if other < memory.line_count() and other != watched =>
+        memory.flip(other, bit)
+      :read(address) if address < memory.line_count() => _ = memory.read(address) catch _ {
+        continue
+      }
+      :scrub => _ = memory.scrub()
+      else => {}
+    }
+  }
+}
+
+// A line that was written reads back exactly, whatever it resembles.
+pub fn line_reads_back(
+  edit memory: Memory,
+  address: Size,
+  bytes: [u8; line_size],
+  steps: [Step],
+) -> Bool {
+  require address < memory.line_count()
+
+  claim result
+
+  proof limbs.bytes_round_trip(bytes)
+  proof freebits.written_line_is_found(limbs.from_bytes(bytes), address)
+  _ = memory.write(address, bytes) catch _ { return true }
+  carry_on(edit memory, address, steps)
+  found = memory.read(address) catch _ { return false }
+  found == bytes
+}
+
+// A line that isn't raw survives any number of flips, if it's read after each.
+pub fn each_flip_is_repaired(
+  edit memory: Memory,
+  address: Size,
+  bytes: [u8; line_size],
+  bits: [BitIndex],
+  steps: [Step],
+) -> Bool {
+  require address < memory.line_count()
+
+  claim result
+
+  spec line = limbs.from_bytes(bytes)
+  proof limbs.bytes_round_trip(bytes)
+  proof freebits.written_line_is_found(line, address)
+  placement = memory.write(address, bytes) catch _ { return true }
+  if placement is :raw { return true }
+
+  for bit in bits {
+    invariant address < memory.line_count()
+    invariant memory.slot(address) == freebits.slot_for(line, address)
+
+    carry_on(edit memory, address, steps)
+    memory.flip(address, bit)
+    proof freebits.line_survives_one_flip(line, address, bit)
+    found = memory.read(address) catch _ { return false }
+    if found != bytes { return false }
+  }
+
+  true
+}
+
+// Two flips in a protected line are repaired if they're in different words, and otherwise reported.
+pub fn two_flips_give_no_wrong_data(
+  edit memory: Memory,
+  address: Size,
+  bytes: [u8; line_size],
+  first: BitIndex,
+  second: BitIndex,
+) -> Bool {
+  require address < memory.line_count(), first != second
+
+  claim result
+
+  proof limbs.bytes_round_trip(bytes)
+  placement = memory.write(address, bytes) catch _ { return true }
+  if placement is not :protected { return true }
+
+  memory.flip(address, first)
+  memory.flip(address, second)
+  proof freebits.two_flips_never_mislead(limbs.from_bytes(bytes), address, first, second)
+  found = memory.read(address) catch _ { return first % 4 == second % 4 }
+  found == bytes and first % 4 != second % 4
+}

@@ -159,7 +159,6 @@ pub fn Memory.scrub(edit self) -> List<Size> {
 
   var damaged = List<Size>()
   for address in 0..@line_count() {
-    invariant @line_count() == (old self).line_count()
     invariant every done in 0..address { @slot(done) == after_read((old self).slot(done), done) }
     invariant every later in address..@line_count() { @slot(later) == (old self).slot(later) }
 

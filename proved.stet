@@ -16,7 +16,6 @@ fn carry_on(edit memory: Memory, watched: Size, steps: [Step]) {
   claim memory.slot(watched) == (old memory).slot(watched)
 
   for step in steps {
-    invariant memory.line_count() == (old memory).line_count()
     invariant memory.slot(watched) == (old memory).slot(watched)
 
     match step {
@@ -72,7 +71,6 @@ pub fn each_flip_is_repaired(
   if placement is :raw { return true }
 
   for bit in bits {
-    invariant address < memory.line_count()
     invariant memory.slot(address) == freebits.slot_for(line, address)
 
     carry_on(edit memory, address, steps)

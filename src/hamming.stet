@@ -136,7 +136,6 @@ pub inline fn repair(line: Limbs, failed: Parities) -> Repair? {
   var repaired = line
   while words != 0 {
     decreases words
-    invariant words < 16
     invariant flipped_back(repaired, failed, words) == flipped_back(line, failed, failed & 0xf)
 
     repaired = flipped(repaired, flipped_bit(failed, words))

@@ -4,6 +4,7 @@ proof fn marker_is_sound(address: Size) {
   claim hamming.syndrome(marker(address), hamming.salt_for(address)) == 0
   claim packing.unpack(hamming.unseal(marker(address))) is none
 
+  // The marker is sealed like any packed line, so a read gets as far as unpacking it.
   hamming.sealed_line_is_valid(packing.no_line, hamming.salt_for(address))
   hamming.unseal_undoes_seal(packing.no_line, hamming.salt_for(address))
   packing.marker_is_no_line()

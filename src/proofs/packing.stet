@@ -89,6 +89,8 @@ proof fn xor_changes_one_pair(line: Limbs, place: PairIndex, value: u16, other: 
   claim if other != place { pair_at(changed, other) == pair_at(line, other) }
 
   spec change = if other >> 2 == place >> 2 { u64(value) << (16 * (place & 3)) } else { 0 }
+
+  // Only the limb that holds the other pair matters.
   prove changed[other >> 2] == line[other >> 2] ^ change by {
     xor_changes_one_limb(line, place, value, other >> 2)
   }
@@ -228,11 +230,6 @@ proof fn restored_pair(line: Limbs, places: Places, place: PairIndex) {
   xor_sets_or_clears(pair_at(rest, place), first)
   xor_sets_or_clears(pair_at(rest, place), second)
   xor_sets_or_clears(pair_at(rest, place), third)
-  prove if place < 3 {
-    pair_at(restored(line, places), place) == pair_at(line, place)
-  } by {
-    cases place
-  }
 }
 
 proof fn zero_pairs_round_trip(line: Limbs, places: Places) {
@@ -276,6 +273,7 @@ pub proof fn slack_is_found(line: Limbs, first: PairIndex, second: PairIndex, th
 
   prove if (every i in 0..8 { line[i] & 0x8080_8080_8080_8080 == 0 }) { is_text(line) } by bits
 
+  // Each of the three zero pairs has its own bit in the mask.
   mask_marks_zero_pairs(line, first)
   mask_marks_zero_pairs(line, second)
   mask_marks_zero_pairs(line, third)

@@ -12,3 +12,9 @@
 5. Writing or reading one line never changes another.
 6. A line takes 64 bytes, and nothing else records whether it's protected.
 7. The coverage report counts each line once, as it's really stored.
+
+## Other rules that a user would notice
+- Whether a raw line is misleading depends on its address too, so the same bytes may be diverted at one address and raw at another.
+- A diverted line isn't counted as protected, though it survives one or two flips in its marker.
+- A line with flips that can be repaired is still counted as protected. One that's damaged stays so until it's written again.
+- The report's text rounds its percentage down, and a memory with no lines is 100% protected.

@@ -1,2 +1,74 @@
 # freebits
-A memory that squeezes each 64-byte line to make room for error correction. SPEC.md describes it.
+Error correction for memory that has no spare bits for it. Most 64-byte lines have a few bytes of slack, so this package squeezes each by four bytes and fills the space with Hamming check bits. A line still takes 64 bytes, and no flag says which ones are protected.
+
+Add it to a Stet program with `stet add PATH/TO/freebits local/freebits`, and then:
+
+    import local/freebits { Memory }
+
+    fn main() {
+      var memory = Memory(1024)                   // 1,024 lines of zeros
+      memory.write(7, "Payroll is due on Friday.".pad_end(64))
+      memory.flip(7, bit: 300)                    // a fault in the hardware
+      Console.print(memory.read(7).utf8_lossy())  // Payroll is due on Friday.
+      Console.print("{memory.coverage()}")
+    }
+
+demo/main.stet goes further, with the side table and a line that can't be repaired. Build it with `stet build demo/main.stet -o tmp/demo`, and run `tmp/demo`.
+
+| Call | What it does |
+|-|-|
+| `Memory(line_count, side_capacity)` | Makes a memory of zeros. If you leave the capacity out, it's 16 lines, plus one for every 4,096. |
+| `write(address, bytes)` | Stores 64 bytes, and says whether they're `protected`, `raw` or `diverted`. It fails with `SideTableFull` if they need a place there and none is left. |
+| `read(address)` | Returns the 64 bytes, and repairs the stored line. It fails with `Damaged` if it finds flips that it can't repair. |
+| `scrub()` | Repairs every line, and returns the addresses of the damaged ones. |
+| `coverage()` | Looks at every line, and reports `protected()`, `protected_by(packing)`, `percent_protected()`, `raw`, `diverted` and `damaged`. |
+| `repaired_bits` | Counts the flips that have been repaired. |
+| `flip(address, bit)`, `stored_bytes(address)` | Let you inject a fault, and see what's really stored. |
+
+An address is the number of a line. One that's out of range, or a line that isn't 64 bytes, is the caller's mistake and panics.
+
+## How it works
+A write uses the first of these packings that fits. Values are little-endian.
+
+| Packing | Fits a line in which |
+|-|-|
+| `shared_high_bits` | the 8-byte values share a high byte, or just the five bits below their signs |
+| `text` | the bytes are ASCII |
+| `small_integers` | the 8-byte values are from -2^58 up to 2^58 |
+| `moderate_floats` | the 8-byte values are floats of either sign, with sizes from 2^-31 up to 2^33 |
+| `zero_pairs` | any three of the 32 aligned pairs of bytes are zero |
+
+A packed line is stored as four interleaved words of 128 bits, each a Hamming codeword with 8 check bits. Any other line is stored raw. A read takes a line to be protected if at least two of its words are valid. About 1 raw line in 11,000 passes that test by chance, so a write diverts it to the side table, and leaves a protected marker in its place.
+
+These packings protected 98% of the lines of a Python process's heap, over 99% of a text file, 55 to 61% of two x86-64 executables, and 0.1% of a gzip file.
+
+**What it can't do.** A flip in a raw line is almost never noticed, and on rare occasions it makes the line look protected, which garbles all of it. Three or more flips in a protected line can give wrong data too, so scrub now and then. The side table has no check bits. Someone who chooses the data and its addresses can fill that table on purpose.
+
+## Speed
+Nanoseconds for a line, going through 1 GiB in order on one core of an AMD EPYC with AVX-512. With only AVX2, they're up to a third higher.
+
+| Data | Write | Read | Flip, then read and repair |
+|-|-:|-:|-:|
+| Pointers, text or integers | 14 to 15 | 8 | 21 to 23 |
+| Floats | 18 | 11 | 31 |
+| Zero pairs | 27 | 13 | 31 |
+| Random | 14 | 6 | |
+
+That gigabyte of random data diverted 1,460 lines, of the 4,112 that there was room for. To measure your own machine, build with `stet build bench/main.stet -o tmp/bench`, and run `tmp/bench 1024`.
+
+## What's proved
+These hold for every line and address. proved.stet states the first three with the real calls.
+- A line that was written reads back exactly if none of its bits has flipped, even if it resembles a protected line, and whatever is written or flipped at other addresses.
+- Any one flip in a protected line is repaired, in the memory too. So it survives any number of flips if it's read after each.
+- Two flips in a protected line never give wrong data. They're repaired if they hit different words, as neighboring bits do, and otherwise the read fails.
+- A write fails exactly when its line has to be diverted, isn't replacing a diverted line, and finds the side table full. It then changes nothing.
+- A write or a read changes no other line, and the side table never outgrows its capacity.
+- A line is always protected if its 8-byte values share a high byte, if it's ASCII, or if it has three zero pairs.
+- A scrub repairs each line as a read would, and a read never allocates.
+
+## What's only tested
+- That a new memory reads as zeros, and that the other lines in the table of packings are protected.
+- The numbers in the coverage report, the list that a scrub returns, and `repaired_bits`.
+- That a line is diverted only if two or more of its words are valid, how rare that is, and that overwriting one makes room for another.
+
+The tests compare the packings and the check bits with plain versions, and the memory with a list of lines. A script fills 256 MiB, and flips a bit in every line that isn't raw.

@@ -14,6 +14,7 @@ import ./src/coverage { Finding }
 import ./src/hamming
 import ./src/limbs { Limbs }
 import ./src/packing
+import ./src/side_table { SideTable }
 
 pub const line_size = 64
 
@@ -43,12 +44,13 @@ Damaged is Shown {
 // An address is the number of a line, from 0 up to `line_count()`.
 pub type Memory {
   lines: List<Limbs>,
-  side_table: Map<Size, Limbs>,
+  side_table: SideTable,
   pub readonly side_capacity: Size,
   // How many flips the check bits have undone so far.
   pub readonly repaired_bits: Int = 0,
 }
-  claim @side_table.size <= @side_capacity
+  tested claim @side_table.lines.size <= @side_capacity
+  tested claim @side_table.covers(@lines.size)
 
 // Makes a memory of zeros. The side table's default capacity is well over twice what it needs if
 // every line is random.
@@ -56,7 +58,7 @@ pub simd fn Memory.new(line_count: Size, side_capacity: Size? = none) -> Memory 
   zeros = packing.pack([0; 8]) else panic("a line of zeros always packs")
   Memory {
     lines: List.filled_by(line_count, address => hamming.seal(zeros, hamming.salt_for(address))),
-    side_table: Map(),
+    side_table: SideTable(line_count),
     side_capacity: side_capacity else (16 + line_count / 4096),
   }
 }
@@ -69,14 +71,14 @@ pub simd fn Memory.write(edit self, address: Size, bytes: [u8]) -> ignorable Pla
   require address < @line_count(), bytes.size == line_size
 
   spec wanted = limbs.from_bytes(bytes)
-  claim fails
+  tested claim fails
     == (placement_for(wanted, address) is :diverted and not (old self).has_room_for(address))
-  claim if fails { identical(self, old self) }
-  claim if succeeds {
+  tested claim if fails { identical(self, old self) }
+  tested claim if succeeds {
     result == placement_for(wanted, address) and @slot(address) == slot_for(wanted, address)
   }
 
-  claim @changes_only(address, old self)
+  tested claim @changes_only(address, old self)
 
   line = limbs.from_bytes(bytes)
   salt = hamming.salt_for(address)
@@ -96,17 +98,17 @@ inline fn Memory.store(edit self, address: Size, stored: Limbs) {
   require address < @lines.size
 
   @lines[address] = stored
-  if not @side_table.is_empty() { @side_table.swap_remove(address) }
+  if @side_table.may_have(address) { @side_table.remove(address) }
 }
 
 fn Memory.divert(edit self, address: Size, line: Limbs) fails SideTableFull {
   require address < @lines.size
 
-  if @side_table.size == @side_capacity and not @side_table.has(address) {
+  if @side_table.lines.size == @side_capacity and not @side_table.lines.has(address) {
     fail SideTableFull { address, capacity: @side_capacity }
   }
 
-  @side_table[address] = line
+  @side_table.put(address, line)
   @lines[address] = marker(address)
 }
 
@@ -132,7 +134,7 @@ pub simd fn Memory.read(edit self, address: Size) -> [u8; line_size] fails Damag
   }
 
   if packing.unpack(hamming.unseal(@lines[address])) is some(line) { return limbs.to_bytes(line) }
-  limbs.to_bytes(@side_table.get(address) else fail Damaged { address })
+  limbs.to_bytes(@side_table.lines.get(address) else fail Damaged { address })
 }
 
 inline fn Memory.repair(edit self, address: Size, failed: hamming.Parities) fails Damaged {
@@ -142,7 +144,7 @@ inline fn Memory.repair(edit self, address: Size, failed: hamming.Parities) fail
     @lines[address] = repaired.line
     @repaired_bits = @repaired_bits.checked_add(repaired.flips)
       else panic("repairing 2^63 bits would take centuries")
-  } else if @side_table.has(address) {
+  } else if @side_table.lines.has(address) {
     @lines[address] = marker(address)
   } else {
     fail Damaged { address }
@@ -185,7 +187,7 @@ inline fn Memory.inspect(self, address: Size) -> Finding {
     return :protected(used)
   }
 
-  if @side_table.has(address) { :diverted } else { :damaged }
+  if @side_table.lines.has(address) { :diverted } else { :damaged }
 }
 
 // Flips one stored bit, as a fault in the hardware would. Bit b is bit b % 8 of byte b / 8.
@@ -213,7 +215,7 @@ internal data Slot { stored: Limbs, diverted: Limbs? }
 internal spec fn Memory.slot(self, address: Size) -> Slot {
   require address < @lines.size
 
-  Slot { stored: @lines[address], diverted: @side_table.get(address) }
+  Slot { stored: @lines[address], diverted: @side_table.lines.get(address) }
 }
 
 internal spec fn Memory.changes_only(self, address: Size, before: Memory) -> Bool {
@@ -223,7 +225,7 @@ internal spec fn Memory.changes_only(self, address: Size, before: Memory) -> Boo
 }
 
 spec fn Memory.has_room_for(self, address: Size) -> Bool {
-  @side_table.size < @side_capacity or @side_table.has(address)
+  @side_table.lines.size < @side_capacity or @side_table.lines.has(address)
 }
 
 internal spec fn placement_for(line: Limbs, address: Size) -> Placement {

@@ -85,7 +85,7 @@ test "filling a memory with one misleading line doesn't fill the side table" {
   var memory = Memory(20_000)
   line = impostor(0, 1)
   for address in 0..20_000 { memory.write(address, line) }
-  expect 1 <= memory.side_table.size <= 6
+  expect 1 <= memory.side_table.lines.size <= 6
 }
 
 test "any one flip in a protected line is repaired, in the memory too" (kind: Kind, seed: u64) {

@@ -11,6 +11,7 @@ part src/proofs/freebits
 must only panic explicitly
 
 import ./src/coverage { Finding }
+import ./src/fast/checks
 import ./src/hamming
 import ./src/limbs { Limbs }
 import ./src/packing
@@ -121,13 +122,18 @@ pub simd fn Memory.read(edit self, address: Size) -> [u8; line_size] fails Damag
   require address < @line_count()
 
   spec contents = contents_of((old self).slot(address), address)
-  claim if contents is some(line) { succeeds and result == limbs.to_bytes(line) } else { fails }
-  claim @slot(address) == after_read((old self).slot(address), address)
-  claim @changes_only(address, old self)
+  tested claim if contents is some(line) {
+    succeeds and result == limbs.to_bytes(line)
+  } else {
+    fails
+  }
+
+  tested claim @slot(address) == after_read((old self).slot(address), address)
+  tested claim @changes_only(address, old self)
   claim never allocates
 
   proof marker_is_sound(address)
-  failed = hamming.syndrome(@lines[address], hamming.salt_for(address))
+  failed = checks.parities(@lines[address]) ^ hamming.salt_for(address)
   if failed != 0 {
     if not hamming.looks_protected(failed) { return limbs.to_bytes(@lines[address]) }
     @repair(address, failed)
@@ -179,7 +185,7 @@ inline fn Memory.inspect(self, address: Size) -> Finding {
   require address < @lines.size
 
   stored = @lines[address]
-  failed = hamming.syndrome(stored, hamming.salt_for(address))
+  failed = checks.parities(stored) ^ hamming.salt_for(address)
   if not hamming.looks_protected(failed) { return :raw }
 
   sealed = if failed == 0 { some(stored) } else { hamming.repair(stored, failed)?.line }

@@ -40,7 +40,7 @@ const covered_by: Limbs = [
 const nibble_7: u64 = 0xf << 28
 const nibble_8: u64 = 0xf << 32
 
-inline fn parities(line: Limbs) -> Parities {
+pub inline fn parities(line: Limbs) -> Parities {
   var total: u64 = 0
   for i in 0..8 {
     // After these steps, nibble n is the XOR of all the nibbles whose number has all of n's bits.

@@ -1,0 +1,58 @@
+// The fast version of hamming.stet's check bits, in about a dozen vector instructions.
+
+import arrays
+import masks
+
+import ../hamming { Parities }
+import ../limbs { Limbs }
+import ./lanes { Pairs }
+
+type PairLane = u16 where it < 32
+
+// `parities` works out each bit of its result in a lane of its own. The lane takes the XOR of two
+// pairs of partial sums, and counts the nibbles' bits that belong to its word and its check. The
+// rows are in the order of the nibbles in Parities.
+table Check | one: PairLane | other: PairLane | nibbles: u16 {
+  at_0      | 0             | 16              | 0x1111
+  at_1      | 0             | 16              | 0x1010
+  at_2      | 0             | 16              | 0x1100
+  at_16     | 4             | 20              | 0x1111
+  at_4      | 1             | 17              | 0x1111
+  at_32     | 8             | 16              | 0x1111
+  at_64     | 24            | 16              | 0x1111
+  at_8      | 2             | 18              | 0x1111
+}
+
+const ones: [PairLane; 32] = arrays.filled_by(bit => Check.all[bit / 4].one)
+const others: [PairLane; 32] = arrays.filled_by(bit => Check.all[bit / 4].other)
+const counted: Pairs = arrays.filled_by(bit => Check.all[bit / 4].nibbles <<% (bit % 4))
+
+// If the line's quarters are A, B, C and D, this makes them A ^ B, B ^ C, C ^ D and zero. The
+// checks need A ^ B ^ C ^ D, B ^ D and C ^ D, and each of those is then the XOR of two quarters.
+const next_quarter = [2, 3, 4, 5, 6, 7, 6, 7]
+
+pub inline fn parities(line: Limbs) -> Parities {
+  tested claim result == hamming.parities(line)
+
+  // After these steps, pair n of each quarter is the XOR of the pairs whose number has n's bits.
+  var quads = lanes.to_quads(line)
+  for i in 0..16 { quads[i] ^= quads[i] >> 16 }
+  var sums = lanes.from_quads(quads), odd_limbs = [u64(0); 8], mixed = [u64(0); 8]
+  for i in 0..8 { sums[i] ^= sums[i] >> 32 }
+  for i in 0..8 {
+    odd_limbs[i] = if i & 1 == 0 { sums[i ^ 1] } else { 0 }
+  }
+
+  for i in 0..8 { sums[i] ^= odd_limbs[i] }
+
+  for i in 0..8 { mixed[i] = sums[i] ^ sums[next_quarter[i]] }
+
+  pairs = lanes.to_pairs(mixed)
+  var counts = [u16(0); 32]
+  for i in 0..32 {
+    counts[i] = (pairs[Int(ones[i])] ^ pairs[Int(others[i])]) & counted[i]
+  }
+
+  for i in 0..32 { counts[i] = u16(counts[i].count_ones()) }
+  masks.bitmask_x32(i => counts[i] & 1 != 0)
+}

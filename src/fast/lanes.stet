@@ -1,0 +1,27 @@
+// A line as lanes of 8, 16 or 32 bits. Going from one view to another takes no instructions, so
+// each step of the fast code uses whichever width suits it.
+
+import ../limbs { Limbs }
+
+pub type Pairs = [u16; 32]
+pub type Quads = [u32; 16]
+
+pub inline fn to_pairs(line: Limbs) -> Pairs {
+  bytes = limbs.to_bytes(line)
+  var pairs = [u16(0); 32]
+  for i in 0..32 { pairs[i] = bytes.load_le16(2 * i) }
+  pairs
+}
+
+pub inline fn to_quads(line: Limbs) -> Quads {
+  bytes = limbs.to_bytes(line)
+  var quads = [u32(0); 16]
+  for i in 0..16 { quads[i] = bytes.load_le32(4 * i) }
+  quads
+}
+
+pub inline fn from_quads(quads: Quads) -> Limbs {
+  var bytes = [u8(0); 64]
+  for i in 0..16 { bytes.store_le32(4 * i, quads[i]) }
+  limbs.from_bytes(bytes)
+}

@@ -10,14 +10,21 @@ part src/proofs/freebits
 
 must only panic explicitly
 
+import hint
+import cpu/simd512
+
 import ./src/coverage { Finding }
 import ./src/fast/checks
+import ./src/fast/decode
 import ./src/hamming
 import ./src/limbs { Limbs }
 import ./src/packing
 import ./src/side_table { SideTable }
 
 pub const line_size = 64
+
+// Each call starts to fetch the line this far ahead, in case it's part of a run.
+const lookahead = 4
 
 pub type BitIndex = limbs.BitIndex
 pub type Coverage = coverage.Coverage
@@ -118,7 +125,7 @@ fn marker(address: Size) -> Limbs { hamming.seal(packing.no_line, hamming.salt_f
 
 // Returns the 64 bytes that were last written. If a protected line has flips, this repairs the
 // stored line too, so that they can't pile up. A flip in a raw line goes unnoticed.
-pub simd fn Memory.read(edit self, address: Size) -> [u8; line_size] fails Damaged {
+pub inline fn Memory.read(edit self, address: Size) -> [u8; line_size] fails Damaged {
   require address < @line_count()
 
   spec contents = contents_of((old self).slot(address), address)
@@ -132,8 +139,24 @@ pub simd fn Memory.read(edit self, address: Size) -> [u8; line_size] fails Damag
   tested claim @changes_only(address, old self)
   claim never allocates
 
+  // This gives the caller a version for AVX-512, so that the line can stay in a register.
+  simd512.enable()
+  @lines.prefetch(address + lookahead)
+  if decode.intact_line(@lines[address], hamming.salt_for(address)) is some(line) {
+    return limbs.to_bytes(line)
+  }
+
+  hint.cold_path()
+  @plain_read(address)
+}
+
+// Reads any line. `read` only needs it for one that has flips or is diverted.
+simd fn Memory.plain_read(edit self, address: Size) -> [u8; line_size] fails Damaged {
+  require address < @line_count()
+
+  hint.no_inline()
   proof marker_is_sound(address)
-  failed = checks.parities(@lines[address]) ^ hamming.salt_for(address)
+  failed = hamming.syndrome(@lines[address], hamming.salt_for(address))
   if failed != 0 {
     if not hamming.looks_protected(failed) { return limbs.to_bytes(@lines[address]) }
     @repair(address, failed)
@@ -159,7 +182,7 @@ inline fn Memory.repair(edit self, address: Size, failed: hamming.Parities) fail
 
 // Repairs every line that can be repaired, and returns the addresses of those that can't. Call it
 // now and then, so that a line that's seldom read doesn't collect a second flip.
-pub fn Memory.scrub(edit self) -> List<Size> {
+pub simd fn Memory.scrub(edit self) -> List<Size> {
   claim @line_count() == (old self).line_count()
   claim every address in 0..@line_count() {
     @slot(address) == after_read((old self).slot(address), address)

@@ -25,3 +25,9 @@ pub inline fn from_quads(quads: Quads) -> Limbs {
   for i in 0..16 { bytes.store_le32(4 * i, quads[i]) }
   limbs.from_bytes(bytes)
 }
+
+pub inline fn from_pairs(pairs: Pairs) -> Limbs {
+  var bytes = [u8(0); 64]
+  for i in 0..32 { bytes.store_le16(2 * i, pairs[i]) }
+  limbs.from_bytes(bytes)
+}

@@ -16,6 +16,7 @@ import cpu/simd512
 import ./src/coverage { Finding }
 import ./src/fast/checks
 import ./src/fast/decode
+import ./src/fast/encode
 import ./src/hamming
 import ./src/limbs { Limbs }
 import ./src/packing
@@ -74,7 +75,7 @@ pub simd fn Memory.new(line_count: Size, side_capacity: Size? = none) -> Memory 
 pub fn Memory.line_count(self) -> Size { @lines.size }
 
 // Stores 64 bytes, with check bits if there's room for them. A write that fails changes nothing.
-pub simd fn Memory.write(edit self, address: Size, bytes: [u8]) -> ignorable Placement
+pub inline fn Memory.write(edit self, address: Size, bytes: [u8]) -> ignorable Placement
     fails SideTableFull {
   require address < @line_count(), bytes.size == line_size
 
@@ -88,6 +89,31 @@ pub simd fn Memory.write(edit self, address: Size, bytes: [u8]) -> ignorable Pla
 
   tested claim @changes_only(address, old self)
 
+  simd512.enable()
+  @lines.prefetch(address + lookahead)
+  if not @side_table.may_have(address) {
+    line = limbs.from_bytes(bytes)
+    salt = hamming.salt_for(address)
+    if encode.protected_line(line, salt) is some(sealed) {
+      @lines[address] = sealed
+      return :protected
+    }
+
+    if not hamming.looks_protected(checks.parities(line) ^ salt) {
+      @lines[address] = line
+      return :raw
+    }
+  }
+
+  hint.cold_path()
+  @plain_write(address, bytes)
+}
+
+// Writes any line. `write` only needs it where the side table may have to change.
+simd fn Memory.plain_write(edit self, address: Size, bytes: [u8]) -> Placement fails SideTableFull {
+  require address < @line_count(), bytes.size == line_size
+
+  hint.no_inline()
   line = limbs.from_bytes(bytes)
   salt = hamming.salt_for(address)
   if packing.pack(line) is some(packed) {
@@ -106,7 +132,7 @@ inline fn Memory.store(edit self, address: Size, stored: Limbs) {
   require address < @lines.size
 
   @lines[address] = stored
-  if @side_table.may_have(address) { @side_table.remove(address) }
+  @side_table.remove(address)
 }
 
 fn Memory.divert(edit self, address: Size, line: Limbs) fails SideTableFull {

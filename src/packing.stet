@@ -145,7 +145,7 @@ inline fn unpack_numbers(packed: Limbs, tag: u64) -> Limbs {
 pub type PairIndex = Int where 0 <= it < 32
 
 // The packing for zero pairs gives up the line's first three pairs. This says where each is kept.
-data Places { first: PairIndex, second: PairIndex, third: PairIndex }
+pub data Places { first: PairIndex, second: PairIndex, third: PairIndex }
 
 const front_pairs: u64 = (1 << 48) - 1
 const first_pair_of: Shifts = [0, 4, 8, 12, 16, 20, 24, 28]
@@ -185,7 +185,7 @@ inline fn with_front(line: Limbs, front: u64) -> Limbs {
 
 // Gives each front pair the next zero pair behind them. One that's zero already needs no room, so
 // its place is its own index.
-inline fn choose_places(zeros: u32) -> Places {
+pub inline fn choose_places(zeros: u32) -> Places {
   require zeros.count_ones() >= 3
 
   claim never panics

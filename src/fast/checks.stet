@@ -6,6 +6,7 @@ import masks
 import ../hamming { Parities }
 import ../limbs { Limbs }
 import ./lanes { Pairs }
+import ./layout { check_places, check_shifts }
 
 type PairLane = u16 where it < 32
 
@@ -55,4 +56,22 @@ pub inline fn parities(line: Limbs) -> Parities {
 
   for i in 0..32 { counts[i] = u16(counts[i].count_ones()) }
   masks.bitmask_x32(i => counts[i] & 1 != 0)
+}
+
+// Toggles a line's check bits until its parities are the salt, so they needn't be cleared first.
+pub inline fn with_check_bits(line: Limbs, salt: Parities) -> Limbs {
+  failed = parities(line) ^ salt
+
+  // Position 0 covers the other checks too, so it has to make up for each one that's toggled.
+  var whole = failed ^ failed.rotate_right(16)
+  whole ^= whole.rotate_right(8)
+  whole ^= whole.rotate_right(4)
+  toggled = (failed & ~0xf) | (whole & 0xf)
+
+  var quads = lanes.to_quads(line)
+  for i in 0..16 {
+    quads[i] ^= (toggled >> Int(check_shifts[i])) & check_places[i]
+  }
+
+  lanes.from_quads(quads)
 }

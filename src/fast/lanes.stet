@@ -31,3 +31,13 @@ pub inline fn from_pairs(pairs: Pairs) -> Limbs {
   for i in 0..32 { bytes.store_le16(2 * i, pairs[i]) }
   limbs.from_bytes(bytes)
 }
+
+pub type ByteLane = u8 where it < 64
+
+// Byte i of the result is byte `sources[i]` of the line.
+pub inline fn shuffled(line: Limbs, sources: [ByteLane; 64]) -> Limbs {
+  bytes = limbs.to_bytes(line)
+  var picked = [u8(0); 64]
+  for i in 0..64 { picked[i] = bytes[Int(sources[i])] }
+  limbs.from_bytes(picked)
+}

@@ -1,0 +1,144 @@
+// The fast way from a line's data to what's stored, which packs and seals it in one go. As in
+// decode.stet, four packings share one path, and differ in a table.
+
+import arrays
+import masks
+
+import ../hamming { Parities }
+import ../limbs { Limbs, Shifts }
+import ../packing
+import ./checks
+import ./lanes { ByteLane, Pairs }
+import ./layout { Squeeze, front_pairs, only_pair }
+
+// Returns the line packed and sealed, or none if no packing fits it.
+pub inline fn protected_line(line: Limbs, salt: Parities) -> Limbs? {
+  tested claim result == packing.pack(line).map(packed => hamming.seal(packed, salt))
+
+  choice = choices[Int(failed_probes(line))]
+  if choice < no_squeeze {
+    return checks.with_check_bits(squeezed(line, recipes[choice]), salt)
+  }
+
+  pairs = lanes.to_pairs(line)
+  zeros = masks.bitmask_x32(i => pairs[i] == 0)
+  if zeros.count_ones() < 3 { return none }
+  checks.with_check_bits(without_front_pairs(line, packing.choose_places(zeros)), salt)
+}
+
+// A probe looks at the same byte of all eight limbs. It passes if none of them has a bit of the
+// mask set, after `added` is added. The first probe compares each with the first limb's instead.
+table Probe        | byte: u8 | added: u8 | mask: u64 {
+  shared_high_bits | 7        | 0         | 0x7c7c_7c7c_7c7c_7c00
+  text_0           | 0        | 0         | 0x8080_8080_8080_8080
+  text_1           | 1        | 0         | 0x8080_8080_8080_8080
+  text_2           | 2        | 0         | 0x8080_8080_8080_8080
+  text_3           | 3        | 0         | 0x8080_8080_8080_8080
+  text_4           | 4        | 0         | 0x8080_8080_8080_8080
+  small_integers   | 7        | 4         | 0xf8f8_f8f8_f8f8_f800
+  moderate_floats  | 7        | 0x42      | 0x7c7c_7c7c_7c7c_7c00
+}
+
+const probed: [ByteLane; 64] = arrays.filled_by(i => u8(8 * (i % 8)) + Probe.all[i / 8].byte)
+const added: [u8; 64] = arrays.filled_by(i => Probe.all[i / 8].added)
+const compared: [u8; 64] = arrays.filled_by(i => if i < 8 { 0xff } else { 0 })
+const probe_masks: Limbs = arrays.filled_by(i => Probe.all[i].mask)
+
+// Bit p of the result is set if probe p fails.
+inline fn failed_probes(line: Limbs) -> u8 {
+  first_high_byte = limbs.to_bytes(line)[7]
+  var bytes = limbs.to_bytes(lanes.shuffled(line, probed))
+  for i in 0..64 {
+    bytes[i] = (bytes[i] +% added[i]) ^ (first_high_byte & compared[i])
+  }
+
+  probes = limbs.from_bytes(bytes)
+  var failed: u8 = 0
+  for i in 0..8 {
+    failed |= if probes[i] & probe_masks[i] != 0 { u8(1) << i } else { 0 }
+  }
+
+  failed
+}
+
+// The position of the first Squeeze that fits, for each set of failed probes.
+type Choice = u8 where it <= no_squeeze
+
+const no_squeeze = 4
+
+const choices: [Choice; 256] = arrays.filled_by(failed => {
+  u8(
+    [0b0000_0001, 0b0011_1110, 0b0100_0000, 0b1000_0000].find_where(probes => failed & probes == 0)
+      else no_squeeze
+  )
+})
+
+// This shuffle copies the first limb to each later one, for filling the holes. In the first quad it
+// gathers the bytes whose low nibbles make room for check bits. Three of those nibbles get to their
+// places by one shift, and the fourth is there already.
+const displaced_bytes: [ByteLane; 4] = [8, 16, 4, 32]
+
+const spread: [ByteLane; 64] =
+  arrays.filled_by(i => if i < 4 { displaced_bytes[i] } else { u8(i % 8) })
+
+const displaced_shift = 12
+const shifted_nibbles: Limbs = [0xf0f0_f000, 0, 0, 0, 0, 0, 0, 0]
+const unshifted_nibble: Limbs = [0x0f00_0000, 0, 0, 0, 0, 0, 0, 0]
+
+// How to do one Squeeze. Some bits are kept, and some are filled from `spread`, shifted left.
+type Recipe { kept: Limbs, filled: Limbs, shifts: Shifts, tag: Limbs }
+
+const recipes: [Recipe; 4] = arrays.filled_by(i => recipe_for(Squeeze.all[i]))
+
+fn recipe_for(squeeze: Squeeze) -> Recipe {
+  var recipe = Recipe {
+    kept: arrays.map(squeeze.hole_row(), holes => ~holes),
+    filled: squeeze.hole_row(),
+    shifts: squeeze.shift_row(),
+    tag: [0; 8],
+  }
+
+  recipe.kept[0] = ~0xffff_ffff
+  recipe.filled[0] = shifted_nibbles[0] & ~(0b111 << 28)
+  recipe.shifts[0] = displaced_shift
+  recipe.tag[0] = u64(Int(squeeze)) << layout.squeeze_shift
+  recipe
+}
+
+// Returns the sealed line, but for its check bits.
+inline fn squeezed(line: Limbs, recipe: Recipe) -> Limbs {
+  copies = lanes.shuffled(line, spread)
+  var packed = [u64(0); 8]
+  for i in 0..8 {
+    packed[i] = (copies[i] & unshifted_nibble[i]) | recipe.tag[i]
+  }
+
+  for i in 0..8 {
+    packed[i] |= (copies[i] <<% Int(recipe.shifts[i])) & recipe.filled[i]
+  }
+
+  for i in 0..8 { packed[i] |= line[i] & recipe.kept[i] }
+  packed
+}
+
+// Does the same for the packing for zero pairs.
+inline fn without_front_pairs(line: Limbs, places: packing.Places) -> Limbs {
+  header = u16(1 | (places.first << 1) | (places.second << 6) | (places.third << 11))
+  var pairs = lanes.to_pairs(line)
+  (first, second, third) = (pairs[0], pairs[1], pairs[2])
+  for i in 0..32 {
+    pairs[i] ^= (first & only_pair[places.first][i])
+      ^ (second & only_pair[places.second][i])
+      ^ (third & only_pair[places.third][i])
+    pairs[i] = (pairs[i] & ~front_pairs[i]) | (header & only_pair[2][i])
+  }
+
+  var packed = lanes.from_pairs(pairs)
+  copies = lanes.shuffled(packed, spread)
+  for i in 0..8 {
+    packed[i] |= ((copies[i] <<% displaced_shift) & shifted_nibbles[i])
+      | (copies[i] & unshifted_nibble[i])
+  }
+
+  packed
+}

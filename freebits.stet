@@ -11,6 +11,7 @@ part src/proofs/freebits
 must only panic explicitly
 
 import hint
+import parallel
 import cpu/simd512
 
 import ./src/coverage { Finding }
@@ -26,6 +27,9 @@ pub const line_size = 64
 
 // Each call starts to fetch the line this far ahead, in case it's part of a run.
 const lookahead = 4
+
+// Work on the whole memory is shared among the cores in blocks of this many lines, which is 2 MiB.
+const block_size = 1 << 15
 
 pub type BitIndex = limbs.BitIndex
 pub type Coverage = coverage.Coverage
@@ -63,12 +67,20 @@ pub type Memory {
 
 // Makes a memory of zeros. The side table's default capacity is well over twice what it needs if
 // every line is random.
-pub simd fn Memory.new(line_count: Size, side_capacity: Size? = none) -> Memory {
-  zeros = packing.pack([0; 8]) else panic("a line of zeros always packs")
+pub fn Memory.new(line_count: Size, side_capacity: Size? = none) -> Memory {
+  var lines = List<Limbs>.filled(line_count, [0; 8])
+  lines.parallel_chunks(block_size, (start, edit block) => seal_zeros(edit block, start))
   Memory {
-    lines: List.filled_by(line_count, address => hamming.seal(zeros, hamming.salt_for(address))),
+    lines,
     side_table: SideTable(line_count),
     side_capacity: side_capacity else (16 + line_count / 4096),
+  }
+}
+
+// A line of zeros packs to zeros, so it only needs check bits.
+simd fn seal_zeros(edit block: [Limbs], start: Size) {
+  for i, edit line in block {
+    line = checks.with_check_bits([0; 8], hamming.salt_for(start + i))
   }
 }
 
@@ -208,33 +220,81 @@ inline fn Memory.repair(edit self, address: Size, failed: hamming.Parities) fail
 
 // Repairs every line that can be repaired, and returns the addresses of those that can't. Call it
 // now and then, so that a line that's seldom read doesn't collect a second flip.
-pub simd fn Memory.scrub(edit self) -> List<Size> {
-  claim @line_count() == (old self).line_count()
-  claim every address in 0..@line_count() {
+pub fn Memory.scrub(edit self) -> List<Size> {
+  tested claim @line_count() == (old self).line_count()
+  tested claim every address in 0..@line_count() {
     @slot(address) == after_read((old self).slot(address), address)
   }
 
+  // Flips are rare, so all the cores look for them, and then this one repairs what they found.
+  intact = parallel.filled_by(@block_count(), block => @is_intact(block))
   var damaged = List<Size>()
-  for address in 0..@line_count() {
-    invariant every done in 0..address { @slot(done) == after_read((old self).slot(done), done) }
-    invariant every later in address..@line_count() { @slot(later) == (old self).slot(later) }
-
-    _ = @read(address) catch _ { damaged.push(address) }
+  for block, is_intact in intact {
+    if not is_intact { @scrub_block(block, edit damaged) }
   }
 
   damaged
 }
 
-// Counts the lines by how they're stored. There are no flags to count, so this looks at each line.
-pub simd fn Memory.coverage(self) -> Coverage {
-  coverage.of_lines(@line_count(), address => @inspect(address))
+fn Memory.block_count(self) -> Size { @lines.size.ceil_div(block_size) }
+
+// The first address in a block, and the one after its last.
+fn Memory.bounds(self, block: Size) -> (Size, Size) {
+  require block < @block_count()
+
+  (block * block_size, min((block + 1) * block_size, @lines.size))
 }
 
-inline fn Memory.inspect(self, address: Size) -> Finding {
+// Whether every line in a block can be read, with nothing to repair.
+simd fn Memory.is_intact(self, block: Size) -> Bool {
+  require block < @block_count()
+
+  (start, end) = @bounds(block)
+  for address in start..end {
+    if decode.intact_finding(@lines[address], hamming.salt_for(address)) is none {
+      hint.cold_path()
+      if @lines[address] != marker(address) or not @side_table.lines.has(address) { return false }
+    }
+  }
+
+  true
+}
+
+simd fn Memory.scrub_block(edit self, block: Size, edit damaged: List<Size>) {
+  require block < @block_count()
+
+  (start, end) = @bounds(block)
+  for address in start..end {
+    _ = @read(address) catch _ { damaged.push(address) }
+  }
+}
+
+// Counts the lines by how they're stored. There are no flags to count, so this looks at each line.
+pub fn Memory.coverage(self) -> Coverage {
+  var total = coverage.empty()
+  for part in parallel.filled_by(@block_count(), block => @block_coverage(block)) {
+    coverage.add(edit total, part)
+  }
+
+  total
+}
+
+simd fn Memory.block_coverage(self, block: Size) -> Coverage {
+  require block < @block_count()
+
+  (start, end) = @bounds(block)
+  coverage.of_lines(start, end, address => {
+    decode.intact_finding(@lines[address], hamming.salt_for(address)) else @plain_finding(address)
+  })
+}
+
+// Looks at any line. `coverage` only needs it for one that has flips or is diverted.
+simd fn Memory.plain_finding(self, address: Size) -> Finding {
   require address < @lines.size
 
+  hint.no_inline()
   stored = @lines[address]
-  failed = checks.parities(stored) ^ hamming.salt_for(address)
+  failed = hamming.syndrome(stored, hamming.salt_for(address))
   if not hamming.looks_protected(failed) { return :raw }
 
   sealed = if failed == 0 { some(stored) } else { hamming.repair(stored, failed)?.line }

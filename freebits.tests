@@ -243,3 +243,83 @@ test "it behaves like a plain list of lines" (side_capacity: Address, steps: Lis
     for address, line in model.lines { expect memory.read(address) == line }
   }
 }
+
+// The plain versions of scrub and coverage, which go through the lines in order on one core.
+fn Memory.plain_scrub(edit self) -> List<Size> {
+  var damaged = List<Size>()
+  for address in 0..@line_count() {
+    _ = @plain_read(address) catch _ { damaged.push(address) }
+  }
+
+  damaged
+}
+
+fn Memory.plain_coverage(self) -> Coverage {
+  coverage.of_lines(0, @line_count(), address => @plain_finding(address))
+}
+
+fn check_write(edit fast: Memory, edit plain: Memory, address: Size, line: [u8; 64]) {
+  expect (some(fast.write(address, line)) catch _ { none })
+    == (some(plain.plain_write(address, line)) catch _ { none })
+}
+
+fn check_read(edit fast: Memory, edit plain: Memory, address: Size) {
+  expect (some(fast.read(address)) catch _ { none })
+    == (some(plain.plain_read(address)) catch _ { none })
+}
+
+// Here flips pile up, and hit raw lines too.
+test "the fast code agrees with the plain code, whatever flips" (
+  side_capacity: Address,
+  steps: List<(Step, Address?)>,
+) {
+  var fast = Memory(4, side_capacity), plain = Memory(4, side_capacity)
+  for (step, then_read) in steps {
+    match step {
+      :write(address, kind, seed) => check_write(edit fast, edit plain, address, sample(kind, seed))
+      :write_impostor(address, seed) =>
+        check_write(edit fast, edit plain, address, impostor(address, seed))
+      :write_stored_bytes(address, source) =>
+        check_write(edit fast, edit plain, address, fast.stored_bytes(source))
+      :flip(address, bit) => {
+        fast.flip(address, bit)
+        plain.flip(address, bit)
+      }
+      :scrub => expect fast.scrub() == plain.plain_scrub()
+    }
+
+    if then_read is some(address) { check_read(edit fast, edit plain, address) }
+    expect fast == plain and fast.coverage() == plain.plain_coverage()
+  }
+}
+
+test "a marker with no line in the side table is damaged" {
+  var memory = Memory(2)
+  memory.lines[1] = marker(1)
+  expect memory.read(1) fails Damaged { address: 1 }
+  expect memory.scrub() == [1] and memory.coverage().damaged == 1
+}
+
+test "a new memory's lines are sealed as the plain code seals zeros, in every block" {
+  memory = Memory(block_size + 2)
+  zeros = packing.pack([0; 8]) else panic("a line of zeros always packs")
+  for address, line in memory.lines {
+    expect line == hamming.seal(zeros, hamming.salt_for(address))
+  }
+}
+
+test "a scrub and a report reach both ends of every block" {
+  ends = [0, block_size - 1, block_size, 2 * block_size - 1, 2 * block_size]
+  var memory = Memory(2 * block_size + 1)
+  for address in ends { memory.flip(address, 100) }
+  expect memory.scrub() == [] and memory.repaired_bits == ends.size
+
+  for address in ends {
+    memory.flip(address, 100)
+    memory.flip(address, 104)
+  }
+
+  expect memory.scrub() == ends
+  expect memory.coverage().damaged == ends.size
+  expect memory.coverage().line_count() == memory.line_count()
+}

@@ -15,9 +15,9 @@ pub type Coverage {
 
 pub Coverage is Equal
 
-pub inline fn of_lines(line_count: Size, finding_at: fn(Size) -> Finding) -> Coverage {
+pub inline fn of_lines(start: Size, end: Size, finding_at: fn(Size) -> Finding) -> Coverage {
   var coverage = Coverage {}
-  for address in 0..line_count {
+  for address in start..end {
     match finding_at(address) {
       :protected(packing) => coverage.by_packing[Int(packing)] += 1
       :raw => coverage.raw += 1
@@ -28,6 +28,18 @@ pub inline fn of_lines(line_count: Size, finding_at: fn(Size) -> Finding) -> Cov
 
   coverage
 }
+
+// Adds the counts for another part of the same memory.
+pub fn add(edit total: Coverage, part: Coverage) {
+  for i, count in part.by_packing { total.by_packing[i] = sum(total.by_packing[i], count) }
+  total.raw = sum(total.raw, part.raw)
+  total.diverted = sum(total.diverted, part.diverted)
+  total.damaged = sum(total.damaged, part.damaged)
+}
+
+fn sum(a: Size, b: Size) -> Size { Size.of(a + b) else panic("each line is counted only once") }
+
+pub fn empty() -> Coverage { Coverage {} }
 
 pub fn Coverage.protected(self) -> Int { @by_packing.sum() }
 

@@ -6,9 +6,10 @@
 
 import arrays
 
+import ../coverage { Finding }
 import ../hamming { Parities }
 import ../limbs { Limbs, Shifts }
-import ../packing
+import ../packing { Packing }
 import ./checks
 import ./lanes { Pairs, Quads }
 import ./layout { QuadShift, Squeeze, check_places, check_shifts, front_pairs, only_pair }
@@ -21,9 +22,9 @@ pub inline fn intact_line(stored: Limbs, salt: Parities) -> Limbs? {
   if parities != salt {
     if hamming.looks_protected(parities ^ salt) { none } else { stored }
   } else if stored[0] & layout.zero_pairs_bit == 0 {
-    unsqueeze(stored, recipes[Int(stored[0] >> layout.squeeze_shift) & 3])
+    unsqueeze(stored, recipes[squeeze_of(stored)])
   } else {
-    restore_front_pairs(stored)
+    if is_marker(places_of(stored)) { none } else { restore_front_pairs(stored) }
   }
 }
 
@@ -32,6 +33,30 @@ spec fn plain_intact_line(stored: Limbs, salt: Parities) -> Limbs? {
   if failed == 0 { return packing.unpack(hamming.unseal(stored)) }
   if hamming.looks_protected(failed) { none } else { stored }
 }
+
+// Says how a line is stored, without unpacking it. It's none wherever `intact_line` is.
+pub inline fn intact_finding(stored: Limbs, salt: Parities) -> Finding? {
+  tested claim (result is none) == (plain_intact_line(stored, salt) is none)
+
+  parities = checks.parities(stored)
+  if parities != salt {
+    if hamming.looks_protected(parities ^ salt) { none } else { :raw }
+  } else if stored[0] & layout.zero_pairs_bit == 0 {
+    :protected(Packing.all[squeeze_of(stored)])
+  } else {
+    if is_marker(places_of(stored)) { none } else { :protected(:zero_pairs) }
+  }
+}
+
+inline fn squeeze_of(stored: Limbs) -> Int { Int(stored[0] >> layout.squeeze_shift) & 3 }
+
+// The tag for zero pairs, with five bits above it for each of the three places.
+inline fn places_of(stored: Limbs) -> u16 {
+  u16.wrap(((stored[0] >> 32) & 0xfff0) | ((stored[0] >> 28) & 0xf))
+}
+
+// A marker names the same place twice.
+inline fn is_marker(places: u16) -> Bool { (places >> 1) & 31 == (places >> 6) & 31 }
 
 type QuadLane = u32 where it < 16
 
@@ -118,11 +143,9 @@ type PairShift = u16 where it < 16
 // Where the third pair of a packed line says that each front pair is kept.
 const place_shifts: [PairShift; 32] = arrays.filled_by(i => if i < 3 { u16(1 + 5 * i) } else { 0 })
 
-// Returns none for a marker, which names the same place twice.
-inline fn restore_front_pairs(stored: Limbs) -> Limbs? {
-  places = u16.wrap(((stored[0] >> 32) & 0xfff0) | ((stored[0] >> 28) & 0xf))
+inline fn restore_front_pairs(stored: Limbs) -> Limbs {
+  places = places_of(stored)
   (first, second, third) = (Int(places >> 1) & 31, Int(places >> 6) & 31, Int(places >> 11))
-  if first == second { return none }
 
   var quads = lanes.to_quads(stored)
   moved = quads[0]

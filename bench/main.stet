@@ -51,6 +51,11 @@ fn time<E>(line_count: Size, pass: fn() fails E) -> Text fails E {
   (1e9 * seconds / F64(passes * line_count)).to_fixed(1).pad_start(10)
 }
 
+// A read whose bytes aren't used doesn't unpack them, so the timings use every one.
+inline fn note(edit seen: [u8; line_size], bytes: [u8; line_size]) {
+  for i in 0..line_size { seen[i] |= bytes[i] }
+}
+
 fn check_every_line(edit memory: Memory, data: [u8]) {
   for address in 0..memory.line_count() {
     if memory.read(address) != line_for(data, address) { panic("line {address} changed") }
@@ -66,8 +71,9 @@ fn time_memory(line_count: Size, kind: Kind) {
   })
 
   // Comparing a line takes longer than reading it, so that's done outside the timings.
+  var seen = [u8(0); line_size]
   reading = time(line_count, () => {
-    for address in 0..line_count { _ = memory.read(address) }
+    for address in 0..line_count { note(edit seen, memory.read(address)) }
   })
 
   check_every_line(edit memory, data)
@@ -81,12 +87,13 @@ fn time_memory(line_count: Size, kind: Kind) {
     time(line_count, () => {
       for address in 0..line_count {
         memory.flip(address, address * 37 % 512)
-        _ = memory.read(address)
+        note(edit seen, memory.read(address))
       }
     })
   }
 
   check_every_line(edit memory, data)
+  if seen.all(byte => byte == 0) { panic("only zeros were read") }
 
   Console.print("{kind.name.pad_end(8)}{write}{reading}{repair}{counting}  {report}")
 }

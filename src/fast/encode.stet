@@ -13,17 +13,19 @@ import ./layout { Squeeze, front_pairs, only_pair }
 
 // Returns the line packed and sealed, or none if no packing fits it.
 pub inline fn protected_line(line: Limbs, salt: Parities) -> Limbs? {
-  tested claim result == packing.pack(line).map(packed => hamming.seal(packed, salt))
+  tested claim result == packing.pack(line).map(plain => hamming.seal(plain, salt))
 
   choice = choices[Int(failed_probes(line))]
-  if choice < no_squeeze {
-    return checks.with_check_bits(squeezed(line, recipes[choice]), salt)
+  packed = if choice < no_squeeze {
+    squeezed(line, recipes[choice])
+  } else {
+    pairs = lanes.to_pairs(line)
+    zeros = masks.bitmask_x32(i => pairs[i] == 0)
+    if zeros.count_ones() < 3 { return none }
+    without_front_pairs(line, packing.choose_places(zeros))
   }
 
-  pairs = lanes.to_pairs(line)
-  zeros = masks.bitmask_x32(i => pairs[i] == 0)
-  if zeros.count_ones() < 3 { return none }
-  checks.with_check_bits(without_front_pairs(line, packing.choose_places(zeros)), salt)
+  checks.with_check_bits(packed, salt)
 }
 
 // A probe looks at the same byte of all eight limbs. It passes if none of them has a bit of the

@@ -3,6 +3,9 @@
 // A line that can be squeezed by four bytes is stored with Hamming check bits, and any other is
 // stored raw. No flag says which is which: a protected line is known by its valid codewords. The
 // rare raw line that has them by chance is diverted to a small side table.
+//
+// hamming.stet and packing.stet are the plain code, which defines the format and handles the rare
+// cases. The code in src/fast/ handles the rest, and is proved to agree with it.
 
 pub module
 
@@ -62,8 +65,8 @@ pub type Memory {
   // How many flips the check bits have undone so far.
   pub readonly repaired_bits: Int = 0,
 }
-  tested claim @side_table.lines.size <= @side_capacity
-  tested claim @side_table.covers(@lines.size)
+  claim @side_table.lines.size <= @side_capacity
+  claim @side_table.covers(@lines.size)
 
 // Makes a memory of zeros. The side table's default capacity is well over twice what it needs if
 // every line is random.
@@ -79,6 +82,8 @@ pub fn Memory.new(line_count: Size, side_capacity: Size? = none) -> Memory {
 
 // A line of zeros packs to zeros, so it only needs check bits.
 simd fn seal_zeros(edit block: [Limbs], start: Size) {
+  require start + block.size <= 1 << 56
+
   for i, edit line in block {
     line = checks.with_check_bits([0; 8], hamming.salt_for(start + i))
   }
@@ -92,15 +97,16 @@ pub inline fn Memory.write(edit self, address: Size, bytes: [u8]) -> ignorable P
   require address < @line_count(), bytes.size == line_size
 
   spec wanted = limbs.from_bytes(bytes)
-  tested claim fails
+  claim fails
     == (placement_for(wanted, address) is :diverted and not (old self).has_room_for(address))
-  tested claim if fails { identical(self, old self) }
-  tested claim if succeeds {
+  claim if fails { identical(self, old self) }
+  claim if succeeds {
     result == placement_for(wanted, address) and @slot(address) == slot_for(wanted, address)
   }
 
-  tested claim @changes_only(address, old self)
+  claim @changes_only(address, old self)
 
+  // This gives the caller a version for AVX-512, so that the line can stay in a register.
   simd512.enable()
   @lines.prefetch(address + lookahead)
   if not @side_table.may_have(address) {
@@ -167,14 +173,9 @@ pub inline fn Memory.read(edit self, address: Size) -> [u8; line_size] fails Dam
   require address < @line_count()
 
   spec contents = contents_of((old self).slot(address), address)
-  tested claim if contents is some(line) {
-    succeeds and result == limbs.to_bytes(line)
-  } else {
-    fails
-  }
-
-  tested claim @slot(address) == after_read((old self).slot(address), address)
-  tested claim @changes_only(address, old self)
+  claim if contents is some(line) { succeeds and result == limbs.to_bytes(line) } else { fails }
+  claim @slot(address) == after_read((old self).slot(address), address)
+  claim @changes_only(address, old self)
   claim never allocates
 
   // This gives the caller a version for AVX-512, so that the line can stay in a register.
@@ -221,8 +222,8 @@ inline fn Memory.repair(edit self, address: Size, failed: hamming.Parities) fail
 // Repairs every line that can be repaired, and returns the addresses of those that can't. Call it
 // now and then, so that a line that's seldom read doesn't collect a second flip.
 pub fn Memory.scrub(edit self) -> List<Size> {
-  tested claim @line_count() == (old self).line_count()
-  tested claim every address in 0..@line_count() {
+  claim @line_count() == (old self).line_count()
+  claim every address in 0..@line_count() {
     @slot(address) == after_read((old self).slot(address), address)
   }
 
@@ -230,6 +231,16 @@ pub fn Memory.scrub(edit self) -> List<Size> {
   intact = parallel.filled_by(@block_count(), block => @is_intact(block))
   var damaged = List<Size>()
   for block, is_intact in intact {
+    invariant @line_count() == (old self).line_count()
+    invariant every address in 0..@line_count() {
+      @slot(address)
+        == if address < block * block_size {
+          after_read((old self).slot(address), address)
+        } else {
+          (old self).slot(address)
+        }
+    }
+
     if not is_intact { @scrub_block(block, edit damaged) }
   }
 
@@ -249,8 +260,17 @@ fn Memory.bounds(self, block: Size) -> (Size, Size) {
 simd fn Memory.is_intact(self, block: Size) -> Bool {
   require block < @block_count()
 
+  claim if result {
+    every address in @bounds(block).0..@bounds(block).1 {
+      after_read(@slot(address), address) == @slot(address)
+    }
+  }
+
   (start, end) = @bounds(block)
   for address in start..end {
+    invariant every done in start..address { after_read(@slot(done), done) == @slot(done) }
+
+    proof marker_is_sound(address)
     if decode.intact_finding(@lines[address], hamming.salt_for(address)) is none {
       hint.cold_path()
       if @lines[address] != marker(address) or not @side_table.lines.has(address) { return false }
@@ -263,8 +283,27 @@ simd fn Memory.is_intact(self, block: Size) -> Bool {
 simd fn Memory.scrub_block(edit self, block: Size, edit damaged: List<Size>) {
   require block < @block_count()
 
+  claim @line_count() == (old self).line_count()
+  claim every address in 0..@line_count() {
+    @slot(address)
+      == if @bounds(block).0 <= address < @bounds(block).1 {
+        after_read((old self).slot(address), address)
+      } else {
+        (old self).slot(address)
+      }
+  }
+
   (start, end) = @bounds(block)
   for address in start..end {
+    invariant every other in 0..@line_count() {
+      @slot(other)
+        == if start <= other < address {
+          after_read((old self).slot(other), other)
+        } else {
+          (old self).slot(other)
+        }
+    }
+
     _ = @read(address) catch _ { damaged.push(address) }
   }
 }

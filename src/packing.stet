@@ -151,7 +151,7 @@ const front_pairs: u64 = (1 << 48) - 1
 const first_pair_of: Shifts = [0, 4, 8, 12, 16, 20, 24, 28]
 
 // Bit p of the result is set if pair p is zero.
-inline fn zero_pair_mask(line: Limbs) -> u32 {
+pub inline fn zero_pair_mask(line: Limbs) -> u32 {
   low_bits: u64 = 0x7fff_7fff_7fff_7fff
   var masks = [u64(0); 8]
   for i in 0..8 {
@@ -165,7 +165,7 @@ inline fn zero_pair_mask(line: Limbs) -> u32 {
   u32.wrap(union(masks))
 }
 
-inline fn pair_at(line: Limbs, place: PairIndex) -> u16 {
+pub inline fn pair_at(line: Limbs, place: PairIndex) -> u16 {
   u16.wrap(line[place >> 2] >> (16 * (place & 3)))
 }
 
@@ -179,7 +179,7 @@ inline fn xor_pair(line: Limbs, place: PairIndex, value: u16) -> Limbs {
 }
 
 // Replaces the three front pairs with the low 48 bits of `front`.
-inline fn with_front(line: Limbs, front: u64) -> Limbs {
+pub inline fn with_front(line: Limbs, front: u64) -> Limbs {
   with_first(line, (line[0] & ~front_pairs) | (front & front_pairs))
 }
 
@@ -208,7 +208,7 @@ inline fn zero_pairs_header(places: Places) -> u64 {
   (zero_pairs_tag | fields) << tag_shift
 }
 
-inline fn places_in(first_limb: u64) -> Places {
+pub inline fn places_in(first_limb: u64) -> Places {
   fields = first_limb >> tag_shift
   Places {
     first: Int((fields >> 1) & 31),
@@ -222,14 +222,14 @@ inline fn pack_zero_pairs(line: Limbs) -> Limbs? {
   if zeros.count_ones() < 3 { none } else { move_front_pairs(line, choose_places(zeros)) }
 }
 
-inline fn move_front_pairs(line: Limbs, places: Places) -> Limbs {
+pub inline fn move_front_pairs(line: Limbs, places: Places) -> Limbs {
   var packed = xor_pair(line, places.first, pair_at(line, 0))
   packed = xor_pair(packed, places.second, pair_at(line, 1))
   packed = xor_pair(packed, places.third, pair_at(line, 2))
   with_front(packed, zero_pairs_header(places))
 }
 
-inline fn unpack_zero_pairs(packed: Limbs) -> Limbs {
+pub inline fn unpack_zero_pairs(packed: Limbs) -> Limbs {
   places = places_in(packed[0])
   rest = with_front(packed, 0)
   first = pair_at(rest, places.first)

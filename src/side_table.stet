@@ -9,7 +9,7 @@ import ./limbs { Limbs }
 const group_size = 128
 
 pub type SideTable { pub readonly lines: Map<Size, Limbs>, counts: List<u8> }
-  tested claim every group in 0..@counts.size {
+  claim every group in 0..@counts.size {
     @counts[group] == @lines.count((address, _) => address / group_size == group)
   }
 
@@ -25,7 +25,7 @@ pub fn SideTable.covers(self, address_count: Int) -> Bool {
 pub inline fn SideTable.may_have(self, address: Size) -> Bool {
   require @covers(address + 1)
 
-  tested claim result or not @lines.has(address)
+  claim result or not @lines.has(address)
 
   @counts[address / group_size] != 0
 }

@@ -1,7 +1,8 @@
 // The fast version of hamming.stet's check bits, in about a dozen vector instructions.
 
+part proofs/checks
+
 import arrays
-import masks
 
 import ../hamming { Parities }
 import ../limbs { Limbs }
@@ -33,8 +34,13 @@ const counted: Pairs = arrays.filled_by(bit => Check.all[bit / 4].nibbles <<% (b
 const next_quarter = [2, 3, 4, 5, 6, 7, 6, 7]
 
 pub inline fn parities(line: Limbs) -> Parities {
-  tested claim result == hamming.parities(line)
+  claim result == hamming.parities(line)
 
+  proof parities_are_plain(line)
+  odd_lanes(check_lanes(partial_sums(line)))
+}
+
+inline fn partial_sums(line: Limbs) -> Limbs {
   // After these steps, pair n of each quarter is the XOR of the pairs whose number has n's bits.
   var quads = lanes.to_quads(line)
   for i in 0..16 { quads[i] ^= quads[i] >> 16 }
@@ -47,21 +53,39 @@ pub inline fn parities(line: Limbs) -> Parities {
   for i in 0..8 { sums[i] ^= odd_limbs[i] }
 
   for i in 0..8 { mixed[i] = sums[i] ^ sums[next_quarter[i]] }
+  mixed
+}
 
-  pairs = lanes.to_pairs(mixed)
-  var counts = [u16(0); 32]
+inline fn check_lanes(sums: Limbs) -> Pairs {
+  pairs = lanes.to_pairs(sums)
+  var bits = [u16(0); 32]
   for i in 0..32 {
-    counts[i] = (pairs[Int(ones[i])] ^ pairs[Int(others[i])]) & counted[i]
+    bits[i] = (pairs[Int(ones[i])] ^ pairs[Int(others[i])]) & counted[i]
   }
 
-  for i in 0..32 { counts[i] = u16(counts[i].count_ones()) }
-  masks.bitmask_x32(i => counts[i] & 1 != 0)
+  bits
+}
+
+// Bit i of the result is set if lane i has an odd number of bits set.
+inline fn odd_lanes(bits: Pairs) -> u32 {
+  var counts = [u16(0); 32], odd: u32 = 0
+  for i in 0..32 { counts[i] = u16(bits[i].count_ones()) }
+  for i in 0..32 {
+    odd |= if counts[i] & 1 != 0 { u32(1) << i } else { 0 }
+  }
+
+  odd
 }
 
 // Toggles a line's check bits until its parities are the salt, so they needn't be cleared first.
 pub inline fn with_check_bits(line: Limbs, salt: Parities) -> Limbs {
-  failed = parities(line) ^ salt
+  claim result == hamming.seal(hamming.unseal(line), salt)
 
+  proof toggling_seals(line, salt)
+  with_checks_toggled(line, parities(line) ^ salt)
+}
+
+inline fn with_checks_toggled(line: Limbs, failed: Parities) -> Limbs {
   // Position 0 covers the other checks too, so it has to make up for each one that's toggled.
   var whole = failed ^ failed.rotate_right(16)
   whole ^= whole.rotate_right(8)

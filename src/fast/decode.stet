@@ -4,6 +4,8 @@
 // far as its few hundred instructions of lookahead reach. So each instruction here costs time, and
 // a branch on the line's contents costs more. Four packings share one path, and differ in a table.
 
+part proofs/decode
+
 import arrays
 
 import ../coverage { Finding }
@@ -12,16 +14,19 @@ import ../limbs { Limbs, Shifts }
 import ../packing { Packing }
 import ./checks
 import ./lanes { Pairs, Quads }
-import ./layout { QuadShift, Squeeze, check_places, check_shifts, front_pairs, only_pair }
+import ./layout { QuadShift, Squeeze, check_places, check_shifts, front_pairs }
 
 // Returns a stored line's data. It's none if the line has flips, or if it's a marker.
 pub inline fn intact_line(stored: Limbs, salt: Parities) -> Limbs? {
-  tested claim result == plain_intact_line(stored, salt)
+  claim result == plain_intact_line(stored, salt)
 
+  proof tag_is_found(stored)
   parities = checks.parities(stored)
+  prove (parities == salt) == (parities ^ salt == 0) by bits
   if parities != salt {
     if hamming.looks_protected(parities ^ salt) { none } else { stored }
   } else if stored[0] & layout.zero_pairs_bit == 0 {
+    proof unsqueezing_is_plain(stored, u64(squeeze_of(stored)))
     unsqueeze(stored, recipes[squeeze_of(stored)])
   } else {
     if is_marker(places_of(stored)) { none } else { restore_front_pairs(stored) }
@@ -36,9 +41,11 @@ spec fn plain_intact_line(stored: Limbs, salt: Parities) -> Limbs? {
 
 // Says how a line is stored, without unpacking it. It's none wherever `intact_line` is.
 pub inline fn intact_finding(stored: Limbs, salt: Parities) -> Finding? {
-  tested claim (result is none) == (plain_intact_line(stored, salt) is none)
+  claim (result is none) == (plain_intact_line(stored, salt) is none)
 
+  proof tag_is_found(stored)
   parities = checks.parities(stored)
+  prove (parities == salt) == (parities ^ salt == 0) by bits
   if parities != salt {
     if hamming.looks_protected(parities ^ salt) { none } else { :raw }
   } else if stored[0] & layout.zero_pairs_bit == 0 {
@@ -144,23 +151,43 @@ type PairShift = u16 where it < 16
 const place_shifts: [PairShift; 32] = arrays.filled_by(i => if i < 3 { u16(1 + 5 * i) } else { 0 })
 
 inline fn restore_front_pairs(stored: Limbs) -> Limbs {
-  places = places_of(stored)
-  (first, second, third) = (Int(places >> 1) & 31, Int(places >> 6) & 31, Int(places >> 11))
+  claim result == packing.unpack_zero_pairs(hamming.unseal(stored))
 
+  proof restoring_is_plain(stored)
+  back = back_pairs(stored)
+  lanes.from_pairs(with_front_pairs(back, looked_up(back, places_of(stored)), places_of(stored)))
+}
+
+// Unseals a line, and clears the three pairs at its front.
+inline fn back_pairs(stored: Limbs) -> Pairs {
   var quads = lanes.to_quads(stored)
   moved = quads[0]
   for i in 0..16 {
     quads[i] = (quads[i] & ~check_places[i]) | ((moved >> Int(check_shifts[i])) & check_places[i])
   }
 
-  var pairs = lanes.to_pairs(lanes.from_quads(quads)), sources = [u16(0); 32], front = [u16(0); 32]
+  var pairs = lanes.to_pairs(lanes.from_quads(quads))
   for i in 0..32 { pairs[i] &= ~front_pairs[i] }
+  pairs
+}
+
+// The first three lanes of the result are the pairs at the three places.
+inline fn looked_up(back: Pairs, places: u16) -> Pairs {
+  var sources = [u16(0); 32], front = [u16(0); 32]
   for i in 0..32 { sources[i] = places >> Int(place_shifts[i]) }
-  for i in 0..32 { front[i] = pairs[Int(sources[i] & 31)] }
+  for i in 0..32 { front[i] = back[Int(sources[i] & 31)] }
+  front
+}
+
+// Puts the front pairs back, and empties the places where they were kept.
+inline fn with_front_pairs(back: Pairs, front: Pairs, places: u16) -> Pairs {
+  first = lanes.only_at((places >> 1) & 31, 0xffff)
+  second = lanes.only_at((places >> 6) & 31, 0xffff)
+  third = lanes.only_at(places >> 11, 0xffff)
+  var pairs = back
   for i in 0..32 {
-    emptied = only_pair[first][i] ^ only_pair[second][i] ^ only_pair[third][i]
-    pairs[i] = (pairs[i] & ~emptied) | (front[i] & front_pairs[i])
+    pairs[i] = (back[i] & ~(first[i] ^ second[i] ^ third[i])) | (front[i] & front_pairs[i])
   }
 
-  lanes.from_pairs(pairs)
+  pairs
 }

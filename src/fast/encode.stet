@@ -1,28 +1,37 @@
 // The fast way from a line's data to what's stored, which packs and seals it in one go. As in
 // decode.stet, four packings share one path, and differ in a table.
 
+part proofs/encode
+
 import arrays
-import masks
 
 import ../hamming { Parities }
 import ../limbs { Limbs, Shifts }
 import ../packing
 import ./checks
 import ./lanes { ByteLane, Pairs }
-import ./layout { Squeeze, front_pairs, only_pair }
+import ./layout { Squeeze, front_pairs }
 
 // Returns the line packed and sealed, or none if no packing fits it.
 pub inline fn protected_line(line: Limbs, salt: Parities) -> Limbs? {
-  tested claim result == packing.pack(line).map(plain => hamming.seal(plain, salt))
+  claim result == packing.pack(line).map(plain => hamming.seal(plain, salt))
 
-  choice = choices[Int(failed_probes(line))]
+  proof probes_find_what_fits(line)
+  probes = probe_rows(lanes.shuffled(line, probed), limbs.to_bytes(line)[7])
+  choice = choices[Int(failed_probes(probes))]
+  proof choice_is_first(failed_probes(probes))
   packed = if choice < no_squeeze {
-    squeezed(line, recipes[choice])
+    proof squeezing_is_plain(line, choice)
+    squeezed(line, lanes.shuffled(line, spread), recipes[choice])
   } else {
-    pairs = lanes.to_pairs(line)
-    zeros = masks.bitmask_x32(i => pairs[i] == 0)
+    proof zero_pairs_are_plain(line)
+    zeros = zero_pairs(line)
     if zeros.count_ones() < 3 { return none }
-    without_front_pairs(line, packing.choose_places(zeros))
+    moved = without_front_pairs(line, packing.choose_places(zeros))
+    proof moving_is_plain(line, packing.choose_places(zeros))
+    proof packing.unpack_undoes_pack(line)
+    proof making_room_is_undone(moved)
+    with_room_for_checks(moved, lanes.shuffled(moved, spread))
   }
 
   checks.with_check_bits(packed, salt)
@@ -46,15 +55,18 @@ const added: [u8; 64] = arrays.filled_by(i => Probe.all[i / 8].added)
 const compared: [u8; 64] = arrays.filled_by(i => if i < 8 { 0xff } else { 0 })
 const probe_masks: Limbs = arrays.filled_by(i => Probe.all[i].mask)
 
-// Bit p of the result is set if probe p fails.
-inline fn failed_probes(line: Limbs) -> u8 {
-  first_high_byte = limbs.to_bytes(line)[7]
-  var bytes = limbs.to_bytes(lanes.shuffled(line, probed))
+// Takes the line as `probed` shuffles it, with a limb for each probe.
+inline fn probe_rows(transposed: Limbs, first_high_byte: u8) -> Limbs {
+  var bytes = limbs.to_bytes(transposed)
   for i in 0..64 {
     bytes[i] = (bytes[i] +% added[i]) ^ (first_high_byte & compared[i])
   }
 
-  probes = limbs.from_bytes(bytes)
+  limbs.from_bytes(bytes)
+}
+
+// Bit p of the result is set if probe p fails.
+inline fn failed_probes(probes: Limbs) -> u8 {
   var failed: u8 = 0
   for i in 0..8 {
     failed |= if probes[i] & probe_masks[i] != 0 { u8(1) << i } else { 0 }
@@ -107,9 +119,8 @@ fn recipe_for(squeeze: Squeeze) -> Recipe {
   recipe
 }
 
-// Returns the sealed line, but for its check bits.
-inline fn squeezed(line: Limbs, recipe: Recipe) -> Limbs {
-  copies = lanes.shuffled(line, spread)
+// Returns the sealed line, but for its check bits. `copies` is the line as `spread` shuffles it.
+inline fn squeezed(line: Limbs, copies: Limbs, recipe: Recipe) -> Limbs {
   var packed = [u64(0); 8]
   for i in 0..8 {
     packed[i] = (copies[i] & unshifted_nibble[i]) | recipe.tag[i]
@@ -123,24 +134,41 @@ inline fn squeezed(line: Limbs, recipe: Recipe) -> Limbs {
   packed
 }
 
-// Does the same for the packing for zero pairs.
-inline fn without_front_pairs(line: Limbs, places: packing.Places) -> Limbs {
-  header = u16(1 | (places.first << 1) | (places.second << 6) | (places.third << 11))
-  var pairs = lanes.to_pairs(line)
-  (first, second, third) = (pairs[0], pairs[1], pairs[2])
+// Bit p of the result is set if pair p is zero.
+inline fn zero_pairs(line: Limbs) -> u32 {
+  pairs = lanes.to_pairs(line)
+  var zeros: u32 = 0
   for i in 0..32 {
-    pairs[i] ^= (first & only_pair[places.first][i])
-      ^ (second & only_pair[places.second][i])
-      ^ (third & only_pair[places.third][i])
-    pairs[i] = (pairs[i] & ~front_pairs[i]) | (header & only_pair[2][i])
+    zeros |= if pairs[i] == 0 { u32(1) << i } else { 0 }
   }
 
-  var packed = lanes.from_pairs(pairs)
-  copies = lanes.shuffled(packed, spread)
+  zeros
+}
+
+// Moves the front pairs to their places, and leaves a tag that says where they are.
+inline fn without_front_pairs(line: Limbs, places: packing.Places) -> Limbs {
+  var pairs = lanes.to_pairs(line)
+  first = lanes.only_at(u16(places.first), pairs[0])
+  second = lanes.only_at(u16(places.second), pairs[1])
+  third = lanes.only_at(u16(places.third), pairs[2])
+  header = u16(1 | (places.first << 1) | (places.second << 6) | (places.third << 11))
+  for i in 0..32 {
+    pairs[i] =
+      ((pairs[i] ^ first[i] ^ second[i] ^ third[i]) & ~front_pairs[i]) | (header & header_pair[i])
+  }
+
+  lanes.from_pairs(pairs)
+}
+
+const header_pair: Pairs = lanes.only_at(2, 0xffff)
+
+// Moves the data out of the check bits' way, as `squeezed` does for the other packings.
+inline fn with_room_for_checks(packed: Limbs, copies: Limbs) -> Limbs {
+  var line = packed
   for i in 0..8 {
-    packed[i] |= ((copies[i] <<% displaced_shift) & shifted_nibbles[i])
+    line[i] |= ((copies[i] <<% displaced_shift) & shifted_nibbles[i])
       | (copies[i] & unshifted_nibble[i])
   }
 
-  packed
+  line
 }

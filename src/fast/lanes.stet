@@ -7,19 +7,18 @@ pub type Pairs = [u16; 32]
 pub type Quads = [u32; 16]
 
 pub inline fn to_pairs(line: Limbs) -> Pairs {
-  bytes = limbs.to_bytes(line)
   var pairs = [u16(0); 32]
-  for i in 0..32 { pairs[i] = bytes.load_le16(2 * i) }
+  for i in 0..32 { pairs[i] = u16.wrap(line[i / 4] >> (16 * (i % 4))) }
   pairs
 }
 
 pub inline fn to_quads(line: Limbs) -> Quads {
-  bytes = limbs.to_bytes(line)
   var quads = [u32(0); 16]
-  for i in 0..16 { quads[i] = bytes.load_le32(4 * i) }
+  for i in 0..16 { quads[i] = u32.wrap(line[i / 2] >> (32 * (i % 2))) }
   quads
 }
 
+// Joining lanes is only free by way of bytes, and not by shifts.
 pub inline fn from_quads(quads: Quads) -> Limbs {
   var bytes = [u8(0); 64]
   for i in 0..16 { bytes.store_le32(4 * i, quads[i]) }
@@ -40,4 +39,14 @@ pub inline fn shuffled(line: Limbs, sources: [ByteLane; 64]) -> Limbs {
   var picked = [u8(0); 64]
   for i in 0..64 { picked[i] = bytes[Int(sources[i])] }
   limbs.from_bytes(picked)
+}
+
+// A row that has a value at one place, and zeros at the others.
+pub inline fn only_at(place: u16, value: u16) -> Pairs {
+  var pairs = [u16(0); 32]
+  for i in 0..32 {
+    pairs[i] = if u16(i) == place { value } else { 0 }
+  }
+
+  pairs
 }

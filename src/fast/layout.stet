@@ -35,10 +35,5 @@ pub fn Squeeze.shift_row(self) -> Shifts {
   arrays.filled_by(i => if i == 0 { 0 } else { @first_shift - @shift_step * u64(i - 1) })
 }
 
-// Row p has only the bits of pair p.
-pub const only_pair: [Pairs; 32] = arrays.filled_by(place => {
-  arrays.filled_by(i => if i == place { 0xffff } else { 0 })
-})
-
 // The three pairs that a packing for zero pairs gives up.
 pub const front_pairs: Pairs = arrays.filled_by(i => if i < 3 { 0xffff } else { 0 })

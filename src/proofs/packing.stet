@@ -118,7 +118,7 @@ proof fn front_changes_three_pairs(line: Limbs, front: u64, other: PairIndex) {
     == if other < 3 { u16.wrap(front >> (16 * other)) } else { pair_at(line, other) } by bits
 }
 
-proof fn same_pairs_are_equal(a: Limbs, b: Limbs) {
+pub proof fn same_pairs_are_equal(a: Limbs, b: Limbs) {
   require every place in 0..32 { pair_at(a, place) == pair_at(b, place) }
 
   claim a == b
@@ -287,4 +287,63 @@ proof fn three_bits_count(mask: u32, first: PairIndex, second: PairIndex, third:
       and (mask >> third) & 1 == 1 {
     mask.count_ones() >= 3
   } by bits
+}
+
+// The steps of `pack` and `unpack`, for the proofs that the fast code agrees with them. Here
+// `squeeze` is the position of one of the first four packings, which is half of its tag.
+
+pub spec fn fits(line: Limbs, squeeze: u64) -> Bool {
+  require squeeze < 4
+
+  if 2 * squeeze == text_tag { is_text(line) } else { has_implied_high_bits(line, 2 * squeeze) }
+}
+
+pub spec fn squeezed(line: Limbs, squeeze: u64) -> Limbs {
+  require squeeze < 4
+
+  if 2 * squeeze == text_tag { return fill_holes(line, text_holes, text_shifts, text_tag) }
+  fill_holes(line, number_holes, number_shifts, 2 * squeeze)
+}
+
+pub spec fn unsqueezed(packed: Limbs, squeeze: u64) -> Limbs {
+  require squeeze < 4
+
+  if 2 * squeeze == text_tag { return empty_holes(packed, text_holes, text_shifts) }
+  unpack_numbers(packed, 2 * squeeze)
+}
+
+// What unpacking leaves at each pair. A place that's named twice is emptied and then filled again.
+pub spec fn unpacked_pair(packed: Limbs, place: PairIndex) -> u16 {
+  places = places_in(packed[0])
+  rest = with_front(packed, 0)
+  if place == 0 { return pair_at(rest, places.first) }
+  if place == 1 { return pair_at(rest, places.second) }
+  if place == 2 { return pair_at(rest, places.third) }
+
+  is_emptied = ((place == places.first) != (place == places.second)) != (place == places.third)
+  if is_emptied { 0 } else { pair_at(rest, place) }
+}
+
+pub proof fn unpacking_goes_by_pairs(packed: Limbs, place: PairIndex) {
+  claim pair_at(unpack_zero_pairs(packed), place) == unpacked_pair(packed, place)
+
+  places = places_in(packed[0])
+  rest = with_front(packed, 0)
+  first = pair_at(rest, places.first)
+  second = pair_at(rest, places.second)
+  third = pair_at(rest, places.third)
+  once = xor_pair(rest, places.first, first)
+  twice = xor_pair(once, places.second, second)
+  xor_changes_one_pair(rest, places.first, first, place)
+  xor_changes_one_pair(once, places.second, second, place)
+  xor_changes_one_pair(twice, places.third, third, place)
+  xor_sets_or_clears(pair_at(rest, place), first)
+  xor_sets_or_clears(pair_at(once, place), second)
+  xor_sets_or_clears(pair_at(twice, place), third)
+  front_changes_three_pairs(
+    xor_pair(twice, places.third, third),
+    joined(first, second, third),
+    place,
+  )
+  joined_pairs_come_apart(first, second, third)
 }

@@ -231,7 +231,6 @@ pub fn Memory.scrub(edit self) -> List<Size> {
   intact = parallel.filled_by(@block_count(), block => @is_intact(block))
   var damaged = List<Size>()
   for block, is_intact in intact {
-    invariant @line_count() == (old self).line_count()
     invariant every address in 0..@line_count() {
       @slot(address)
         == if address < block * block_size {

@@ -7,6 +7,8 @@ proof fn marker_is_sound(address: Size) {
   // The marker is sealed like any packed line, so a read gets as far as unpacking it.
   hamming.sealed_line_is_valid(packing.no_line, hamming.salt_for(address))
   hamming.unseal_undoes_seal(packing.no_line, hamming.salt_for(address))
+
+  // What it unseals to is the packing of no line.
   packing.marker_is_no_line()
 }
 

@@ -91,18 +91,9 @@ proof fn xor_changes_one_pair(line: Limbs, place: PairIndex, value: u16, other: 
   spec change = if other >> 2 == place >> 2 { u64(value) << (16 * (place & 3)) } else { 0 }
 
   // Only the limb that holds the other pair matters.
-  prove changed[other >> 2] == line[other >> 2] ^ change by {
-    xor_changes_one_limb(line, place, value, other >> 2)
-  }
+  prove changed[other >> 2] == line[other >> 2] ^ change
 
   xor_in_one_limb(line[other >> 2], place & 3, value, other & 3)
-}
-
-proof fn xor_changes_one_limb(line: Limbs, place: PairIndex, value: u16, i: Int) {
-  require 0 <= i < 8
-
-  spec change = if i == place >> 2 { u64(value) << (16 * (place & 3)) } else { 0 }
-  claim xor_pair(line, place, value)[i] == line[i] ^ change by { cases i }
 }
 
 proof fn xor_in_one_limb(limb: u64, place: Int, value: u16, other: Int) {

@@ -32,11 +32,7 @@ spec fn copies_of(line: Limbs) -> Limbs {
   limbs.with_first([line[0]; 8], (line[0] & ~0xffff_ffff) | displaced)
 }
 
-proof fn spreading_copies(line: Limbs) {
-  claim lanes.shuffled(line, spread) == copies_of(line)
-
-  prove every i in 0..8 { lanes.shuffled(line, spread)[i] == copies_of(line)[i] } by bits
-}
+proof fn spreading_copies(line: Limbs) { claim lanes.shuffled(line, spread) == copies_of(line) }
 
 proof fn squeezing_is_plain(line: Limbs, choice: Choice) {
   require choice < no_squeeze
@@ -69,10 +65,6 @@ proof fn zero_pairs_are_plain(line: Limbs) {
 
 proof fn moving_is_plain(line: Limbs, places: packing.Places) {
   claim without_front_pairs(line, places) == packing.move_front_pairs(line, places)
-
-  prove every i in 0..8 {
-    without_front_pairs(line, places)[i] == packing.move_front_pairs(line, places)[i]
-  } by bits
 }
 
 proof fn making_room_is_undone(packed: Limbs) {

@@ -13,7 +13,6 @@ part src/proofs/freebits
 
 must only panic explicitly
 
-import hint
 import parallel
 import cpu/simd512
 
@@ -123,7 +122,6 @@ pub inline fn Memory.write(edit self, address: Size, bytes: [u8]) -> ignorable P
     }
   }
 
-  hint.cold_path()
   @plain_write(address, bytes)
 }
 
@@ -131,7 +129,6 @@ pub inline fn Memory.write(edit self, address: Size, bytes: [u8]) -> ignorable P
 simd fn Memory.plain_write(edit self, address: Size, bytes: [u8]) -> Placement fails SideTableFull {
   require address < @line_count(), bytes.size == line_size
 
-  hint.no_inline()
   line = limbs.from_bytes(bytes)
   salt = hamming.salt_for(address)
   if packing.pack(line) is some(packed) {
@@ -185,7 +182,6 @@ pub inline fn Memory.read(edit self, address: Size) -> [u8; line_size] fails Dam
     return limbs.to_bytes(line)
   }
 
-  hint.cold_path()
   @plain_read(address)
 }
 
@@ -193,7 +189,6 @@ pub inline fn Memory.read(edit self, address: Size) -> [u8; line_size] fails Dam
 simd fn Memory.plain_read(edit self, address: Size) -> [u8; line_size] fails Damaged {
   require address < @line_count()
 
-  hint.no_inline()
   proof marker_is_sound(address)
   failed = hamming.syndrome(@lines[address], hamming.salt_for(address))
   if failed != 0 {
@@ -271,7 +266,6 @@ simd fn Memory.is_intact(self, block: Size) -> Bool {
 
     proof marker_is_sound(address)
     if decode.intact_finding(@lines[address], hamming.salt_for(address)) is none {
-      hint.cold_path()
       if @lines[address] != marker(address) or not @side_table.lines.has(address) { return false }
     }
   }
@@ -330,7 +324,6 @@ simd fn Memory.block_coverage(self, block: Size) -> Coverage {
 simd fn Memory.plain_finding(self, address: Size) -> Finding {
   require address < @lines.size
 
-  hint.no_inline()
   stored = @lines[address]
   failed = hamming.syndrome(stored, hamming.salt_for(address))
   if not hamming.looks_protected(failed) { return :raw }

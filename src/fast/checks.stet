@@ -2,8 +2,6 @@
 
 part proofs/checks
 
-import arrays
-
 import ../hamming { Parities }
 import ../limbs { Limbs }
 import ./lanes { Pairs }
@@ -25,9 +23,9 @@ table Check | one: PairLane | other: PairLane | nibbles: u16 {
   at_8      | 2             | 18              | 0x1111
 }
 
-const ones: [PairLane; 32] = arrays.filled_by(bit => Check.all[bit / 4].one)
-const others: [PairLane; 32] = arrays.filled_by(bit => Check.all[bit / 4].other)
-const counted: Pairs = arrays.filled_by(bit => Check.all[bit / 4].nibbles <<% (bit % 4))
+const ones: [PairLane; 32] = lanes.row_of(bit => Check.all[bit / 4].one)
+const others: [PairLane; 32] = lanes.row_of(bit => Check.all[bit / 4].other)
+const counted: Pairs = lanes.row_of(bit => Check.all[bit / 4].nibbles <<% (bit % 4))
 
 // If the line's quarters are A, B, C and D, this makes them A ^ B, B ^ C, C ^ D and zero. The
 // checks need A ^ B ^ C ^ D, B ^ D and C ^ D, and each of those is then the XOR of two quarters.

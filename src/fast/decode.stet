@@ -6,8 +6,6 @@
 
 part proofs/decode
 
-import arrays
-
 import ../coverage { Finding }
 import ../hamming { Parities }
 import ../limbs { Limbs, Shifts }
@@ -80,7 +78,7 @@ type Recipe {
   inverted: Limbs,
 }
 
-const recipes: [Recipe; 4] = arrays.filled_by(i => recipe_for(Squeeze.all[i]))
+const recipes: [Recipe; 4] = lanes.row_of(i => recipe_for(Squeeze.all[i]))
 
 fn recipe_for(squeeze: Squeeze) -> Recipe {
   holes = lanes.to_quads(squeeze.hole_row())
@@ -89,14 +87,8 @@ fn recipe_for(squeeze: Squeeze) -> Recipe {
   var recipe = Recipe {
     holes: squeeze.hole_row(),
     header_shifts: squeeze.shift_row(),
-    kept: arrays.filled_by(i => if i == 0 { 0 } else { ~(holes[i] | check_places[i]) }),
-    copied: arrays.filled_by(i => if i == 0 {
-      0
-    } else if i == 1 {
-      0b1000
-    } else {
-      check_places[i]
-    }),
+    kept: lanes.row_of(i => if i == 0 { 0 } else { ~(holes[i] | check_places[i]) }),
+    copied: lanes.row_of(i => if i == 0 { 0 } else if i == 1 { 0b1000 } else { check_places[i] }),
     sources: [0; 16],
     lefts: [0; 16],
     rights: check_shifts,
@@ -148,7 +140,7 @@ inline fn unsqueeze(stored: Limbs, recipe: Recipe) -> Limbs {
 type PairShift = u16 where it < 16
 
 // Where the third pair of a packed line says that each front pair is kept.
-const place_shifts: [PairShift; 32] = arrays.filled_by(i => if i < 3 { u16(1 + 5 * i) } else { 0 })
+const place_shifts: [PairShift; 32] = lanes.row_of(i => if i < 3 { u16(1 + 5 * i) } else { 0 })
 
 inline fn restore_front_pairs(stored: Limbs) -> Limbs {
   claim result == packing.unpack_zero_pairs(hamming.unseal(stored))

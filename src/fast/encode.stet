@@ -3,8 +3,6 @@
 
 part proofs/encode
 
-import arrays
-
 import ../hamming { Parities }
 import ../limbs { Limbs, Shifts }
 import ../packing
@@ -50,10 +48,10 @@ table Probe        | byte: u8 | added: u8 | mask: u64 {
   moderate_floats  | 7        | 0x42      | 0x7c7c_7c7c_7c7c_7c00
 }
 
-const probed: [ByteLane; 64] = arrays.filled_by(i => u8(8 * (i % 8)) + Probe.all[i / 8].byte)
-const added: [u8; 64] = arrays.filled_by(i => Probe.all[i / 8].added)
-const compared: [u8; 64] = arrays.filled_by(i => if i < 8 { 0xff } else { 0 })
-const probe_masks: Limbs = arrays.filled_by(i => Probe.all[i].mask)
+const probed: [ByteLane; 64] = lanes.row_of(i => u8(8 * (i % 8)) + Probe.all[i / 8].byte)
+const added: [u8; 64] = lanes.row_of(i => Probe.all[i / 8].added)
+const compared: [u8; 64] = lanes.row_of(i => if i < 8 { 0xff } else { 0 })
+const probe_masks: Limbs = lanes.row_of(i => Probe.all[i].mask)
 
 // Takes the line as `probed` shuffles it, with a limb for each probe.
 inline fn probe_rows(transposed: Limbs, first_high_byte: u8) -> Limbs {
@@ -80,7 +78,7 @@ type Choice = u8 where it <= no_squeeze
 
 const no_squeeze = 4
 
-const choices: [Choice; 256] = arrays.filled_by(failed => {
+const choices: [Choice; 256] = lanes.row_of(failed => {
   u8(
     [0b0000_0001, 0b0011_1110, 0b0100_0000, 0b1000_0000].find_where(probes => failed & probes == 0)
       else no_squeeze
@@ -92,8 +90,7 @@ const choices: [Choice; 256] = arrays.filled_by(failed => {
 // places by one shift, and the fourth is there already.
 const displaced_bytes: [ByteLane; 4] = [8, 16, 4, 32]
 
-const spread: [ByteLane; 64] =
-  arrays.filled_by(i => if i < 4 { displaced_bytes[i] } else { u8(i % 8) })
+const spread: [ByteLane; 64] = lanes.row_of(i => if i < 4 { displaced_bytes[i] } else { u8(i % 8) })
 
 const displaced_shift = 12
 const shifted_nibbles: Limbs = [0xf0f0_f000, 0, 0, 0, 0, 0, 0, 0]
@@ -102,11 +99,11 @@ const unshifted_nibble: Limbs = [0x0f00_0000, 0, 0, 0, 0, 0, 0, 0]
 // How to do one Squeeze. Some bits are kept, and some are filled from `spread`, shifted left.
 type Recipe { kept: Limbs, filled: Limbs, shifts: Shifts, tag: Limbs }
 
-const recipes: [Recipe; 4] = arrays.filled_by(i => recipe_for(Squeeze.all[i]))
+const recipes: [Recipe; 4] = lanes.row_of(i => recipe_for(Squeeze.all[i]))
 
 fn recipe_for(squeeze: Squeeze) -> Recipe {
   var recipe = Recipe {
-    kept: arrays.map(squeeze.hole_row(), holes => ~holes),
+    kept: lanes.row_of(i => ~squeeze.hole_row()[i]),
     filled: squeeze.hole_row(),
     shifts: squeeze.shift_row(),
     tag: [0; 8],

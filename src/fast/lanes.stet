@@ -50,3 +50,10 @@ pub inline fn only_at(place: u16, value: u16) -> Pairs {
 
   pairs
 }
+
+// Makes a table's row from a function of the lane, as the package is built.
+pub fn row_of<T: Plain, n>(value_at: fn(Size) -> T) -> [T; n] {
+  var row = [value_at(0); n]
+  for i in 1..n { row[i] = value_at(i) }
+  row
+}

@@ -1,8 +1,6 @@
 // Where a protected line keeps things, as rows that vector code can load. hamming.stet and
 // packing.stet define the format, and explain it.
 
-import arrays
-
 import ../limbs { Limbs, Shifts }
 import ./lanes { Pairs, Quads }
 
@@ -28,12 +26,12 @@ pub table Squeeze  | holes: u64            | first_shift: u64 | shift_step: u64 
 }
 
 pub fn Squeeze.hole_row(self) -> Limbs {
-  arrays.filled_by(i => if i == 0 { 0 } else { @holes })
+  lanes.row_of(i => if i == 0 { 0 } else { @holes })
 }
 
 pub fn Squeeze.shift_row(self) -> Shifts {
-  arrays.filled_by(i => if i == 0 { 0 } else { @first_shift - @shift_step * u64(i - 1) })
+  lanes.row_of(i => if i == 0 { 0 } else { @first_shift - @shift_step * u64(i - 1) })
 }
 
 // The three pairs that a packing for zero pairs gives up.
-pub const front_pairs: Pairs = arrays.filled_by(i => if i < 3 { 0xffff } else { 0 })
+pub const front_pairs: Pairs = lanes.row_of(i => if i < 3 { 0xffff } else { 0 })

@@ -45,16 +45,22 @@ These packings protected 98% of the lines of a Python process's heap, over 99% o
 **What it can't do.** A flip in a raw line is almost never noticed, and on rare occasions it makes the line look protected, which garbles all of it. Three or more flips in a protected line can give wrong data too, so scrub now and then. The side table has no check bits. Someone who chooses the data and its addresses can fill that table on purpose.
 
 ## Speed
-Nanoseconds for a line, going through 1 GiB in order on one core of an AMD EPYC with AVX-512. With only AVX2, they're up to a third higher.
+Nanoseconds for a line, going through 1 GiB in order on one core of an AMD EPYC with AVX-512. With only AVX2, writes and reads take two to three times as long.
 
 | Data | Write | Read | Flip, then read and repair |
 |-|-:|-:|-:|
-| Pointers, text or integers | 14 to 15 | 8 | 21 to 23 |
-| Floats | 18 | 11 | 31 |
-| Zero pairs | 27 | 13 | 31 |
-| Random | 14 | 6 | |
+| Pointers, text or integers | 7 | 4 | 24 to 25 |
+| Floats | 7 | 4 | 34 |
+| Zero pairs | 11 | 4 | 32 |
+| Random | 4 | 3 | |
 
 That gigabyte of random data diverted 1,460 lines, of the 4,112 that there was room for. To measure your own machine, build with `stet build bench/main.stet -o tmp/bench`, and run `tmp/bench 1024`.
+
+bench/office.stet is a mixed load, with half of its calls at scattered addresses and a scrub and a report after every 10 million. Built the same way, `tmp/office 4194304 100000000` makes 100 million calls on 256 MiB in 3.2 s, or 6.9 s with only AVX2. Its peak is 259 MiB. Most of that time is spent waiting for scattered lines.
+
+- `read` and `write` are inlined, and the function that calls them gets a version for AVX-512.
+- `Memory(…)`, `scrub()` and `coverage()` use all the cores if the memory is over 2 MiB. On four, each takes about 6 to 10 ms for 256 MiB. `STET_CORES` limits the cores.
+- The side table keeps one byte for every 128 lines, so that most writes needn't search it.
 
 ## What's proved
 These hold for every line and address. proved.stet states the first three with the real calls.
@@ -65,10 +71,11 @@ These hold for every line and address. proved.stet states the first three with t
 - A write or a read changes no other line, and the side table never outgrows its capacity.
 - A line is always protected if its 8-byte values share a high byte, if it's ASCII, or if it has three zero pairs.
 - A scrub repairs each line as a read would, and a read never allocates.
+- The vector code in src/fast/ writes and reads a line exactly as the plain code in src/hamming.stet and src/packing.stet does.
 
 ## What's only tested
 - That a new memory reads as zeros, and that the other lines in the table of packings are protected.
 - The numbers in the coverage report, the list that a scrub returns, and `repaired_bits`.
 - That a line is diverted only if two or more of its words are valid, how rare that is, and that overwriting one makes room for another.
 
-The tests compare the packings and the check bits with plain versions, and the memory with a list of lines. A script fills 256 MiB, and flips a bit in every line that isn't raw.
+The tests compare the packings and the check bits with plain versions, and the memory with a list of lines. They also run the fast and the plain code side by side, while flips pile up. A script fills 256 MiB, and flips a bit in every line that isn't raw.

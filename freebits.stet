@@ -315,14 +315,22 @@ simd fn Memory.block_coverage(self, block: Size) -> Coverage {
   require block < @block_count()
 
   (start, end) = @bounds(block)
-  coverage.of_lines(start, end, address => {
-    decode.intact_finding(@lines[address], hamming.salt_for(address)) else @plain_finding(address)
-  })
+  coverage.of_lines(start, end, address => @look_at(address))
+}
+
+inline fn Memory.look_at(self, address: Size) -> Finding {
+  require address < @lines.size
+
+  claim result == finding_for(@slot(address), address)
+
+  decode.intact_finding(@lines[address], hamming.salt_for(address)) else @plain_finding(address)
 }
 
 // Looks at any line. `coverage` only needs it for one that has flips or is diverted.
 simd fn Memory.plain_finding(self, address: Size) -> Finding {
   require address < @lines.size
+
+  claim result == finding_for(@slot(address), address)
 
   stored = @lines[address]
   failed = hamming.syndrome(stored, hamming.salt_for(address))
@@ -410,4 +418,16 @@ internal spec fn contents_of(slot: Slot, address: Size) -> Limbs? {
   if failed != 0 and not hamming.looks_protected(failed) { return slot.stored }
   if failed != 0 and hamming.repair(slot.stored, failed) is none { return slot.diverted }
   packing.unpack(hamming.unseal(after_read(slot, address).stored)) else slot.diverted
+}
+
+// What the coverage report counts a line as. It's protected if a read would unpack it.
+internal spec fn finding_for(slot: Slot, address: Size) -> Finding {
+  failed = hamming.syndrome(slot.stored, hamming.salt_for(address))
+  if failed != 0 and not hamming.looks_protected(failed) { return :raw }
+  if failed == 0 or hamming.repair(slot.stored, failed) is not none {
+    packed = hamming.unseal(after_read(slot, address).stored)
+    if packing.packing_of(packed) is some(used) { return :protected(used) }
+  }
+
+  if slot.diverted is none { :damaged } else { :diverted }
 }

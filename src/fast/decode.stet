@@ -39,6 +39,7 @@ spec fn plain_intact_line(stored: Limbs, salt: Parities) -> Limbs? {
 
 // Says how a line is stored, without unpacking it. It's none wherever `intact_line` is.
 pub inline fn intact_finding(stored: Limbs, salt: Parities) -> Finding? {
+  claim result == plain_intact_finding(stored, salt)
   claim (result is none) == (plain_intact_line(stored, salt) is none)
 
   proof tag_is_found(stored)
@@ -51,6 +52,15 @@ pub inline fn intact_finding(stored: Limbs, salt: Parities) -> Finding? {
   } else {
     if is_marker(places_of(stored)) { none } else { :protected(:zero_pairs) }
   }
+}
+
+spec fn plain_intact_finding(stored: Limbs, salt: Parities) -> Finding? {
+  failed = hamming.syndrome(stored, salt)
+  if failed == 0 {
+    return :protected(try packing.packing_of(hamming.unseal(stored)))
+  }
+
+  if hamming.looks_protected(failed) { none } else { :raw }
 }
 
 inline fn squeeze_of(stored: Limbs) -> Int { Int(stored[0] >> layout.squeeze_shift) & 3 }

@@ -59,3 +59,8 @@ internal proof fn two_flips_never_mislead(
     hamming.flips_cancel(slot.stored, first, second)
   }
 }
+
+// The report calls a line damaged exactly when a read of it fails.
+internal proof fn damaged_means_unreadable(slot: Slot, address: Size) {
+  claim (finding_for(slot, address) is :damaged) == (contents_of(slot, address) is none)
+}

@@ -16,7 +16,7 @@ must only panic explicitly
 import parallel
 import cpu/simd512
 
-import ./src/coverage { Finding }
+import ./src/coverage { Finding, reported }
 import ./src/fast/checks
 import ./src/fast/decode
 import ./src/fast/encode
@@ -303,8 +303,18 @@ simd fn Memory.scrub_block(edit self, block: Size, edit damaged: List<Size>) {
 
 // Counts the lines by how they're stored. There are no flags to count, so this looks at each line.
 pub fn Memory.coverage(self) -> Coverage {
+  claim result.line_count() == @line_count()
+  claim every finding: Finding {
+    reported(result, finding) == @count(finding, 0, @line_count())
+  }
+
   var total = coverage.empty()
-  for part in parallel.filled_by(@block_count(), block => @block_coverage(block)) {
+  for block, part in parallel.filled_by(@block_count(), block => @block_coverage(block)) {
+    spec done = min(block * block_size, @lines.size)
+
+    invariant total.line_count() == done
+    invariant every finding: Finding { reported(total, finding) == @count(finding, 0, done) }
+
     coverage.add(edit total, part)
   }
 
@@ -313,6 +323,11 @@ pub fn Memory.coverage(self) -> Coverage {
 
 simd fn Memory.block_coverage(self, block: Size) -> Coverage {
   require block < @block_count()
+
+  claim result.line_count() == @bounds(block).1 - @bounds(block).0
+  claim every finding: Finding {
+    reported(result, finding) == @count(finding, @bounds(block).0, @bounds(block).1)
+  }
 
   (start, end) = @bounds(block)
   coverage.of_lines(start, end, address => @look_at(address))
@@ -376,6 +391,16 @@ internal spec fn Memory.changes_only(self, address: Size, before: Memory) -> Boo
   @lines.size == before.lines.size
     and @side_capacity == before.side_capacity
     and every other in 0..@lines.size { other == address or @slot(other) == before.slot(other) }
+}
+
+// The number of lines from `start` up to `end` that have this finding.
+internal spec fn Memory.count(self, finding: Finding, start: Size, end: Size) -> Int {
+  range_list(start, end).count(address => @finding_at(address) == finding)
+}
+
+// It's none if there's no line at this address.
+internal spec fn Memory.finding_at(self, address: Int) -> Finding? {
+  if 0 <= address < @lines.size { finding_for(@slot(address), address) } else { none }
 }
 
 spec fn Memory.has_room_for(self, address: Size) -> Bool {

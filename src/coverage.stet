@@ -15,6 +15,16 @@ pub type Coverage {
 
 pub Coverage is Equal
 
+// How many lines a report has for a finding, as its user would look that up.
+pub spec fn reported(report: Coverage, finding: Finding) -> Int {
+  match finding {
+    :protected(packing) => report.protected_by(packing)
+    :raw => report.raw
+    :diverted => report.diverted
+    :damaged => report.damaged
+  }
+}
+
 pub inline fn of_lines(start: Size, end: Size, finding_at: fn(Size) -> Finding) -> Coverage {
   var coverage = Coverage {}
   for address in start..end {
@@ -31,6 +41,12 @@ pub inline fn of_lines(start: Size, end: Size, finding_at: fn(Size) -> Finding) 
 
 // Adds the counts for another part of the same memory.
 pub fn add(edit total: Coverage, part: Coverage) {
+  claim every finding: Finding {
+    reported(total, finding) == reported(old total, finding) + reported(part, finding)
+  }
+
+  claim total.line_count() == (old total).line_count() + part.line_count()
+
   for i, count in part.by_packing { total.by_packing[i] = sum(total.by_packing[i], count) }
   total.raw = sum(total.raw, part.raw)
   total.diverted = sum(total.diverted, part.diverted)
@@ -41,7 +57,11 @@ fn sum(a: Size, b: Size) -> Size { Size.of(a + b) else panic("each line is count
 
 pub fn empty() -> Coverage { Coverage {} }
 
-pub fn Coverage.protected(self) -> Int { @by_packing.sum() }
+pub fn Coverage.protected(self) -> Int {
+  claim result == Packing.all.sum(packing => @protected_by(packing))
+
+  @by_packing.sum()
+}
 
 // A line that several packings fit is counted under the first.
 pub fn Coverage.protected_by(self, packing: Packing) -> Size { @by_packing[Int(packing)] }

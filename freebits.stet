@@ -217,6 +217,7 @@ inline fn Memory.repair(edit self, address: Size, failed: hamming.Parities) fail
 // Repairs every line that can be repaired, and returns the addresses of those that can't. Call it
 // now and then, so that a line that's seldom read doesn't collect a second flip.
 pub fn Memory.scrub(edit self) -> List<Size> {
+  claim result == (old self).unreadable(0, (old self).line_count())
   claim @line_count() == (old self).line_count()
   claim every address in 0..@line_count() {
     @slot(address) == after_read((old self).slot(address), address)
@@ -226,6 +227,9 @@ pub fn Memory.scrub(edit self) -> List<Size> {
   intact = parallel.filled_by(@block_count(), block => @is_intact(block))
   var damaged = List<Size>()
   for block, is_intact in intact {
+    spec done = min(block * block_size, @lines.size)
+
+    invariant damaged == (old self).unreadable(0, done)
     invariant every address in 0..@line_count() {
       @slot(address)
         == if address < block * block_size {
@@ -235,6 +239,7 @@ pub fn Memory.scrub(edit self) -> List<Size> {
         }
     }
 
+    proof unreadable_by_block(old self, self, block)
     if not is_intact { @scrub_block(block, edit damaged) }
   }
 
@@ -256,13 +261,15 @@ simd fn Memory.is_intact(self, block: Size) -> Bool {
 
   claim if result {
     every address in @bounds(block).0..@bounds(block).1 {
-      after_read(@slot(address), address) == @slot(address)
+      after_read(@slot(address), address) == @slot(address) and not @is_unreadable(address)
     }
   }
 
   (start, end) = @bounds(block)
   for address in start..end {
-    invariant every done in start..address { after_read(@slot(done), done) == @slot(done) }
+    invariant every done in start..address {
+      after_read(@slot(done), done) == @slot(done) and not @is_unreadable(done)
+    }
 
     proof marker_is_sound(address)
     if decode.intact_finding(@lines[address], hamming.salt_for(address)) is none {
@@ -276,6 +283,8 @@ simd fn Memory.is_intact(self, block: Size) -> Bool {
 simd fn Memory.scrub_block(edit self, block: Size, edit damaged: List<Size>) {
   require block < @block_count()
 
+  claim damaged
+    == old damaged + (old self).unreadable((old self).bounds(block).0, (old self).bounds(block).1)
   claim @line_count() == (old self).line_count()
   claim every address in 0..@line_count() {
     @slot(address)
@@ -288,6 +297,7 @@ simd fn Memory.scrub_block(edit self, block: Size, edit damaged: List<Size>) {
 
   (start, end) = @bounds(block)
   for address in start..end {
+    invariant damaged == old damaged + (old self).unreadable(start, address)
     invariant every other in 0..@line_count() {
       @slot(other)
         == if start <= other < address {
@@ -391,6 +401,15 @@ internal spec fn Memory.changes_only(self, address: Size, before: Memory) -> Boo
   @lines.size == before.lines.size
     and @side_capacity == before.side_capacity
     and every other in 0..@lines.size { other == address or @slot(other) == before.slot(other) }
+}
+
+// The addresses from `start` up to `end` at which a read would fail, in order.
+internal spec fn Memory.unreadable(self, start: Size, end: Size) -> [Int] {
+  range_list(start, end).filter(address => @is_unreadable(address))
+}
+
+spec fn Memory.is_unreadable(self, address: Int) -> Bool {
+  0 <= address < @lines.size and contents_of(@slot(address), address) is none
 }
 
 // The number of lines from `start` up to `end` that have this finding.

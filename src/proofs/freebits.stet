@@ -64,3 +64,30 @@ internal proof fn two_flips_never_mislead(
 internal proof fn damaged_means_unreadable(slot: Slot, address: Size) {
   claim (finding_for(slot, address) is :damaged) == (contents_of(slot, address) is none)
 }
+
+// Partway through a scrub, the next block is as it was, so its damaged lines are the next to list.
+proof fn unreadable_by_block(before: Memory, now: Memory, block: Size) {
+  require block < before.block_count(), now.lines.size == before.lines.size
+
+  spec start = before.bounds(block).0
+  spec end = before.bounds(block).1
+
+  require every address in start..end { now.slot(address) == before.slot(address) }
+
+  claim before.unreadable(0, end) == before.unreadable(0, start) + now.unreadable(start, end)
+  claim if (every address in start..end { not before.is_unreadable(address) }) {
+    before.unreadable(0, end) == before.unreadable(0, start)
+  }
+
+  range_list_join(0, start, end)
+  filter_join(
+    range_list(0, start),
+    range_list(start, end),
+    address => before.is_unreadable(address),
+  )
+  filter_same(
+    range_list(start, end),
+    address => before.is_unreadable(address),
+    address => now.is_unreadable(address),
+  )
+}

@@ -1,8 +1,12 @@
 // The package's promises, as functions that make the real calls. This file is only here for its
 // proofs, and has no "pub module" line, so the package's users can't import it.
 
+part src/proofs/proved
+
 import ./freebits { BitIndex, Memory, line_size }
 import ./src/limbs
+import ./src/packing
+import ./src/rules
 
 // Whatever else may happen to a memory between a write and a read.
 pub type Step = write(Size, [u8; line_size]) | read(Size) | flip(Size, BitIndex) | scrub
@@ -104,4 +108,29 @@ pub fn two_flips_give_no_wrong_data(
   proof freebits.two_flips_never_mislead(limbs.from_bytes(bytes), address, first, second)
   found = memory.read(address) catch _ { return first % 4 == second % 4 }
   found == bytes and first % 4 != second % 4
+}
+
+// A line in any row of README.md's table of packings is protected, so its write can't fail.
+pub fn slack_is_protected(edit memory: Memory, address: Size, bytes: [u8; line_size]) -> Bool {
+  require address < memory.line_count()
+
+  claim if has_slack(bytes) { result }
+
+  proof slack_has_a_packing(bytes)
+  proof packing.first_fit_is_used(limbs.from_bytes(bytes))
+  placement = memory.write(address, bytes) catch _ { return false }
+  placement is :protected
+}
+
+spec fn has_slack(bytes: [u8; line_size]) -> Bool {
+  (every i in 0..8 { bytes[8 * i + 7] == bytes[7] })
+    or (every i in 0..8 { bytes[8 * i + 7] & 0b0111_1100 == bytes[7] & 0b0111_1100 })
+    or bytes.is_ascii()
+    or (every i in 0..8 { rules.is_small_integer(bytes.load_le64(8 * i)) })
+    or (every i in 0..8 { rules.is_moderate_float(bytes.load_le64(8 * i)) })
+    or range_list(0, 32).count(pair => is_zero_pair(bytes, pair)) >= 3
+}
+
+spec fn is_zero_pair(bytes: [u8; line_size], pair: Int) -> Bool {
+  0 <= pair < 32 and bytes[2 * pair] == 0 and bytes[2 * pair + 1] == 0
 }

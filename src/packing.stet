@@ -7,6 +7,7 @@
 part proofs/packing
 
 import ./limbs { Limbs, Shifts, union, with_first }
+import ./rules
 
 // The ways to squeeze a line, in the order that they're tried.
 pub type Packing =

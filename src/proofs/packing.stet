@@ -280,6 +280,68 @@ proof fn three_bits_count(mask: u32, first: PairIndex, second: PairIndex, third:
   } by bits
 }
 
+// A line is packed exactly if one of the packings fits it, and its tag names the first that does.
+pub proof fn first_fit_is_used(line: Limbs) {
+  claim (pack(line) is none) == (rules.packing_for(line) is none)
+  claim if pack(line) is some(packed) { packing_of(packed) == rules.packing_for(line) }
+
+  fits_follow_the_rules(line)
+  mask_counts_zero_pairs(line)
+  if has_implied_high_bits(line, shared_high_bits_tag) {
+    numbers_round_trip(line, shared_high_bits_tag)
+  } else if is_text(line) {
+    text_round_trip(line)
+  } else if has_implied_high_bits(line, small_integers_tag) {
+    numbers_round_trip(line, small_integers_tag)
+  } else if has_implied_high_bits(line, moderate_floats_tag) {
+    numbers_round_trip(line, moderate_floats_tag)
+  } else if zero_pair_mask(line).count_ones() >= 3 {
+    places_are_zero(line)
+    zero_pairs_round_trip(line, choose_places(zero_pair_mask(line)))
+  }
+}
+
+proof fn fits_follow_the_rules(line: Limbs) {
+  claim has_implied_high_bits(line, shared_high_bits_tag)
+    == rules.has_shared_high_bits(line) by bits
+  claim is_text(line) == rules.has_text(line) by bits
+  claim has_implied_high_bits(line, small_integers_tag) == rules.has_small_integers(line) by bits
+  claim has_implied_high_bits(line, moderate_floats_tag) == rules.has_moderate_floats(line)
+
+  prove has_implied_high_bits(line, moderate_floats_tag)
+    == (every i in 1..8 { has_moderate_exponent(line[i]) }) by bits
+  prove every i in 1..8 {
+    has_moderate_exponent(line[i]) == rules.is_moderate_float(line[i])
+  } by {
+    exponent_gives_size(line[i])
+  }
+}
+
+// An exponent's bias is 1,023.
+spec fn has_moderate_exponent(value: u64) -> Bool { 1023 - 31 <= (value >> 52) & 0x7ff < 1023 + 33 }
+
+proof fn exponent_gives_size(value: u64) {
+  claim has_moderate_exponent(value) == rules.is_moderate_float(value)
+}
+
+proof fn mask_counts_zero_pairs(line: Limbs) {
+  spec mask = zero_pair_mask(line)
+  claim mask.count_ones() == rules.zero_pair_count(line)
+
+  ones_are_counted(mask)
+  prove every pair in 0..32 { is_set(mask, pair) == rules.is_zero_pair(line, pair) } by {
+    mask_marks_zero_pairs(line, pair)
+  }
+
+  count_same(range_list(0, 32), pair => is_set(mask, pair), pair => rules.is_zero_pair(line, pair))
+}
+
+spec fn is_set(mask: u32, bit: Int) -> Bool { (mask >> (bit & 31)) & 1 == 1 }
+
+proof fn ones_are_counted(mask: u32) {
+  claim mask.count_ones() == range_list(0, 32).count(bit => is_set(mask, bit))
+}
+
 // The steps of `pack` and `unpack`, for the proofs that the fast code agrees with them. Here
 // `squeeze` is the position of one of the first four packings, which is half of its tag.
 

@@ -70,8 +70,13 @@ pub type Memory {
 // Makes a memory of zeros. The side table's default capacity is well over twice what it needs if
 // every line is random.
 pub fn Memory.new(line_count: Size, side_capacity: Size? = none) -> Memory {
+  claim result.line_count() == line_count
+  claim result.side_capacity == (side_capacity else (16 + line_count / 4096))
+  claim every address in 0..line_count { result.slot(address) == slot_for([0; 8], address) }
+
   var lines = List<Limbs>.filled(line_count, [0; 8])
   lines.parallel_chunks(block_size, (start, edit block) => seal_zeros(edit block, start))
+  proof zeros_pack_to_zeros()
   Memory {
     lines,
     side_table: SideTable(line_count),
@@ -83,6 +88,11 @@ pub fn Memory.new(line_count: Size, side_capacity: Size? = none) -> Memory {
 simd fn seal_zeros(edit block: [Limbs], start: Size) {
   require start + block.size <= 1 << 56
 
+  claim every i in 0..block.size {
+    block[i] == hamming.seal([0; 8], hamming.salt_for(start + i))
+  }
+
+  proof zeros_pack_to_zeros()
   for i, edit line in block {
     line = checks.with_check_bits([0; 8], hamming.salt_for(start + i))
   }

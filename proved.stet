@@ -37,6 +37,25 @@ fn carry_on(edit memory: Memory, watched: Size, steps: [Step]) {
   }
 }
 
+// A line that was never written reads as zeros, and is protected from the start.
+pub fn new_line_is_zeros(line_count: Size, address: Size, bit: BitIndex?, steps: [Step]) -> Bool {
+  require address < line_count
+
+  claim result
+
+  proof freebits.zeros_pack_to_zeros()
+  proof freebits.written_line_is_found([0; 8], address)
+  var memory = Memory(line_count)
+  carry_on(edit memory, address, steps)
+  if bit is some(flipped) {
+    memory.flip(address, flipped)
+    proof freebits.line_survives_one_flip([0; 8], address, flipped)
+  }
+
+  found = memory.read(address) catch _ { return false }
+  found == [u8(0); line_size]
+}
+
 // A line that was written reads back exactly, whatever it resembles.
 pub fn line_reads_back(
   edit memory: Memory,

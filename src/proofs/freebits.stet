@@ -91,3 +91,8 @@ proof fn unreadable_by_block(before: Memory, now: Memory, block: Size) {
     address => now.is_unreadable(address),
   )
 }
+
+internal proof fn zeros_pack_to_zeros() {
+  claim packing.pack([0; 8]) == [u64(0); 8]
+  claim hamming.unseal([0; 8]) == [u64(0); 8]
+}

@@ -432,7 +432,7 @@ internal spec fn Memory.finding_at(self, address: Int) -> Finding? {
   if 0 <= address < @lines.size { finding_for(@slot(address), address) } else { none }
 }
 
-spec fn Memory.has_room_for(self, address: Size) -> Bool {
+internal spec fn Memory.has_room_for(self, address: Size) -> Bool {
   @side_table.lines.size < @side_capacity or @side_table.lines.has(address)
 }
 

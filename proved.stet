@@ -3,7 +3,8 @@
 
 part src/proofs/proved
 
-import ./freebits { BitIndex, Memory, line_size }
+import ./freebits { BitIndex, Memory, Placement, line_size }
+import ./src/hamming
 import ./src/limbs
 import ./src/packing
 import ./src/rules
@@ -127,6 +128,32 @@ pub fn two_flips_give_no_wrong_data(
   proof freebits.two_flips_never_mislead(limbs.from_bytes(bytes), address, first, second)
   found = memory.read(address) catch _ { return first % 4 == second % 4 }
   found == bytes and first % 4 != second % 4
+}
+
+// A line is diverted only if no packing fits it and two or more of its words are valid, and only
+// such a line's write can fail. That's what it returns none for.
+pub fn placement_follows_the_rules(
+  edit memory: Memory,
+  address: Size,
+  bytes: [u8; line_size],
+) -> Placement? {
+  require address < memory.line_count()
+
+  spec line = limbs.from_bytes(bytes)
+  spec salt = hamming.salt_for(address)
+  claim if rules.packing_for(line) is not none {
+    result == :protected
+  } else if rules.valid_word_count(line, salt) < 2 {
+    result == :raw
+  } else if (old memory).has_room_for(address) {
+    result == :diverted
+  } else {
+    result is none
+  }
+
+  proof packing.first_fit_is_used(line)
+  proof hamming.two_valid_words_look_protected(line, salt)
+  some(memory.write(address, bytes)) catch _ { none }
 }
 
 // A line in any row of README.md's table of packings is protected, so its write can't fail.

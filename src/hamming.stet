@@ -11,6 +11,7 @@
 part proofs/hamming
 
 import ./limbs { BitIndex, Limbs, Shifts, flipped, union, with_first }
+import ./rules
 
 // The parities of all eight checks, a nibble for each, with a bit in each nibble for each word.
 // From the low nibble up, they're the checks at positions 0, 1, 2, 16, 4, 32, 64 and 8. That order

@@ -48,3 +48,40 @@ pub spec fn zero_pair_count(line: Limbs) -> Int {
 pub spec fn is_zero_pair(line: Limbs, pair: Int) -> Bool {
   0 <= pair < 32 and u16.wrap(line[pair / 4] >> (16 * (pair % 4))) == 0
 }
+
+// How many of a line's four words are valid codewords, at an address that has this salt.
+pub spec fn valid_word_count(line: Limbs, salt: u32) -> Int {
+  range_list(0, 4).count(word => is_valid_word(line, salt, word))
+}
+
+// A word is valid if each of its eight checks has the parity that the salt gives it.
+pub spec fn is_valid_word(line: Limbs, salt: u32, word: Int) -> Bool {
+  0 <= word < 4 and every i in 0..8 { parity(line, 4 * i + word) == (salt >> (4 * i + word)) & 1 }
+}
+
+// The parity of the bits that a check covers. Checks are numbered by their bits in a salt.
+pub spec fn parity(line: Limbs, check: Int) -> Int {
+  require 0 <= check < 32
+
+  // A proof by bits doesn't follow a loop in a spec function, so the limbs are written out.
+  mask = covered[check]
+  low = (line[0] & mask[0]) ^ (line[1] & mask[1]) ^ (line[2] & mask[2]) ^ (line[3] & mask[3])
+  high = (line[4] & mask[4]) ^ (line[5] & mask[5]) ^ (line[6] & mask[6]) ^ (line[7] & mask[7])
+  (low ^ high).count_ones() % 2
+}
+
+const covered = covered_bits()
+
+// Bit b of a line has position b / 4 in word b % 4. A check covers each position in its word whose
+// number has all the bits of its own.
+fn covered_bits() -> [Limbs; 32] {
+  var masks = [[u64(0); 8]; 32]
+  for nibble, position in [0, 1, 2, 16, 4, 32, 64, 8] {
+    for bit in 0..512 {
+      if (bit / 4) & position != position { continue }
+      masks[4 * nibble + bit % 4][bit / 64] |= u64(1) << (bit % 64)
+    }
+  }
+
+  masks
+}

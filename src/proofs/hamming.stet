@@ -88,3 +88,50 @@ pub proof fn two_flips_are_undone_or_refused(
     unfold flipped_back(hit, failed, failed & 0xf) 3
   }
 }
+
+// A line is taken to be protected exactly if two or more of its words are valid.
+pub proof fn two_valid_words_look_protected(line: Limbs, salt: Parities) {
+  claim looks_protected(syndrome(line, salt)) == (rules.valid_word_count(line, salt) >= 2)
+
+  spec failed = syndrome(line, salt)
+  prove every word in 0..4 {
+    rules.is_valid_word(line, salt, word) == passes(failed, word)
+  } by {
+    parities_follow_the_rules(line)
+    checks_pass_by_word(parities(line), salt, word)
+  }
+
+  count_same(
+    range_list(0, 4),
+    word => rules.is_valid_word(line, salt, word),
+    word => passes(failed, word),
+  )
+  passing_words_are_counted(failed)
+}
+
+spec fn passes(failed: Parities, word: Int) -> Bool {
+  0 <= word < 4 and (failed >> word) & 0x1111_1111 == 0
+}
+
+proof fn checks_pass_by_word(found: Parities, salt: Parities, word: Int) {
+  require 0 <= word < 4
+
+  claim passes(found ^ salt, word) == every i in 0..8 {
+    (found >> (4 * i + word)) & 1 == (salt >> (4 * i + word)) & 1
+  } by bits
+}
+
+proof fn passing_words_are_counted(failed: Parities) {
+  claim looks_protected(failed) == (range_list(0, 4).count(word => passes(failed, word)) >= 2)
+
+  prove looks_protected(failed)
+    == (Int(passes(failed, 0))
+        + Int(passes(failed, 1))
+        + Int(passes(failed, 2))
+        + Int(passes(failed, 3))
+      >= 2) by bits
+}
+
+proof fn parities_follow_the_rules(line: Limbs) {
+  claim every check in 0..32 { (parities(line) >> check) & 1 == rules.parity(line, check) } by bits
+}

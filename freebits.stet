@@ -66,11 +66,17 @@ pub type Memory {
 }
   claim @side_table.lines.size <= @side_capacity
   claim @side_table.covers(@lines.size)
+  claim every pub method {
+    @lines.size == old @lines.size and @side_capacity == old @side_capacity
+  }
+  // Only a write can take a place in the side table, or free one.
+  claim every pub method except [write] { identical(@side_table, old @side_table) }
 
 // Makes a memory of zeros. The side table's default capacity is well over twice what it needs if
 // every line is random.
 pub fn Memory.new(line_count: Size, side_capacity: Size? = none) -> Memory {
   claim result.line_count() == line_count
+  claim result.places_used() == 0
   claim result.side_capacity == (side_capacity else (16 + line_count / 4096))
   claim every address in 0..line_count { result.slot(address) == slot_for([0; 8], address) }
 
@@ -114,6 +120,10 @@ pub inline fn Memory.write(edit self, address: Size, bytes: [u8]) -> ignorable P
   }
 
   claim @changes_only(address, old self)
+
+  // A line has a place in the side table only for as long as it's diverted.
+  claim @places_used() - @places_used_by(address)
+    == (old self).places_used() - (old self).places_used_by(address)
 
   // This gives the caller a version for AVX-512, so that the line can stay in a register.
   simd512.enable()
@@ -433,8 +443,12 @@ internal spec fn Memory.finding_at(self, address: Int) -> Finding? {
 }
 
 internal spec fn Memory.has_room_for(self, address: Size) -> Bool {
-  @side_table.lines.size < @side_capacity or @side_table.lines.has(address)
+  @places_used() - @places_used_by(address) < @side_capacity
 }
+
+internal spec fn Memory.places_used(self) -> Int { @side_table.lines.size }
+
+spec fn Memory.places_used_by(self, address: Size) -> Int { Int(@side_table.lines.has(address)) }
 
 internal spec fn placement_for(line: Limbs, address: Size) -> Placement {
   if packing.pack(line) is not none { return :protected }

@@ -156,6 +156,33 @@ pub fn placement_follows_the_rules(
   some(memory.write(address, bytes)) catch _ { none }
 }
 
+// A diverted line can always be overwritten. Unless the new line is diverted too, that makes room
+// for any line at any address.
+pub fn overwriting_makes_room(
+  edit memory: Memory,
+  address: Size,
+  misleading: [u8; line_size],
+  steps: [Step],
+  replacement: [u8; line_size],
+  other: Size,
+  bytes: [u8; line_size],
+) -> Bool {
+  require address < memory.line_count(), other < memory.line_count()
+
+  claim result
+
+  proof freebits.written_line_is_found(limbs.from_bytes(misleading), address)
+  first = memory.write(address, misleading) catch _ { return true }
+  if first is not :diverted { return true }
+
+  carry_on(edit memory, address, steps)
+  second = memory.write(address, replacement) catch _ { return false }
+  if second is :diverted { return true }
+
+  _ = memory.write(other, bytes) catch _ { return false }
+  true
+}
+
 // A line in any row of README.md's table of packings is protected, so its write can't fail.
 pub fn slack_is_protected(edit memory: Memory, address: Size, bytes: [u8; line_size]) -> Bool {
   require address < memory.line_count()

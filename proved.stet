@@ -94,6 +94,7 @@ pub fn each_flip_is_repaired(
   placement = memory.write(address, bytes) catch _ { return true }
   if placement is :raw { return true }
 
+  stored = memory.stored_bytes(address)
   for bit in bits {
     invariant memory.slot(address) == freebits.slot_for(line, address)
 
@@ -101,7 +102,7 @@ pub fn each_flip_is_repaired(
     memory.flip(address, bit)
     proof freebits.line_survives_one_flip(line, address, bit)
     found = memory.read(address) catch _ { return false }
-    if found != bytes { return false }
+    if found != bytes or memory.stored_bytes(address) != stored { return false }
   }
 
   true
@@ -128,6 +129,30 @@ pub fn two_flips_give_no_wrong_data(
   proof freebits.two_flips_never_mislead(limbs.from_bytes(bytes), address, first, second)
   found = memory.read(address) catch _ { return first % 4 == second % 4 }
   found == bytes and first % 4 != second % 4
+}
+
+// A diverted line survives any two flips in its marker, and a read puts the marker right.
+pub fn diverted_line_survives_two_flips(
+  edit memory: Memory,
+  address: Size,
+  bytes: [u8; line_size],
+  first: BitIndex,
+  second: BitIndex,
+) -> Bool {
+  require address < memory.line_count(), first != second
+
+  claim result
+
+  proof limbs.bytes_round_trip(bytes)
+  placement = memory.write(address, bytes) catch _ { return true }
+  if placement is not :diverted { return true }
+
+  marker = memory.stored_bytes(address)
+  memory.flip(address, first)
+  memory.flip(address, second)
+  proof freebits.two_flips_never_mislead(limbs.from_bytes(bytes), address, first, second)
+  found = memory.read(address) catch _ { return false }
+  found == bytes and memory.stored_bytes(address) == marker
 }
 
 // A line is diverted only if no packing fits it and two or more of its words are valid, and only

@@ -45,11 +45,15 @@ internal proof fn two_flips_never_mislead(
   first: BitIndex,
   second: BitIndex,
 ) {
-  require placement_for(line, address) is :protected, first != second
+  require placement_for(line, address) is not :raw, first != second
 
   spec slot = slot_for(line, address)
-  spec found = contents_of(with_flip(with_flip(slot, first), second), address)
-  claim if first % 4 == second % 4 { found is none } else { found == line }
+  spec hit = with_flip(with_flip(slot, first), second)
+  claim if first % 4 == second % 4 and placement_for(line, address) is :protected {
+    contents_of(hit, address) is none and after_read(hit, address) == hit
+  } else {
+    contents_of(hit, address) == line and after_read(hit, address) == slot
+  }
 
   written_line_is_found(line, address)
   if second & 3 <= first & 3 {

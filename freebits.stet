@@ -71,12 +71,13 @@ pub type Memory {
   }
   // Only a write can take a place in the side table, or free one.
   claim every pub method except [write] { identical(@side_table, old @side_table) }
+  claim every pub method except [read, scrub] { @repaired_bits == old @repaired_bits }
 
 // Makes a memory of zeros. The side table's default capacity is well over twice what it needs if
 // every line is random.
 pub fn Memory.new(line_count: Size, side_capacity: Size? = none) -> Memory {
   claim result.line_count() == line_count
-  claim result.places_used() == 0
+  claim result.places_used() == 0 and result.repaired_bits == 0
   claim result.side_capacity == (side_capacity else (16 + line_count / 4096))
   claim every address in 0..line_count { result.slot(address) == slot_for([0; 8], address) }
 
@@ -192,6 +193,7 @@ pub inline fn Memory.read(edit self, address: Size) -> [u8; line_size] fails Dam
   spec contents = contents_of((old self).slot(address), address)
   claim if contents is some(line) { succeeds and result == limbs.to_bytes(line) } else { fails }
   claim @slot(address) == after_read((old self).slot(address), address)
+  claim @repaired_bits == old @repaired_bits + repairs_in((old self).slot(address), address)
   claim @changes_only(address, old self)
   claim never allocates
 
@@ -238,6 +240,7 @@ inline fn Memory.repair(edit self, address: Size, failed: hamming.Parities) fail
 // now and then, so that a line that's seldom read doesn't collect a second flip.
 pub fn Memory.scrub(edit self) -> List<Size> {
   claim result == (old self).unreadable(0, (old self).line_count())
+  claim @repaired_bits == old @repaired_bits + (old self).repairs(0, (old self).line_count())
   claim @line_count() == (old self).line_count()
   claim every address in 0..@line_count() {
     @slot(address) == after_read((old self).slot(address), address)
@@ -250,6 +253,7 @@ pub fn Memory.scrub(edit self) -> List<Size> {
     spec done = min(block * block_size, @lines.size)
 
     invariant damaged == (old self).unreadable(0, done)
+    invariant @repaired_bits == old @repaired_bits + (old self).repairs(0, done)
     invariant every address in 0..@line_count() {
       @slot(address)
         == if address < block * block_size {
@@ -260,6 +264,7 @@ pub fn Memory.scrub(edit self) -> List<Size> {
     }
 
     proof unreadable_by_block(old self, self, block)
+    proof repairs_by_block(old self, self, block)
     if not is_intact { @scrub_block(block, edit damaged) }
   }
 
@@ -280,16 +285,12 @@ simd fn Memory.is_intact(self, block: Size) -> Bool {
   require block < @block_count()
 
   claim if result {
-    every address in @bounds(block).0..@bounds(block).1 {
-      after_read(@slot(address), address) == @slot(address) and not @is_unreadable(address)
-    }
+    every address in @bounds(block).0..@bounds(block).1 { @is_intact_at(address) }
   }
 
   (start, end) = @bounds(block)
   for address in start..end {
-    invariant every done in start..address {
-      after_read(@slot(done), done) == @slot(done) and not @is_unreadable(done)
-    }
+    invariant every done in start..address { @is_intact_at(done) }
 
     proof marker_is_sound(address)
     if decode.intact_finding(@lines[address], hamming.salt_for(address)) is none {
@@ -303,8 +304,9 @@ simd fn Memory.is_intact(self, block: Size) -> Bool {
 simd fn Memory.scrub_block(edit self, block: Size, edit damaged: List<Size>) {
   require block < @block_count()
 
-  claim damaged
-    == old damaged + (old self).unreadable((old self).bounds(block).0, (old self).bounds(block).1)
+  spec bounds = (old self).bounds(block)
+  claim damaged == old damaged + (old self).unreadable(bounds.0, bounds.1)
+  claim @repaired_bits == old @repaired_bits + (old self).repairs(bounds.0, bounds.1)
   claim @line_count() == (old self).line_count()
   claim every address in 0..@line_count() {
     @slot(address)
@@ -318,6 +320,7 @@ simd fn Memory.scrub_block(edit self, block: Size, edit damaged: List<Size>) {
   (start, end) = @bounds(block)
   for address in start..end {
     invariant damaged == old damaged + (old self).unreadable(start, address)
+    invariant @repaired_bits == old @repaired_bits + (old self).repairs(start, address)
     invariant every other in 0..@line_count() {
       @slot(other)
         == if start <= other < address {
@@ -432,6 +435,24 @@ spec fn Memory.is_unreadable(self, address: Int) -> Bool {
   0 <= address < @lines.size and contents_of(@slot(address), address) is none
 }
 
+// The number of bits that reading the lines from `start` up to `end` would repair.
+spec fn Memory.repairs(self, start: Size, end: Size) -> Int {
+  range_list(start, end).sum(address => @repairs_at(address))
+}
+
+spec fn Memory.repairs_at(self, address: Int) -> Int {
+  if 0 <= address < @lines.size { repairs_in(@slot(address), address) } else { 0 }
+}
+
+// Whether a read would succeed, and change nothing.
+spec fn Memory.is_intact_at(self, address: Size) -> Bool {
+  require address < @lines.size
+
+  after_read(@slot(address), address) == @slot(address)
+    and not @is_unreadable(address)
+    and @repairs_at(address) == 0
+}
+
 // The number of lines from `start` up to `end` that have this finding.
 internal spec fn Memory.count(self, finding: Finding, start: Size, end: Size) -> Int {
   range_list(start, end).count(address => @finding_at(address) == finding)
@@ -478,6 +499,13 @@ internal spec fn after_read(slot: Slot, address: Size) -> Slot {
   if failed == 0 or not hamming.looks_protected(failed) { return slot }
   if hamming.repair(slot.stored, failed) is some(done) { return Slot { ..slot, stored: done.line } }
   if slot.diverted is none { slot } else { Slot { ..slot, stored: marker(address) } }
+}
+
+// The number of flips that a read undoes by the check bits.
+internal spec fn repairs_in(slot: Slot, address: Size) -> Int {
+  failed = hamming.syndrome(slot.stored, hamming.salt_for(address))
+  if failed == 0 or not hamming.looks_protected(failed) { return 0 }
+  if hamming.repair(slot.stored, failed) is some(done) { done.flips } else { 0 }
 }
 
 // The line that a read finds, or none if it's damaged.

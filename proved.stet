@@ -155,6 +155,40 @@ pub fn diverted_line_survives_two_flips(
   found == bytes and memory.stored_bytes(address) == marker
 }
 
+// `repaired_bits` goes up by one for each flip that the check bits undo, and only once.
+pub fn repairs_are_counted(
+  edit memory: Memory,
+  address: Size,
+  bytes: [u8; line_size],
+  first: BitIndex,
+  second: BitIndex?,
+) -> Bool {
+  require address < memory.line_count(), second != first
+
+  claim result
+
+  spec line = limbs.from_bytes(bytes)
+  proof freebits.written_line_is_found(line, address)
+  before = memory.repaired_bits
+  placement = memory.write(address, bytes) catch _ { return true }
+  _ = memory.read(address) catch _ { return false }
+  if memory.repaired_bits != before { return false }
+  if placement is :raw { return true }
+
+  var undone = 1
+  memory.flip(address, first)
+  proof freebits.line_survives_one_flip(line, address, first)
+  if second is some(bit) {
+    memory.flip(address, bit)
+    proof freebits.two_flips_never_mislead(line, address, first, bit)
+    undone = if bit % 4 == first % 4 { 0 } else { 2 }
+  }
+
+  _ = memory.read(address) catch _ {}
+  _ = memory.read(address) catch _ {}
+  memory.repaired_bits - undone == before
+}
+
 // A line is diverted only if no packing fits it and two or more of its words are valid, and only
 // such a line's write can fail. That's what it returns none for.
 pub fn placement_follows_the_rules(

@@ -129,6 +129,7 @@ pub data Repair { line: Limbs, flips: Int }
 pub inline fn repair(line: Limbs, failed: Parities) -> Repair? {
   claim (result is none) == (invalid_words(failed) != failed & 0xf)
   claim if result is some(done) { done.line == flipped_back(line, failed, failed & 0xf) }
+  claim if result is some(done) { done.flips == (failed & 0xf).count_ones() }
 
   // An even number of flips leaves the parity of the whole word as it was.
   var words = invalid_words(failed)

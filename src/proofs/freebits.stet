@@ -15,6 +15,7 @@ proof fn marker_is_sound(address: Size) {
 internal proof fn written_line_is_found(line: Limbs, address: Size) {
   spec slot = slot_for(line, address)
   claim contents_of(slot, address) == line and after_read(slot, address) == slot
+  claim repairs_in(slot, address) == 0
   claim if placement_for(line, address) is not :raw {
     hamming.syndrome(slot.stored, hamming.salt_for(address)) == 0
   }
@@ -34,6 +35,7 @@ internal proof fn line_survives_one_flip(line: Limbs, address: Size, bit: BitInd
   spec slot = slot_for(line, address)
   claim contents_of(with_flip(slot, bit), address) == line
   claim after_read(with_flip(slot, bit), address) == slot
+  claim repairs_in(with_flip(slot, bit), address) == 1
 
   written_line_is_found(line, address)
   hamming.one_flip_is_undone(slot.stored, hamming.salt_for(address), bit)
@@ -54,6 +56,8 @@ internal proof fn two_flips_never_mislead(
   } else {
     contents_of(hit, address) == line and after_read(hit, address) == slot
   }
+
+  claim repairs_in(hit, address) == if first % 4 == second % 4 { 0 } else { 2 }
 
   written_line_is_found(line, address)
   if second & 3 <= first & 3 {
@@ -99,4 +103,26 @@ proof fn unreadable_by_block(before: Memory, now: Memory, block: Size) {
 internal proof fn zeros_pack_to_zeros() {
   claim packing.pack([0; 8]) == [u64(0); 8]
   claim hamming.unseal([0; 8]) == [u64(0); 8]
+}
+
+// The same, for the bits that it repairs.
+proof fn repairs_by_block(before: Memory, now: Memory, block: Size) {
+  require block < before.block_count(), now.lines.size == before.lines.size
+
+  spec start = before.bounds(block).0
+  spec end = before.bounds(block).1
+
+  require every address in start..end { now.slot(address) == before.slot(address) }
+
+  claim before.repairs(0, end) == before.repairs(0, start) + now.repairs(start, end)
+  claim if (every address in start..end { before.repairs_at(address) == 0 }) {
+    before.repairs(0, end) == before.repairs(0, start)
+  }
+
+  range_list_join(0, start, end)
+  sum_same(
+    range_list(start, end),
+    address => before.repairs_at(address),
+    address => now.repairs_at(address),
+  )
 }

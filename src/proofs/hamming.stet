@@ -27,7 +27,7 @@ pub proof fn flips_cancel(line: Limbs, first: BitIndex, second: BitIndex) {
 proof fn checks_name_one_bit(bit: BitIndex) {
   spec failed = checks_on(bit)
   claim invalid_words(failed) == word_of(bit) by bits
-  claim failed & 0xf == word_of(bit) by bits
+  claim failed & 0xf == word_of(bit) and (failed & 0xf).count_ones() == 1 by bits
   claim flipped_bit(failed, word_of(bit)) == bit by bits
   claim failed != 0 and looks_protected(failed) by bits
 }
@@ -38,7 +38,7 @@ pub proof fn one_flip_is_undone(line: Limbs, salt: Parities, bit: BitIndex) {
   spec hit = flipped(line, bit)
   spec failed = syndrome(hit, salt)
   claim failed != 0 and looks_protected(failed)
-  claim repair(hit, failed) is some(done) and done.line == line
+  claim repair(hit, failed) is some(done) and done.line == line and done.flips == 1
 
   flip_toggles_its_checks(line, salt, bit)
   prove failed == checks_on(bit)
@@ -58,6 +58,7 @@ proof fn checks_name_two_bits(first: BitIndex, second: BitIndex) {
   claim failed != 0 and looks_protected(failed) by bits
   claim invalid_words(failed) == words by bits
   claim (failed & 0xf == words) == (first & 3 != second & 3) by bits
+  claim if first & 3 != second & 3 { (failed & 0xf).count_ones() == 2 } by bits
   claim if first & 3 != second & 3 { flipped_bit(failed, words) == first } by bits
   claim if first & 3 != second & 3 { flipped_bit(failed, word_of(second)) == second } by bits
   claim if first & 3 != second & 3 { words & (words - 1) == word_of(second) } by bits
@@ -75,7 +76,7 @@ pub proof fn two_flips_are_undone_or_refused(
   spec failed = syndrome(hit, salt)
   claim failed != 0 and looks_protected(failed)
   claim (repair(hit, failed) is none) == (first & 3 == second & 3)
-  claim if repair(hit, failed) is some(done) { done.line == line }
+  claim if repair(hit, failed) is some(done) { done.line == line and done.flips == 2 }
 
   flip_toggles_its_checks(line, salt, second)
   flip_toggles_its_checks(flipped(line, second), salt, first)

@@ -431,7 +431,7 @@ internal spec fn Memory.unreadable(self, start: Size, end: Size) -> [Int] {
   range_list(start, end).filter(address => @is_unreadable(address))
 }
 
-spec fn Memory.is_unreadable(self, address: Int) -> Bool {
+internal spec fn Memory.is_unreadable(self, address: Int) -> Bool {
   0 <= address < @lines.size and contents_of(@slot(address), address) is none
 }
 

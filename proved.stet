@@ -4,6 +4,7 @@
 part src/proofs/proved
 
 import ./freebits { BitIndex, Memory, Placement, line_size }
+import ./src/coverage { Coverage, Finding, reported }
 import ./src/hamming
 import ./src/limbs
 import ./src/packing
@@ -240,6 +241,61 @@ pub fn overwriting_makes_room(
 
   _ = memory.write(other, bytes) catch _ { return false }
   true
+}
+
+// Returns the report after a write and up to two flips, or none if the write fails. The line has
+// moved from its old count to the right one, and no other count has changed.
+pub fn written_line_is_reported(
+  edit memory: Memory,
+  address: Size,
+  bytes: [u8; line_size],
+  flips: [BitIndex],
+) -> Coverage? {
+  require address < memory.line_count(),
+    flips.size < 2 or (flips.size == 2 and flips[0] != flips[1])
+
+  spec line = limbs.from_bytes(bytes)
+  claim if result is some(report) {
+    every finding: Finding {
+      reported(report, finding) - Int(finding == expected_finding(line, address, flips))
+        == (old memory).count(finding, 0, (old memory).line_count())
+          - Int((old memory).finding_at(address) == finding)
+    }
+  }
+
+  placement = memory.write(address, bytes) catch _ { return none }
+  if placement is not :raw and flips.size >= 1 { memory.flip(address, flips[0]) }
+  if placement is not :raw and flips.size == 2 { memory.flip(address, flips[1]) }
+  proof finding_is_expected(line, address, flips)
+  prove memory.finding_at(address) == expected_finding(line, address, flips)
+  proof one_line_moves(old memory, memory, address)
+  memory.coverage()
+}
+
+spec fn expected_finding(line: limbs.Limbs, address: Size, flips: [BitIndex]) -> Finding {
+  if rules.packing_for(line) is some(used) {
+    if flips.size == 2 and flips[0] % 4 == flips[1] % 4 { :damaged } else { :protected(used) }
+  } else if rules.valid_word_count(line, hamming.salt_for(address)) >= 2 {
+    :diverted
+  } else {
+    :raw
+  }
+}
+
+// A scrub lists the lines that can't be read, and the report counts as many as damaged.
+pub fn report_and_scrub_agree(edit memory: Memory, address: Size) -> Bool {
+  require address < memory.line_count()
+
+  claim result
+
+  proof damaged_lines_are_counted(memory)
+  report = memory.coverage()
+  var scrubbed = copy memory
+  damaged = scrubbed.scrub()
+  if report.damaged != damaged.size { return false }
+
+  _ = memory.read(address) catch _ { return damaged.has(address) }
+  not damaged.has(address)
 }
 
 // A line in any row of README.md's table of packings is protected, so its write can't fail.

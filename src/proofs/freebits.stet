@@ -68,6 +68,35 @@ internal proof fn two_flips_never_mislead(
   }
 }
 
+internal proof fn written_line_is_counted(line: Limbs, address: Size) {
+  spec finding = finding_for(slot_for(line, address), address)
+  claim if packing.pack(line) is some(packed) {
+    finding is :protected(used) and packing.packing_of(packed) == used
+  } else if placement_for(line, address) is :diverted {
+    finding is :diverted
+  } else {
+    finding is :raw
+  }
+
+  marker_is_sound(address)
+  packing.unpack_undoes_pack(line)
+  prove hamming.looks_protected(0)
+  if packing.pack(line) is some(packed) {
+    hamming.sealed_line_is_valid(packed, hamming.salt_for(address))
+    hamming.unseal_undoes_seal(packed, hamming.salt_for(address))
+  }
+}
+
+// A line that a read would put right is counted as it would be afterward.
+internal proof fn reading_keeps_finding(slot: Slot, address: Size) {
+  spec repaired = after_read(slot, address)
+  claim if hamming.syndrome(repaired.stored, hamming.salt_for(address)) == 0 {
+    finding_for(slot, address) == finding_for(repaired, address)
+  }
+
+  marker_is_sound(address)
+}
+
 // The report calls a line damaged exactly when a read of it fails.
 internal proof fn damaged_means_unreadable(slot: Slot, address: Size) {
   claim (finding_for(slot, address) is :damaged) == (contents_of(slot, address) is none)

@@ -27,3 +27,67 @@ proof fn byte_rules_hold_of_limbs(line: limbs.Limbs, bytes: [u8; line_size]) {
 
   claim if (every i in 0..64 { bytes[i] < 128 }) { rules.has_text(line) } by bits
 }
+
+proof fn finding_is_expected(line: limbs.Limbs, address: Size, flips: [BitIndex]) {
+  require flips.size < 2 or (flips.size == 2 and flips[0] != flips[1])
+
+  spec slot = freebits.slot_for(line, address)
+  spec hit = if flips.size == 0 or freebits.placement_for(line, address) is :raw {
+    slot
+  } else if flips.size == 1 {
+    freebits.with_flip(slot, flips[0])
+  } else {
+    freebits.with_flip(freebits.with_flip(slot, flips[0]), flips[1])
+  }
+
+  claim freebits.finding_for(hit, address) == expected_finding(line, address, flips)
+
+  hamming.two_valid_words_look_protected(line, hamming.salt_for(address))
+  packing.first_fit_is_used(line)
+  freebits.written_line_is_counted(line, address)
+  if freebits.placement_for(line, address) is not :raw and flips.size > 0 {
+    freebits.written_line_is_found(line, address)
+    if flips.size == 1 {
+      freebits.line_survives_one_flip(line, address, flips[0])
+    } else {
+      freebits.two_flips_never_mislead(line, address, flips[0], flips[1])
+    }
+
+    freebits.damaged_means_unreadable(hit, address)
+    freebits.reading_keeps_finding(hit, address)
+  }
+}
+
+proof fn one_line_moves(before: Memory, after: Memory, address: Size) {
+  require address < before.line_count(), after.changes_only(address, before)
+
+  spec size = before.line_count()
+  claim every finding: Finding {
+    after.count(finding, 0, size) - Int(after.finding_at(address) == finding)
+      == before.count(finding, 0, size) - Int(before.finding_at(address) == finding)
+  } by {
+    count_differs_at(
+      range_list(0, size),
+      address,
+      other => after.finding_at(other) == finding,
+      other => before.finding_at(other) == finding,
+    )
+  }
+}
+
+proof fn damaged_lines_are_counted(memory: Memory) {
+  spec size = memory.line_count()
+  claim memory.count(:damaged, 0, size) == memory.unreadable(0, size).size
+
+  prove every address in 0..size {
+    (memory.finding_at(address) == :damaged) == memory.is_unreadable(address)
+  } by {
+    freebits.damaged_means_unreadable(memory.slot(address), address)
+  }
+
+  count_same(
+    range_list(0, size),
+    address => memory.finding_at(address) == :damaged,
+    address => memory.is_unreadable(address),
+  )
+}

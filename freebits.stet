@@ -72,6 +72,15 @@ pub type Memory {
   // Only a write can take a place in the side table, or free one.
   claim every pub method except [write] { identical(@side_table, old @side_table) }
   claim every pub method except [read, scrub] { @repaired_bits == old @repaired_bits }
+  // Nothing else ever changes, so there's nowhere to note which lines are protected.
+  claim every pub method {
+    identical(self, Memory {
+      ..old self,
+      lines: @lines,
+      side_table: @side_table,
+      repaired_bits: @repaired_bits,
+    })
+  }
 
 // Makes a memory of zeros. The side table's default capacity is well over twice what it needs if
 // every line is random.
@@ -121,6 +130,11 @@ pub inline fn Memory.write(edit self, address: Size, bytes: [u8]) -> ignorable P
   }
 
   claim @changes_only(address, old self)
+
+  // Whether a line is protected or raw leaves no trace outside its own 64 bytes.
+  claim if @places_used_by(address) == 0 and (old self).places_used_by(address) == 0 {
+    identical(@side_table, old @side_table)
+  }
 
   // A line has a place in the side table only for as long as it's diverted.
   claim @places_used() - @places_used_by(address)
@@ -405,6 +419,8 @@ pub simd fn Memory.flip(edit self, address: Size, bit: BitIndex) {
 // Returns what the memory really holds at an address, with its packing, check bits and flips.
 pub fn Memory.stored_bytes(self, address: Size) -> [u8; line_size] {
   require address < @line_count()
+
+  claim result == limbs.to_bytes(@slot(address).stored)
 
   limbs.to_bytes(@lines[address])
 }

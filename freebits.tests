@@ -1,3 +1,6 @@
+import sim
+import tasks
+
 import ./src/samples { Kind, sample }
 
 // Returns a line that can't be packed, and looks protected at this address. It's what a memory
@@ -322,4 +325,54 @@ test "a scrub and a report reach both ends of every block" {
   expect memory.scrub() == ends
   expect memory.coverage().damaged == ends.size
   expect memory.coverage().line_count() == memory.line_count()
+}
+
+// Uses a memory with only enough room for its lines, a byte for every 128 of them, and 8 KiB.
+// `extra` bytes of that are held back. Returns the number of lines in its report.
+fn use_in_tight_space(line_count: Size, extra: Size) -> Int {
+  limits = tasks.Limits { memory: line_size * line_count + line_count / 128 + 8192 }
+  tasks.isolated(limits, () => {
+    held = List.filled(extra, u8(1))
+    var memory = Memory(line_count)
+    for address in 0..line_count by 1000 {
+      memory.write(address, sample(Kind.all[address / 1000 % Kind.all.size], 1))
+      _ = memory.read(address)
+    }
+
+    expect memory.scrub() == []
+    report = memory.coverage()
+    expect held.size == extra
+    report.line_count()
+  })
+}
+
+test "a line takes 64 bytes, which leaves no room for even one bit more" {
+  line_count = 1 << 16
+  expect use_in_tight_space(line_count, extra: 0) == line_count
+
+  sim.allow_panics(1)
+  expect use_in_tight_space(line_count, extra: line_count / 8) fails tasks.StopReport {
+    reason: :memory,
+    ..,
+  }
+}
+
+test "a line's stored bytes are all that another memory needs to read and count it" (
+  kind: Kind,
+  other: Kind,
+  seed: u64,
+) {
+  var source = Memory(1), target = Memory(1)
+  if source.write(0, sample(kind, seed)) is :diverted { return }
+  if target.write(0, sample(other, seed +% 1)) is :diverted { return }
+
+  wanted = source.stored_bytes(0)
+  for bit in 0..512 {
+    if (wanted[bit / 8] ^ target.stored_bytes(0)[bit / 8]) & (u8(1) << (bit % 8)) != 0 {
+      target.flip(0, bit)
+    }
+  }
+
+  expect target == source and target.coverage() == source.coverage()
+  expect target.read(0) == sample(kind, seed)
 }

@@ -122,6 +122,7 @@ pub inline fn Memory.write(edit self, address: Size, bytes: [u8]) -> ignorable P
   require address < @line_count(), bytes.size == line_size
 
   spec wanted = limbs.from_bytes(bytes)
+  claim never panics
   claim fails
     == (placement_for(wanted, address) is :diverted and not (old self).has_room_for(address))
   claim if fails { identical(self, old self) }
@@ -210,6 +211,7 @@ pub inline fn Memory.read(edit self, address: Size) -> [u8; line_size] fails Dam
   claim @repaired_bits == old @repaired_bits + repairs_in((old self).slot(address), address)
   claim @changes_only(address, old self)
   claim never allocates
+  claim never panics except [Memory.repair]
 
   // This gives the caller a version for AVX-512, so that the line can stay in a register.
   simd512.enable()
@@ -253,6 +255,7 @@ inline fn Memory.repair(edit self, address: Size, failed: hamming.Parities) fail
 // Repairs every line that can be repaired, and returns the addresses of those that can't. Call it
 // now and then, so that a line that's seldom read doesn't collect a second flip.
 pub fn Memory.scrub(edit self) -> List<Size> {
+  claim never panics except [Memory.repair]
   claim result == (old self).unreadable(0, (old self).line_count())
   claim @repaired_bits == old @repaired_bits + (old self).repairs(0, (old self).line_count())
   claim @line_count() == (old self).line_count()
@@ -261,9 +264,8 @@ pub fn Memory.scrub(edit self) -> List<Size> {
   }
 
   // Flips are rare, so all the cores look for them, and then this one repairs what they found.
-  intact = parallel.filled_by(@block_count(), block => @is_intact(block))
   var damaged = List<Size>()
-  for block, is_intact in intact {
+  for block, is_intact in @intact_blocks() {
     spec done = min(block * block_size, @lines.size)
 
     invariant damaged == (old self).unreadable(0, done)
@@ -292,6 +294,10 @@ fn Memory.bounds(self, block: Size) -> (Size, Size) {
   require block < @block_count()
 
   (block * block_size, min((block + 1) * block_size, @lines.size))
+}
+
+fn Memory.intact_blocks(self) -> List<Bool> {
+  parallel.filled_by(@block_count(), block => @is_intact(block))
 }
 
 // Whether every line in a block can be read, with nothing to repair.
@@ -350,6 +356,7 @@ simd fn Memory.scrub_block(edit self, block: Size, edit damaged: List<Size>) {
 
 // Counts the lines by how they're stored. There are no flags to count, so this looks at each line.
 pub fn Memory.coverage(self) -> Coverage {
+  claim never panics
   claim result.line_count() == @line_count()
   claim every finding: Finding {
     reported(result, finding) == @count(finding, 0, @line_count())

@@ -41,6 +41,9 @@ pub inline fn of_lines(start: Size, end: Size, finding_at: fn(Size) -> Finding) 
 
 // Adds the counts for another part of the same memory.
 pub fn add(edit total: Coverage, part: Coverage) {
+  proved require total.line_count() + part.line_count() <= 1 << 56
+
+  claim never panics
   claim every finding: Finding {
     reported(total, finding) == reported(old total, finding) + reported(part, finding)
   }

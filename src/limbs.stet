@@ -59,3 +59,11 @@ pub proof fn bytes_round_trip(bytes: [u8]) {
 
   claim to_bytes(from_bytes(bytes)) == bytes
 }
+
+// A flip changes the one bit that it names, so the claims about any flip do cover every bit.
+pub proof fn flip_changes_one_bit(limbs: Limbs, bit: BitIndex) {
+  claim every i in 0..64 {
+    to_bytes(flipped(limbs, bit))[i]
+      == to_bytes(limbs)[i] ^ (if i == bit / 8 { u8(1) << (bit % 8) } else { 0 })
+  } by bits
+}

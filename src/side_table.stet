@@ -33,6 +33,7 @@ pub inline fn SideTable.may_have(self, address: Size) -> Bool {
 pub fn SideTable.put(edit self, address: Size, line: Limbs) {
   require @covers(address + 1)
 
+  proof group_is_small(@lines, address / group_size)
   if not @lines.has(address) {
     @counts[address / group_size] =
       @counts[address / group_size].checked_add(1) else panic("a group has only 128 addresses")
@@ -45,4 +46,13 @@ pub fn SideTable.remove(edit self, address: Size) {
   require @covers(address + 1)
 
   if @lines.swap_remove(address) is not none { @counts[address / group_size] -= 1 }
+}
+
+proof fn group_is_small(lines: Map<Size, Limbs>, group: Int) {
+  require group >= 0
+
+  claim lines.count((address, _) => address / group_size == group) <= group_size
+
+  members = lines.entry_list().filter(entry => entry.key / group_size == group)
+  pigeonhole_in_range(members, entry => entry.key, group * group_size, (group + 1) * group_size)
 }

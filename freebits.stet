@@ -92,7 +92,6 @@ pub fn Memory.new(line_count: Size, side_capacity: Size? = none) -> Memory {
 
   var lines = List<Limbs>.filled(line_count, [0; 8])
   lines.parallel_chunks(block_size, (start, edit block) => seal_zeros(edit block, start))
-  proof zeros_pack_to_zeros()
   Memory {
     lines,
     side_table: SideTable(line_count),
@@ -108,7 +107,6 @@ simd fn seal_zeros(edit block: [Limbs], start: Size) {
     block[i] == hamming.seal([0; 8], hamming.salt_for(start + i))
   }
 
-  proof zeros_pack_to_zeros()
   for i, edit line in block {
     line = checks.with_check_bits([0; 8], hamming.salt_for(start + i))
   }

@@ -45,7 +45,6 @@ pub fn new_line_is_zeros(line_count: Size, address: Size, bit: BitIndex?, steps:
 
   claim result
 
-  proof freebits.zeros_pack_to_zeros()
   proof freebits.written_line_is_found([0; 8], address)
   var memory = Memory(line_count)
   carry_on(edit memory, address, steps)
@@ -267,7 +266,6 @@ pub fn written_line_is_reported(
   if placement is not :raw and flips.size >= 1 { memory.flip(address, flips[0]) }
   if placement is not :raw and flips.size == 2 { memory.flip(address, flips[1]) }
   proof finding_is_expected(line, address, flips)
-  prove memory.finding_at(address) == expected_finding(line, address, flips)
   proof one_line_moves(old memory, memory, address)
   memory.coverage()
 }

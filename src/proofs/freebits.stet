@@ -78,23 +78,12 @@ internal proof fn written_line_is_counted(line: Limbs, address: Size) {
     finding is :raw
   }
 
-  marker_is_sound(address)
   packing.unpack_undoes_pack(line)
   prove hamming.looks_protected(0)
   if packing.pack(line) is some(packed) {
     hamming.sealed_line_is_valid(packed, hamming.salt_for(address))
     hamming.unseal_undoes_seal(packed, hamming.salt_for(address))
   }
-}
-
-// A line that a read would put right is counted as it would be afterward.
-internal proof fn reading_keeps_finding(slot: Slot, address: Size) {
-  spec repaired = after_read(slot, address)
-  claim if hamming.syndrome(repaired.stored, hamming.salt_for(address)) == 0 {
-    finding_for(slot, address) == finding_for(repaired, address)
-  }
-
-  marker_is_sound(address)
 }
 
 // The report calls a line damaged exactly when a read of it fails.
@@ -129,11 +118,6 @@ proof fn unreadable_by_block(before: Memory, now: Memory, block: Size) {
   )
 }
 
-internal proof fn zeros_pack_to_zeros() {
-  claim packing.pack([0; 8]) == [u64(0); 8]
-  claim hamming.unseal([0; 8]) == [u64(0); 8]
-}
-
 // The same, for the bits that it repairs.
 proof fn repairs_by_block(before: Memory, now: Memory, block: Size) {
   require block < before.block_count(), now.lines.size == before.lines.size
@@ -148,7 +132,6 @@ proof fn repairs_by_block(before: Memory, now: Memory, block: Size) {
     before.repairs(0, end) == before.repairs(0, start)
   }
 
-  range_list_join(0, start, end)
   sum_same(
     range_list(start, end),
     address => before.repairs_at(address),

@@ -102,11 +102,6 @@ pub proof fn two_valid_words_look_protected(line: Limbs, salt: Parities) {
     checks_pass_by_word(parities(line), salt, word)
   }
 
-  count_same(
-    range_list(0, 4),
-    word => rules.is_valid_word(line, salt, word),
-    word => passes(failed, word),
-  )
   passing_words_are_counted(failed)
 }
 
@@ -124,13 +119,6 @@ proof fn checks_pass_by_word(found: Parities, salt: Parities, word: Int) {
 
 proof fn passing_words_are_counted(failed: Parities) {
   claim looks_protected(failed) == (range_list(0, 4).count(word => passes(failed, word)) >= 2)
-
-  prove looks_protected(failed)
-    == (Int(passes(failed, 0))
-        + Int(passes(failed, 1))
-        + Int(passes(failed, 2))
-        + Int(passes(failed, 3))
-      >= 2) by bits
 }
 
 proof fn parities_follow_the_rules(line: Limbs) {

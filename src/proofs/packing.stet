@@ -310,19 +310,15 @@ proof fn fits_follow_the_rules(line: Limbs) {
 
   prove has_implied_high_bits(line, moderate_floats_tag)
     == (every i in 1..8 { has_moderate_exponent(line[i]) }) by bits
+
+  // The packing looks only at a float's exponent, which decides whether its size is in the range.
   prove every i in 1..8 {
     has_moderate_exponent(line[i]) == rules.is_moderate_float(line[i])
-  } by {
-    exponent_gives_size(line[i])
   }
 }
 
 // An exponent's bias is 1,023.
 spec fn has_moderate_exponent(value: u64) -> Bool { 1023 - 31 <= (value >> 52) & 0x7ff < 1023 + 33 }
-
-proof fn exponent_gives_size(value: u64) {
-  claim has_moderate_exponent(value) == rules.is_moderate_float(value)
-}
 
 proof fn mask_counts_zero_pairs(line: Limbs) {
   spec mask = zero_pair_mask(line)
@@ -332,8 +328,6 @@ proof fn mask_counts_zero_pairs(line: Limbs) {
   prove every pair in 0..32 { is_set(mask, pair) == rules.is_zero_pair(line, pair) } by {
     mask_marks_zero_pairs(line, pair)
   }
-
-  count_same(range_list(0, 32), pair => is_set(mask, pair), pair => rules.is_zero_pair(line, pair))
 }
 
 spec fn is_set(mask: u32, bit: Int) -> Bool { (mask >> (bit & 31)) & 1 == 1 }

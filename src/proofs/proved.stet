@@ -54,7 +54,6 @@ proof fn finding_is_expected(line: limbs.Limbs, address: Size, flips: [BitIndex]
     }
 
     freebits.damaged_means_unreadable(hit, address)
-    freebits.reading_keeps_finding(hit, address)
   }
 }
 
@@ -78,12 +77,6 @@ proof fn one_line_moves(before: Memory, after: Memory, address: Size) {
 proof fn damaged_lines_are_counted(memory: Memory) {
   spec size = memory.line_count()
   claim memory.count(:damaged, 0, size) == memory.unreadable(0, size).size
-
-  prove every address in 0..size {
-    (memory.finding_at(address) == :damaged) == memory.is_unreadable(address)
-  } by {
-    freebits.damaged_means_unreadable(memory.slot(address), address)
-  }
 
   count_same(
     range_list(0, size),

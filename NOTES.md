@@ -16,5 +16,6 @@
 ## Other rules that a user would notice
 - Whether a raw line is misleading depends on its address too, so the same bytes may be diverted at one address and raw at another.
 - A diverted line isn't counted as protected, though it survives one or two flips in its marker.
+- Two flips in one word of a marker don't add to `repaired_bits`, since the marker is written again and not repaired by its check bits.
 - A line with flips that can be repaired is still counted as protected. One that's damaged stays so until it's written again.
 - The report's text rounds its percentage down, and a memory with no lines is 100% protected.

@@ -20,9 +20,9 @@ demo/main.stet goes further, with the side table and a line that can't be repair
 | `Memory(line_count, side_capacity)` | Makes a memory of zeros. If you leave the capacity out, it's 16 lines, plus one for every 4,096. |
 | `write(address, bytes)` | Stores 64 bytes, and says whether they're `protected`, `raw` or `diverted`. It fails with `SideTableFull` if they need a place there and none is left. |
 | `read(address)` | Returns the 64 bytes, and repairs the stored line. It fails with `Damaged` if it finds flips that it can't repair. |
-| `scrub()` | Repairs every line, and returns the addresses of the damaged ones. |
+| `scrub()` | Repairs every line, and returns the addresses of the damaged ones, in order. |
 | `coverage()` | Looks at every line, and reports `protected()`, `protected_by(packing)`, `percent_protected()`, `raw`, `diverted` and `damaged`. |
-| `repaired_bits` | Counts the flips that have been repaired. |
+| `repaired_bits` | Counts the flips that the check bits have undone. |
 | `flip(address, bit)`, `stored_bytes(address)` | Let you inject a fault, and see what's really stored. |
 
 An address is the number of a line. One that's out of range, or a line that isn't 64 bytes, is the caller's mistake and panics.
@@ -42,7 +42,7 @@ A packed line is stored as four interleaved words of 128 bits, each a Hamming co
 
 These packings protected 98% of the lines of a Python process's heap, over 99% of a text file, 55 to 61% of two x86-64 executables, and 0.1% of a gzip file.
 
-**What it can't do.** A flip in a raw line is almost never noticed, and on rare occasions it makes the line look protected, which garbles all of it. Three or more flips in a protected line can give wrong data too, so scrub now and then. The side table has no check bits. Someone who chooses the data and its addresses can fill that table on purpose.
+**What it can't do.** A flip in a raw line is almost never noticed, and on rare occasions it makes the line look protected, which garbles all of it. Three or more flips in a protected line or a marker can give wrong data too, so scrub now and then. The side table has no check bits. Someone who chooses the data and its addresses can fill that table on purpose.
 
 ## Speed
 Nanoseconds for a line, going through 1 GiB in order on one core of an AMD EPYC with AVX-512. With only AVX2, writes and reads take two to three times as long.
@@ -63,19 +63,40 @@ bench/office.stet is a mixed load, with half of its calls at scattered addresses
 - The side table keeps one byte for every 128 lines, so that most writes needn't search it.
 
 ## What's proved
-These hold for every line and address. proved.stet states the first three with the real calls.
+These hold for every line and address. proved.stet states most of them with the real calls, and src/rules.stet defines the packings and a valid word for them, apart from the code.
+
+**Reading and repairing**
+- A new memory reads as zeros, and all its lines are protected.
 - A line that was written reads back exactly if none of its bits has flipped, even if it resembles a protected line, and whatever is written or flipped at other addresses.
 - Any one flip in a protected line is repaired, in the memory too. So it survives any number of flips if it's read after each.
 - Two flips in a protected line never give wrong data. They're repaired if they hit different words, as neighboring bits do, and otherwise the read fails.
+- A diverted line survives any one or two flips in its marker, and a read puts the marker right.
+- `repaired_bits` starts at zero. It goes up by one for a single flip and by two for flips in two words, when a read or a scrub repairs them. It isn't changed by a write, by a line that has no flips, or by two flips in one word.
+
+**Writing**
+- A line is protected exactly when one of the packings fits it, as every line in their table does. The first that fits is used.
+- Any other line is diverted if two or more of its words are valid, and otherwise raw.
 - A write fails exactly when its line has to be diverted, isn't replacing a diverted line, and finds the side table full. It then changes nothing.
-- A write or a read changes no other line, and the side table never outgrows its capacity.
-- A line is always protected if its 8-byte values share a high byte, if it's ASCII, or if it has three zero pairs.
-- A scrub repairs each line as a read would, and a read never allocates.
-- The vector code in src/fast/ writes and reads a line exactly as the plain code in src/hamming.stet and src/packing.stet does.
+- A line holds a place in the side table only while it's diverted, so overwriting it with one that isn't makes room for another. The table never outgrows its capacity.
+- A write or a read changes no other line.
+- Nothing outside a line's stored bytes records whether it's protected. Unless the old line or the new one is diverted, a write changes those bytes and nothing else in the memory.
+
+**Scrubs and reports**
+- A scrub repairs each line as a read would, and returns exactly the addresses that can't be read, in order.
+- The report counts each line once. A line is counted as its write placed it, under the packing that was used, and one or two flips in a protected line or a marker don't change that, unless they make it unreadable. Whatever has flipped, the lines counted as damaged are those that can't be read.
+
+**The code**
+- The vector code in src/fast/ writes, reads and counts a line exactly as the plain code in src/hamming.stet and src/packing.stet does.
+- A read never allocates. A write, a read, a scrub and a report never panic, apart from the checks below.
+
+**Where the proofs stop.** They take the side table to have no flips. After a flip in a raw line, or three in any other, they say that reads, scrubs and reports agree with each other, and not that the data is right. They're about the source, and so they trust the compiler, and that a loop on all the cores gives what it would on one. They don't cover running out of memory.
+
+## What's checked at run time
+A call panics if its address or its bit is out of range, if a line isn't 64 bytes, or if `repaired_bits` would reach 2^63.
 
 ## What's only tested
-- That a new memory reads as zeros, and that the other lines in the table of packings are protected.
-- The numbers in the coverage report, the list that a scrub returns, and `repaired_bits`.
-- That a line is diverted only if two or more of its words are valid, how rare that is, and that overwriting one makes room for another.
+- That a line takes 64 bytes. A test runs 65,536 lines under a limit on memory that has room for the side table's byte for every 128, and none for another bit a line.
+- How rare a misleading line is, and that one which is misleading at one address seldom is at another.
+- `percent_protected()`, and the text of the report and of the failures.
 
-The tests compare the packings and the check bits with plain versions, and the memory with a list of lines. They also run the fast and the plain code side by side, while flips pile up. A script fills 256 MiB, and flips a bit in every line that isn't raw.
+The tests compare the packings and the check bits with plain versions, and the memory with a list of lines. They also run the fast and the plain code side by side, while flips pile up. Two scripts run the optimized build on all the cores. One fills 256 MiB, and flips a bit in every line that isn't raw. The other uses every packing, damages lines in several blocks, and checks each count and each line.

@@ -124,6 +124,17 @@ test "two flips in a protected line never give wrong data" (
   }
 }
 
+test "a line that a scrub found damaged stays so after another flip" {
+  var memory = Memory(1)
+  memory.write(0, "Payroll is due on Friday.".pad_end(64))
+  for bit in [8, 12] { memory.flip(0, bit) }
+  expect memory.scrub() == [0]
+
+  memory.flip(0, 200)
+  expect memory.read(0) fails Damaged { address: 0 }
+  expect memory.scrub() == [0] and memory.coverage().damaged == 1
+}
+
 test "a diverted line survives two flips in its marker" (first: BitIndex) {
   var memory = Memory(1)
   line = impostor(0, 1)

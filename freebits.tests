@@ -135,6 +135,25 @@ test "a line that a scrub found damaged stays so after another flip" {
   expect memory.scrub() == [0] and memory.coverage().damaged == 1
 }
 
+test "a line that's scrubbed after every two flips is right, or else damaged from then on" (
+  kind: Kind,
+  seed: u64,
+  hits: List<(BitIndex, BitIndex)>,
+) {
+  var memory = Memory(1), is_lost = false
+  line = sample(kind, seed)
+  if memory.write(0, line) != :protected { return }
+  for (first, second) in hits {
+    memory.flip(0, first)
+    if second != first { memory.flip(0, second) }
+    if second != first and second % 4 == first % 4 { is_lost = true }
+
+    expect memory.coverage().damaged == Int(is_lost)
+    expect memory.scrub().has(0) == is_lost
+    expect (some(memory.read(0)) catch _ { none }) == if is_lost { none } else { some(line) }
+  }
+}
+
 test "a diverted line survives two flips in its marker" (first: BitIndex) {
   var memory = Memory(1)
   line = impostor(0, 1)

@@ -131,6 +131,68 @@ pub fn two_flips_give_no_wrong_data(
   found == bytes and first % 4 != second % 4
 }
 
+// The one or two flips that hit a line between two reads of it.
+pub data Hit { first: BitIndex, second: BitIndex? } where second != first
+
+fn strike(edit memory: Memory, address: Size, hit: Hit) {
+  require address < memory.line_count()
+
+  memory.flip(address, hit.first)
+  if hit.second is some(bit) { memory.flip(address, bit) }
+}
+
+// Once a read of a line has failed, for whatever cause, so does every read until it's written.
+pub fn damaged_line_stays_damaged(
+  edit memory: Memory,
+  address: Size,
+  hits: [Hit],
+  steps: [Step],
+) -> Bool {
+  require address < memory.line_count()
+
+  claim result
+
+  if read_or_none(edit memory, address) is not none { return true }
+  for hit in hits {
+    carry_on(edit memory, address, steps)
+    strike(edit memory, address, hit)
+    if read_or_none(edit memory, address) is not none { return false }
+  }
+
+  carry_on(edit memory, address, steps)
+  read_or_none(edit memory, address) is none
+}
+
+// A line that isn't raw never gives wrong data, if it's read after every one or two flips.
+pub fn watched_line_gives_no_wrong_data(
+  edit memory: Memory,
+  address: Size,
+  bytes: [u8; line_size],
+  hits: [Hit],
+  steps: [Step],
+) -> Bool {
+  require address < memory.line_count()
+
+  claim result
+
+  placement = memory.write(address, bytes) catch _ { return true }
+  if placement is :raw { return true }
+
+  for hit in hits {
+    carry_on(edit memory, address, steps)
+    strike(edit memory, address, hit)
+    if read_or_none(edit memory, address) is some(found) and found != bytes { return false }
+  }
+
+  true
+}
+
+fn read_or_none(edit memory: Memory, address: Size) -> [u8; line_size]? {
+  require address < memory.line_count()
+
+  some(memory.read(address)) catch _ { none }
+}
+
 // A diverted line survives any two flips in its marker, and a read puts the marker right.
 pub fn diverted_line_survives_two_flips(
   edit memory: Memory,

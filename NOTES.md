@@ -7,7 +7,7 @@
 ## Rules that must always hold
 1. When nothing has flipped, I read back exactly what I last wrote, even if it resembles a protected line.
 2. If any one bit of a protected line flips, I still read what I wrote.
-3. If two bits of a protected line flip, I read what I wrote or get a failure, and never wrong data.
+3. If two bits of a protected line flip, I read what I wrote or get a failure, and never wrong data. After a failure, reads keep failing until I write the line, as long as no more than two of its bits flip between reads.
 4. A write fails only if it needs a place in a full side table, and then it changes nothing.
 5. Writing or reading one line never changes another.
 6. A line takes 64 bytes, and nothing else records whether it's protected.
@@ -17,5 +17,6 @@
 - Whether a raw line is misleading depends on its address too, so the same bytes may be diverted at one address and raw at another.
 - A diverted line isn't counted as protected, though it survives one or two flips in its marker.
 - Two flips in one word of a marker don't add to `repaired_bits`, since the marker is written again and not repaired by its check bits.
-- A line with flips that can be repaired is still counted as protected. One that's damaged stays so until it's written again.
+- A line with flips that can be repaired is still counted as protected.
+- A report changes nothing, so only a read or a scrub marks a line as damaged. From then on, `stored_bytes` shows the marker and not what was left of the line.
 - The report's text rounds its percentage down, and a memory with no lines is 100% protected.

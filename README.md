@@ -19,7 +19,7 @@ demo/main.stet goes further, with the side table and a line that can't be repair
 |-|-|
 | `Memory(line_count, side_capacity)` | Makes a memory of zeros. If you leave the capacity out, it's 16 lines, plus one for every 4,096. |
 | `write(address, bytes)` | Stores 64 bytes, and says whether they're `protected`, `raw` or `diverted`. It fails with `SideTableFull` if they need a place there and none is left. |
-| `read(address)` | Returns the 64 bytes, and repairs the stored line. It fails with `Damaged` if it finds flips that it can't repair. |
+| `read(address)` | Returns the 64 bytes, and repairs the stored line. It fails with `Damaged` if it finds flips that it can't repair, and the line then stays damaged until it's written again. |
 | `scrub()` | Repairs every line, and returns the addresses of the damaged ones, in order. |
 | `coverage()` | Looks at every line, and reports `protected()`, `protected_by(packing)`, `percent_protected()`, `raw`, `diverted` and `damaged`. |
 | `repaired_bits` | Counts the flips that the check bits have undone. |
@@ -38,11 +38,11 @@ A write uses the first of these packings that fits. Values are little-endian.
 | `moderate_floats` | the 8-byte values are floats of either sign, with sizes from 2^-31 up to 2^33 |
 | `zero_pairs` | any three of the 32 aligned pairs of bytes are zero |
 
-A packed line is stored as four interleaved words of 128 bits, each a Hamming codeword with 8 check bits. Any other line is stored raw. A read takes a line to be protected if at least two of its words are valid. About 1 raw line in 11,000 passes that test by chance, so a write diverts it to the side table, and leaves a protected marker in its place.
+A packed line is stored as four interleaved words of 128 bits, each a Hamming codeword with 8 check bits. Any other line is stored raw. A read takes a line to be protected if at least two of its words are valid. About 1 raw line in 11,000 passes that test by chance, so a write diverts it to the side table, and leaves a protected marker in its place. A read or a scrub replaces a damaged line with that marker too, so that later flips can't make it pass for good data.
 
 These packings protected 98% of the lines of a Python process's heap, over 99% of a text file, 55 to 61% of two x86-64 executables, and 0.1% of a gzip file.
 
-**What it can't do.** A flip in a raw line is almost never noticed, and on rare occasions it makes the line look protected, which garbles all of it. Three or more flips in a protected line or a marker can give wrong data too, so scrub now and then. The side table has no check bits. Someone who chooses the data and its addresses can fill that table on purpose.
+**What it can't do.** A flip in a raw line is almost never noticed, and on rare occasions it makes the line look protected, which garbles all of it. Three or more flips in a protected line or a marker, with no read or scrub of it between them, can give wrong data too, so scrub now and then. The side table has no check bits. Someone who chooses the data and its addresses can fill that table on purpose.
 
 ## Speed
 Nanoseconds for a line, going through 1 GiB in order on one core of an AMD EPYC with AVX-512. With only AVX2, writes and reads take two to three times as long.
@@ -70,6 +70,7 @@ These hold for every line and address. proved.stet states most of them with the 
 - A line that was written reads back exactly if none of its bits has flipped, even if it resembles a protected line, and whatever is written or flipped at other addresses.
 - Any one flip in a protected line is repaired, in the memory too. So it survives any number of flips if it's read after each.
 - Two flips in a protected line never give wrong data. They're repaired if they hit different words, as neighboring bits do, and otherwise the read fails.
+- A line whose read has failed can't be read until it's written again, if it's read after every one or two further flips. So a protected line that's read that often never gives wrong data, however many bits flip.
 - A diverted line survives any one or two flips in its marker, and a read puts the marker right.
 - `repaired_bits` starts at zero. It goes up by one for a single flip and by two for flips in two words, when a read or a scrub repairs them. It isn't changed by a write, by a line that has no flips, or by two flips in one word.
 
@@ -89,7 +90,7 @@ These hold for every line and address. proved.stet states most of them with the 
 - The vector code in src/fast/ writes, reads and counts a line exactly as the plain code in src/hamming.stet and src/packing.stet does.
 - A read never allocates. A write, a read, a scrub and a report never panic, apart from the checks below.
 
-**Where the proofs stop.** They take the side table to have no flips. After a flip in a raw line, or three in any other, they say that reads, scrubs and reports agree with each other, and not that the data is right. They're about the source, and so they trust the compiler, and that a loop on all the cores gives what it would on one. They don't cover running out of memory.
+**Where the proofs stop.** They take the side table to have no flips. After a flip in a raw line, or three between reads of any other, they say that reads, scrubs and reports agree with each other, and not that the data is right. They're about the source, and so they trust the compiler, and that a loop on all the cores gives what it would on one. They don't cover running out of memory.
 
 ## What's checked at run time
 A call panics if its address or its bit is out of range, if a line isn't 64 bytes, or if `repaired_bits` would reach 2^63.

@@ -195,11 +195,13 @@ fn Memory.divert(edit self, address: Size, line: Limbs) fails SideTableFull {
   @lines[address] = marker(address)
 }
 
-// What's stored in a diverted line's own place, so that reading other lines needs no lookup.
+// What's stored in a diverted line's own place, so that reading other lines needs no lookup. A
+// marker with no line in the side table stands for a damaged line.
 fn marker(address: Size) -> Limbs { hamming.seal(packing.no_line, hamming.salt_for(address)) }
 
 // Returns the 64 bytes that were last written. If a protected line has flips, this repairs the
-// stored line too, so that they can't pile up. A flip in a raw line goes unnoticed.
+// stored line too, so that they can't pile up. If it can't, it replaces the line with a marker, so
+// that later flips can't make it pass for good data. A flip in a raw line goes unnoticed.
 pub inline fn Memory.read(edit self, address: Size) -> [u8; line_size] fails Damaged {
   require address < @line_count()
 
@@ -221,33 +223,32 @@ pub inline fn Memory.read(edit self, address: Size) -> [u8; line_size] fails Dam
   @plain_read(address)
 }
 
-// Reads any line. `read` only needs it for one that has flips or is diverted.
+// Reads any line. `read` only needs it for one that has flips, or for a marker.
 simd fn Memory.plain_read(edit self, address: Size) -> [u8; line_size] fails Damaged {
   require address < @line_count()
 
   proof marker_is_sound(address)
   failed = hamming.syndrome(@lines[address], hamming.salt_for(address))
-  if failed != 0 {
-    if not hamming.looks_protected(failed) { return limbs.to_bytes(@lines[address]) }
-    @repair(address, failed)
+  if not hamming.looks_protected(failed) { return limbs.to_bytes(@lines[address]) }
+
+  is_valid = failed == 0 or @repair(address, failed)
+  if is_valid and packing.unpack(hamming.unseal(@lines[address])) is some(line) {
+    return limbs.to_bytes(line)
   }
 
-  if packing.unpack(hamming.unseal(@lines[address])) is some(line) { return limbs.to_bytes(line) }
+  @lines[address] = marker(address)
   limbs.to_bytes(@side_table.lines.get(address) else fail Damaged { address })
 }
 
-inline fn Memory.repair(edit self, address: Size, failed: hamming.Parities) fails Damaged {
+// Returns false if the check bits can't say where the flips are.
+inline fn Memory.repair(edit self, address: Size, failed: hamming.Parities) -> Bool {
   require address < @lines.size
 
-  if hamming.repair(@lines[address], failed) is some(repaired) {
-    @lines[address] = repaired.line
-    @repaired_bits = @repaired_bits.checked_add(repaired.flips)
-      else panic("repairing 2^63 bits would take centuries")
-  } else if @side_table.lines.has(address) {
-    @lines[address] = marker(address)
-  } else {
-    fail Damaged { address }
-  }
+  done = hamming.repair(@lines[address], failed) else return false
+  @lines[address] = done.line
+  @repaired_bits =
+    @repaired_bits.checked_add(done.flips) else panic("repairing 2^63 bits would take centuries")
+  true
 }
 
 // Repairs every line that can be repaired, and returns the addresses of those that can't. Call it
@@ -393,7 +394,7 @@ inline fn Memory.look_at(self, address: Size) -> Finding {
   decode.intact_finding(@lines[address], hamming.salt_for(address)) else @plain_finding(address)
 }
 
-// Looks at any line. `coverage` only needs it for one that has flips or is diverted.
+// Looks at any line. `coverage` only needs it for one that has flips, or for a marker.
 simd fn Memory.plain_finding(self, address: Size) -> Finding {
   require address < @lines.size
 
@@ -511,15 +512,33 @@ internal spec fn slot_for(line: Limbs, address: Size) -> Slot {
   }
 }
 
+// What a read leaves of a damaged line.
+internal spec fn lost_slot(address: Size) -> Slot {
+  Slot { stored: marker(address), diverted: none }
+}
+
 internal spec fn with_flip(slot: Slot, bit: BitIndex) -> Slot {
   Slot { ..slot, stored: limbs.flipped(slot.stored, bit) }
 }
 
-internal spec fn after_read(slot: Slot, address: Size) -> Slot {
+spec fn passes_for_raw(slot: Slot, address: Size) -> Bool {
+  not hamming.looks_protected(hamming.syndrome(slot.stored, hamming.salt_for(address)))
+}
+
+// The stored line with its flips undone, or none if the check bits can't say where they are.
+spec fn repaired(slot: Slot, address: Size) -> Limbs? {
   failed = hamming.syndrome(slot.stored, hamming.salt_for(address))
-  if failed == 0 or not hamming.looks_protected(failed) { return slot }
-  if hamming.repair(slot.stored, failed) is some(done) { return Slot { ..slot, stored: done.line } }
-  if slot.diverted is none { slot } else { Slot { ..slot, stored: marker(address) } }
+  if failed == 0 { some(slot.stored) } else { hamming.repair(slot.stored, failed)?.line }
+}
+
+internal spec fn after_read(slot: Slot, address: Size) -> Slot {
+  if passes_for_raw(slot, address) { return slot }
+  if repaired(slot, address) is some(sealed)
+      and packing.unpack(hamming.unseal(sealed)) is not none {
+    return Slot { ..slot, stored: sealed }
+  }
+
+  Slot { ..slot, stored: marker(address) }
 }
 
 // The number of flips that a read undoes by the check bits.
@@ -531,19 +550,17 @@ internal spec fn repairs_in(slot: Slot, address: Size) -> Int {
 
 // The line that a read finds, or none if it's damaged.
 internal spec fn contents_of(slot: Slot, address: Size) -> Limbs? {
-  failed = hamming.syndrome(slot.stored, hamming.salt_for(address))
-  if failed != 0 and not hamming.looks_protected(failed) { return slot.stored }
-  if failed != 0 and hamming.repair(slot.stored, failed) is none { return slot.diverted }
-  packing.unpack(hamming.unseal(after_read(slot, address).stored)) else slot.diverted
+  if passes_for_raw(slot, address) { return slot.stored }
+  sealed = repaired(slot, address) else return slot.diverted
+  packing.unpack(hamming.unseal(sealed)) else slot.diverted
 }
 
 // What the coverage report counts a line as. It's protected if a read would unpack it.
 internal spec fn finding_for(slot: Slot, address: Size) -> Finding {
-  failed = hamming.syndrome(slot.stored, hamming.salt_for(address))
-  if failed != 0 and not hamming.looks_protected(failed) { return :raw }
-  if failed == 0 or hamming.repair(slot.stored, failed) is not none {
-    packed = hamming.unseal(after_read(slot, address).stored)
-    if packing.packing_of(packed) is some(used) { return :protected(used) }
+  if passes_for_raw(slot, address) { return :raw }
+  if repaired(slot, address) is some(sealed)
+      and packing.packing_of(hamming.unseal(sealed)) is some(used) {
+    return :protected(used)
   }
 
   if slot.diverted is none { :damaged } else { :diverted }

@@ -115,9 +115,10 @@ test "two flips in a protected line never give wrong data" (
     memory.flip(0, first)
     memory.flip(0, second)
     if first % 4 == second % 4 {
-      before = copy memory
+      var marked = copy memory
+      marked.lines[0] = marker(0)
       expect memory.read(0) fails Damaged { address: 0 }
-      expect memory == before
+      expect memory == marked
     } else {
       expect memory.read(0) == line
     }

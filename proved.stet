@@ -152,10 +152,15 @@ pub fn damaged_line_stays_damaged(
 
   claim result
 
+  proof freebits.failed_read_leaves_a_marker(memory.slot(address), address)
+  proof freebits.lost_line_is_unreadable(address)
   if read_or_none(edit memory, address) is not none { return true }
   for hit in hits {
+    invariant memory.slot(address) == freebits.lost_slot(address)
+
     carry_on(edit memory, address, steps)
     strike(edit memory, address, hit)
+    proof freebits.lost_line_stays_lost(address, hit.first, hit.second)
     if read_or_none(edit memory, address) is not none { return false }
   }
 
@@ -175,12 +180,25 @@ pub fn watched_line_gives_no_wrong_data(
 
   claim result
 
+  spec line = limbs.from_bytes(bytes)
+  proof limbs.bytes_round_trip(bytes)
+  proof freebits.written_line_is_found(line, address)
+  proof freebits.lost_line_is_unreadable(address)
   placement = memory.write(address, bytes) catch _ { return true }
   if placement is :raw { return true }
 
   for hit in hits {
+    invariant memory.slot(address) == freebits.slot_for(line, address)
+      or memory.slot(address) == freebits.lost_slot(address)
+
     carry_on(edit memory, address, steps)
     strike(edit memory, address, hit)
+    proof freebits.line_survives_one_flip(line, address, hit.first)
+    if hit.second is some(bit) {
+      proof freebits.two_flips_never_mislead(line, address, hit.first, bit)
+    }
+
+    proof freebits.lost_line_stays_lost(address, hit.first, hit.second)
     if read_or_none(edit memory, address) is some(found) and found != bytes { return false }
   }
 
@@ -231,6 +249,7 @@ pub fn repairs_are_counted(
 
   spec line = limbs.from_bytes(bytes)
   proof freebits.written_line_is_found(line, address)
+  proof freebits.lost_line_is_unreadable(address)
   before = memory.repaired_bits
   placement = memory.write(address, bytes) catch _ { return true }
   _ = memory.read(address) catch _ { return false }

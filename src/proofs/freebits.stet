@@ -52,7 +52,7 @@ internal proof fn two_flips_never_mislead(
   spec slot = slot_for(line, address)
   spec hit = with_flip(with_flip(slot, first), second)
   claim if first % 4 == second % 4 and placement_for(line, address) is :protected {
-    contents_of(hit, address) is none and after_read(hit, address) == hit
+    contents_of(hit, address) is none and after_read(hit, address) == lost_slot(address)
   } else {
     contents_of(hit, address) == line and after_read(hit, address) == slot
   }
@@ -65,6 +65,48 @@ internal proof fn two_flips_never_mislead(
   } else {
     hamming.two_flips_are_undone_or_refused(slot.stored, hamming.salt_for(address), first, second)
     hamming.flips_cancel(slot.stored, first, second)
+  }
+}
+
+internal proof fn failed_read_leaves_a_marker(slot: Slot, address: Size) {
+  claim if contents_of(slot, address) is none { after_read(slot, address) == lost_slot(address) }
+}
+
+internal proof fn lost_line_is_unreadable(address: Size) {
+  spec slot = lost_slot(address)
+  claim contents_of(slot, address) is none and after_read(slot, address) == slot
+  claim repairs_in(slot, address) == 0
+
+  marker_is_sound(address)
+  prove hamming.looks_protected(0)
+}
+
+internal proof fn lost_line_stays_lost(address: Size, first: BitIndex, second: BitIndex?) {
+  require second != first
+
+  spec once = with_flip(lost_slot(address), first)
+  spec hit = if second is some(bit) { with_flip(once, bit) } else { once }
+  claim contents_of(hit, address) is none and after_read(hit, address) == lost_slot(address)
+
+  marker_is_sound(address)
+  hamming.one_flip_is_undone(marker(address), hamming.salt_for(address), first)
+  if second is some(bit) {
+    if bit & 3 <= first & 3 {
+      hamming.two_flips_are_undone_or_refused(
+        marker(address),
+        hamming.salt_for(address),
+        bit,
+        first,
+      )
+    } else {
+      hamming.two_flips_are_undone_or_refused(
+        marker(address),
+        hamming.salt_for(address),
+        first,
+        bit,
+      )
+      hamming.flips_cancel(marker(address), first, bit)
+    }
   }
 }
 

@@ -88,7 +88,7 @@ These hold for every line and address. proved.stet states most of them with the 
 
 **The code**
 - The vector code in src/fast/ writes, reads and counts a line exactly as the plain code in src/hamming.stet and src/packing.stet does.
-- A read never allocates. A write, a read, a scrub and a report never panic, apart from the checks below.
+- A read never allocates. No call of a memory panics, apart from the checks below.
 
 **Where the proofs stop.** They take the side table to have no flips. After a flip in a raw line, or three between reads of any other, they say that reads, scrubs and reports agree with each other, and not that the data is right. They're about the source, and so they trust the compiler, and that a loop on all the cores gives what it would on one. They don't cover running out of memory.
 

@@ -85,6 +85,7 @@ pub type Memory {
 // Makes a memory of zeros. The side table's default capacity is well over twice what it needs if
 // every line is random.
 pub fn Memory.new(line_count: Size, side_capacity: Size? = none) -> Memory {
+  claim never panics
   claim result.line_count() == line_count
   claim result.places_used() == 0 and result.repaired_bits == 0
   claim result.side_capacity == (side_capacity else (16 + line_count / 4096))
@@ -211,7 +212,7 @@ pub inline fn Memory.read(edit self, address: Size) -> [u8; line_size] fails Dam
   claim @repaired_bits == old @repaired_bits + repairs_in((old self).slot(address), address)
   claim @changes_only(address, old self)
   claim never allocates
-  claim never panics except [Memory.repair]
+  claim never panics except [count_is_full]
 
   // This gives the caller a version for AVX-512, so that the line can stay in a register.
   simd512.enable()
@@ -246,15 +247,17 @@ inline fn Memory.repair(edit self, address: Size, failed: hamming.Parities) -> B
 
   done = hamming.repair(@lines[address], failed) else return false
   @lines[address] = done.line
-  @repaired_bits =
-    @repaired_bits.checked_add(done.flips) else panic("repairing 2^63 bits would take centuries")
+  @repaired_bits = @repaired_bits.checked_add(done.flips) else count_is_full()
   true
 }
+
+// This is apart from its caller so that the claims can allow this panic, and no other.
+fn count_is_full() -> never { panic("repairing 2^63 bits would take centuries") }
 
 // Repairs every line that can be repaired, and returns the addresses of those that can't. Call it
 // now and then, so that a line that's seldom read doesn't collect a second flip.
 pub fn Memory.scrub(edit self) -> List<Size> {
-  claim never panics except [Memory.repair]
+  claim never panics except [count_is_full]
   claim result == (old self).unreadable(0, (old self).line_count())
   claim @repaired_bits == old @repaired_bits + (old self).repairs(0, (old self).line_count())
   claim @line_count() == (old self).line_count()
@@ -416,6 +419,7 @@ simd fn Memory.plain_finding(self, address: Size) -> Finding {
 pub simd fn Memory.flip(edit self, address: Size, bit: BitIndex) {
   require address < @line_count()
 
+  claim never panics
   claim @slot(address) == with_flip((old self).slot(address), bit)
   claim @changes_only(address, old self)
 
@@ -426,6 +430,7 @@ pub simd fn Memory.flip(edit self, address: Size, bit: BitIndex) {
 pub fn Memory.stored_bytes(self, address: Size) -> [u8; line_size] {
   require address < @line_count()
 
+  claim never panics
   claim result == limbs.to_bytes(@slot(address).stored)
 
   limbs.to_bytes(@lines[address])

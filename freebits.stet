@@ -228,7 +228,6 @@ pub inline fn Memory.read(edit self, address: Size) -> [u8; line_size] fails Dam
 simd fn Memory.plain_read(edit self, address: Size) -> [u8; line_size] fails Damaged {
   require address < @line_count()
 
-  proof marker_is_sound(address)
   failed = hamming.syndrome(@lines[address], hamming.salt_for(address))
   if not hamming.looks_protected(failed) { return limbs.to_bytes(@lines[address]) }
 

@@ -152,7 +152,6 @@ pub fn damaged_line_stays_damaged(
 
   claim result
 
-  proof freebits.failed_read_leaves_a_marker(memory.slot(address), address)
   proof freebits.lost_line_is_unreadable(address)
   if read_or_none(edit memory, address) is not none { return true }
   for hit in hits {

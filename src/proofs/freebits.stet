@@ -68,10 +68,6 @@ internal proof fn two_flips_never_mislead(
   }
 }
 
-internal proof fn failed_read_leaves_a_marker(slot: Slot, address: Size) {
-  claim if contents_of(slot, address) is none { after_read(slot, address) == lost_slot(address) }
-}
-
 internal proof fn lost_line_is_unreadable(address: Size) {
   spec slot = lost_slot(address)
   claim contents_of(slot, address) is none and after_read(slot, address) == slot

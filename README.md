@@ -38,11 +38,13 @@ A write uses the first of these packings that fits. Values are little-endian.
 | `moderate_floats` | the 8-byte values are floats of either sign, with sizes from 2^-31 up to 2^33 |
 | `zero_pairs` | any three of the 32 aligned pairs of bytes are zero |
 
+Some fit a little more than that. `text` looks only at the first five bytes of each eight, and `small_integers` and `moderate_floats` ignore the first value.
+
 A packed line is stored as four interleaved words of 128 bits, each a Hamming codeword with 8 check bits. Any other line is stored raw. A read takes a line to be protected if at least two of its words are valid. About 1 raw line in 11,000 passes that test by chance, so a write diverts it to the side table, and leaves a protected marker in its place. A read or a scrub replaces a damaged line with that marker too, so that later flips can't make it pass for good data.
 
 These packings protected 98% of the lines of a Python process's heap, over 99% of a text file, 55 to 61% of two x86-64 executables, and 0.1% of a gzip file.
 
-**What it can't do.** A flip in a raw line is almost never noticed, and on rare occasions it makes the line look protected, which garbles all of it. Three or more flips in a protected line or a marker, with no read or scrub of it between them, can give wrong data too, so scrub now and then. The side table has no check bits. Someone who chooses the data and its addresses can fill that table on purpose.
+**What it can't do.** A flip in a raw line is almost never noticed, and on rare occasions it makes the line look protected, which garbles all of it. Three or more flips in a protected line or a marker, with no read or scrub of it between them, can give wrong data too, so scrub now and then. Three or four neighboring bits that flip together are enough. The side table has no check bits. Someone who chooses the data and its addresses can fill that table on purpose, and so can a copy of another memory's stored bytes at the same addresses.
 
 ## Speed
 Nanoseconds for a line, going through 1 GiB in order on one core of an AMD EPYC with AVX-512. With only AVX2, writes and reads take two to three times as long.
@@ -88,16 +90,16 @@ These hold for every line and address. proved.stet states most of them with the 
 
 **The code**
 - The vector code in src/fast/ writes, reads and counts a line exactly as the plain code in src/hamming.stet and src/packing.stet does.
-- A read never allocates. No call of a memory panics, apart from the checks below.
+- A read never allocates. `Memory(…)` and its methods never panic, apart from the checks below.
 
 **Where the proofs stop.** They take the side table to have no flips. After a flip in a raw line, or three between reads of any other, they say that reads, scrubs and reports agree with each other, and not that the data is right. They're about the source, and so they trust the compiler, and that a loop on all the cores gives what it would on one. They don't cover running out of memory.
 
 ## What's checked at run time
-A call panics if its address or its bit is out of range, if a line isn't 64 bytes, or if `repaired_bits` would reach 2^63.
+A call panics if its address, its bit or a size is out of range, if a line isn't 64 bytes, or if `repaired_bits` would reach 2^63.
 
 ## What's only tested
 - That a line takes 64 bytes. A test runs 65,536 lines under a limit on memory that has room for the side table's byte for every 128, and none for another bit a line.
 - How rare a misleading line is, and that one which is misleading at one address seldom is at another.
 - `percent_protected()`, and the text of the report and of the failures.
 
-The tests compare the packings and the check bits with plain versions, and the memory with a list of lines. They also run the fast and the plain code side by side, while flips pile up. Two scripts run the optimized build on all the cores. One fills 256 MiB, and flips a bit in every line that isn't raw. The other uses every packing, damages lines in several blocks, and checks each count and each line.
+The tests compare the packings and the check bits with plain versions, and the memory with a list of lines. They also run the fast and the plain code side by side while flips pile up, and follow a line through many flips and scrubs. Two scripts run the optimized build on all the cores. One fills 256 MiB, and flips a bit in every line that isn't raw. The other uses every packing, damages lines in several blocks, and checks each count and each line.

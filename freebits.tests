@@ -1,3 +1,4 @@
+import codec
 import sim
 import tasks
 
@@ -406,4 +407,86 @@ test "a line's stored bytes are all that another memory needs to read and count 
 
   expect target == source and target.coverage() == source.coverage()
   expect target.read(0) == sample(kind, seed)
+}
+
+fn payroll() -> Text { "Payroll is due on Friday.".pad_end(line_size) }
+
+fn payroll_memory() -> Memory {
+  var memory = Memory(16)
+  memory.write(7, payroll())
+  memory
+}
+
+fn Memory.flip_all(edit self, address: Size, bits: [BitIndex]) {
+  for bit in bits { @flip(address, bit) }
+}
+
+const whole_byte: [BitIndex; 8] = [80, 81, 82, 83, 84, 85, 86, 87]
+
+test "a read repairs three neighboring flips" {
+  var memory = payroll_memory()
+  memory.flip_all(7, [8, 9, 10])
+  expect memory.coverage().protected() == 16 and memory.coverage().raw == 0
+  expect memory.read(7) == payroll().bytes and memory.repaired_bits == 3
+  expect memory.stored_bytes(7) == payroll_memory().stored_bytes(7)
+}
+
+test "a scrub repairs a burst across two limbs, one with a gap, and one at the end" {
+  var memory = payroll_memory()
+  memory.flip_all(7, [62, 63, 64, 65])
+  expect memory.scrub() == []
+  memory.flip_all(7, [300, 302, 303])
+  expect memory.scrub() == []
+  memory.flip_all(7, [508, 509, 510, 511])
+  expect memory.scrub() == []
+  expect memory.repaired_bits == 11 and memory.read(7) == payroll().bytes
+}
+
+test "a garbled byte with two flips in one word is reported as damage" {
+  var memory = payroll_memory()
+  if each(true, false) {
+    memory.flip_all(7, whole_byte)
+  } else {
+    memory.flip_all(7, [80, 81, 82, 84])
+  }
+
+  expect memory.coverage().raw == 0 and memory.coverage().damaged == 1
+  expect memory.read(7) fails Damaged { address: 7 }
+}
+
+test "a diverted line survives a burst, and then a garbled byte" {
+  line = codec.from_hex(
+    "217e769f39d864419bc0e5bdbcfbc85b33ce91cbde1fc1b0ea6b44f130436dd7"
+      + "29fe69bd9e8ceba6a07d1dec25b1b087efe26c07ff0d21d7db0b33777738a5c6"
+  ) else panic("it's hex")
+  var memory = payroll_memory()
+  expect memory.write(7, line) == :diverted
+  memory.flip_all(7, [8, 9, 10])
+  expect memory.read(7) == line
+  memory.flip_all(7, whole_byte)
+  expect memory.read(7) == line
+  expect memory.coverage().protected() == 15 and memory.coverage().diverted == 1
+}
+
+test "a damaged line stays so through a burst and a garbled byte, until it's written" {
+  var memory = payroll_memory()
+  memory.flip_all(7, [8, 12])
+  expect memory.scrub() == [7]
+  memory.flip_all(7, [200, 201, 202, 203])
+  expect memory.read(7) fails Damaged { address: 7 }
+  memory.flip_all(7, whole_byte)
+  expect memory.read(7) fails Damaged { address: 7 }
+  memory.write(7, payroll())
+  expect memory.read(7) == payroll().bytes
+}
+
+test "data that resembles a protected line after a burst is diverted" {
+  var memory = payroll_memory(), full = Memory(16, side_capacity: 0)
+  memory.flip_all(7, [8, 9, 10])
+  line = memory.stored_bytes(7)
+  expect memory.write(7, line) == :diverted
+  expect memory.read(7) == line
+
+  expect full.write(7, line) fails SideTableFull { address: 7, capacity: 0 }
+  expect full.read(7) == [u8(0); line_size]
 }

@@ -2,6 +2,7 @@ import codec
 import sim
 import tasks
 
+import ./src/rules { Burst }
 import ./src/samples { Kind, sample }
 
 // Returns a line that can't be packed, and looks protected at this address. It's what a memory
@@ -489,4 +490,52 @@ test "data that resembles a protected line after a burst is diverted" {
 
   expect full.write(7, line) fails SideTableFull { address: 7, capacity: 0 }
   expect full.read(7) == [u8(0); line_size]
+}
+
+fn bits_of(burst: Burst) -> List<BitIndex> {
+  var bits = List<BitIndex>()
+  for i in 0..8 {
+    if (burst.flips >> i) & 1 == 1 { bits.push(burst.start + i) }
+  }
+
+  bits
+}
+
+test "every line that isn't raw is right after a burst, or else reported as damaged" (
+  bursts: List<Burst>,
+) {
+  // Line 7 is damaged from the start.
+  var memory = mixed_memory(), lost: List<Size> = [7]
+  written = List.filled_by(7, address => memory.read(address))
+  memory.flip_all(7, [8, 12])
+  expect memory.scrub() == lost
+
+  for burst in bursts {
+    bits = bits_of(burst)
+    is_repairable = not bits.any(bit => bits.any(other => other == bit + 4))
+    for address in [0, 1, 2, 3, 4, 6, 7] { memory.flip_all(address, bits) }
+    if not is_repairable { lost = [0, 1, 2, 3, 4, 7] }
+
+    report = memory.coverage()
+    expect report.raw == 1 and report.diverted == 1 and report.damaged == lost.size
+    repaired = memory.repaired_bits + if is_repairable { 7 * bits.size } else { 0 }
+    expect memory.scrub() == lost and memory.repaired_bits == repaired
+    for address in 0..8 {
+      expect (some(memory.read(address)) catch _ { none })
+        == if lost.has(address) { none } else { some(written[address]) }
+    }
+  }
+}
+
+test "data that resembles a protected line after any burst reads back" (
+  kind: Kind,
+  seed: u64,
+  burst: Burst,
+) {
+  var memory = Memory(1)
+  memory.write(0, sample(kind, seed))
+  memory.flip_all(0, bits_of(burst))
+  line = memory.stored_bytes(0)
+  memory.write(0, line)
+  expect memory.read(0) == line and memory.repaired_bits == 0
 }

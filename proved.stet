@@ -8,7 +8,7 @@ import ./src/coverage { Coverage, Finding, reported }
 import ./src/hamming
 import ./src/limbs
 import ./src/packing
-import ./src/rules
+import ./src/rules { Burst }
 
 // Whatever else may happen to a memory between a write and a read.
 pub type Step = write(Size, [u8; line_size]) | read(Size) | flip(Size, BitIndex) | scrub
@@ -131,14 +131,77 @@ pub fn two_flips_give_no_wrong_data(
   found == bytes and first % 4 != second % 4
 }
 
-// The one or two flips that hit a line between two reads of it.
-pub data Hit { first: BitIndex, second: BitIndex? } where second != first
+fn flip_burst(edit memory: Memory, address: Size, burst: Burst) {
+  require address < memory.line_count()
+
+  for i in 0..8 {
+    if (burst.flips >> i) & 1 == 1 { memory.flip(address, burst.start + i) }
+  }
+}
+
+// A short burst in a line that isn't raw is repaired, in the memory too, and its flips are counted.
+pub fn short_burst_is_repaired(
+  edit memory: Memory,
+  address: Size,
+  bytes: [u8; line_size],
+  burst: Burst,
+) -> Bool {
+  require address < memory.line_count(), burst.flips < 16
+
+  claim result
+
+  placement = memory.write(address, bytes) catch _ { return true }
+  if placement is :raw { return true }
+
+  stored = memory.stored_bytes(address)
+  before = memory.repaired_bits
+  flip_burst(edit memory, address, burst)
+  found = memory.read(address) catch _ { return false }
+  found == bytes
+    and memory.stored_bytes(address) == stored
+    and memory.repaired_bits - burst.flips.count_ones() == before
+}
+
+// No burst gives wrong data. The read fails only if the line is protected and a word has two flips.
+pub fn burst_gives_no_wrong_data(
+  edit memory: Memory,
+  address: Size,
+  bytes: [u8; line_size],
+  burst: Burst,
+) -> Bool {
+  require address < memory.line_count()
+
+  claim result
+
+  placement = memory.write(address, bytes) catch _ { return true }
+  if placement is :raw { return true }
+
+  stored = memory.stored_bytes(address)
+  is_lost = placement is :protected and hits_a_word_twice(burst)
+  flip_burst(edit memory, address, burst)
+  found = memory.read(address) catch _ { return is_lost }
+  found == bytes and memory.stored_bytes(address) == stored and not is_lost
+}
+
+// Bits that are four apart share a word.
+fn hits_a_word_twice(burst: Burst) -> Bool { burst.flips & (burst.flips >> 4) != 0 }
+
+// One or two flips, anywhere in a line.
+pub data Scatter { first: BitIndex, second: BitIndex? } where second != first
+
+// What hits a line between two reads of it.
+pub type Hit = scatter(Scatter) | burst(Burst)
 
 fn strike(edit memory: Memory, address: Size, hit: Hit) {
   require address < memory.line_count()
 
-  memory.flip(address, hit.first)
-  if hit.second is some(bit) { memory.flip(address, bit) }
+  match hit {
+    :scatter(flips) => {
+      memory.flip(address, flips.first)
+      if flips.second is some(bit) { memory.flip(address, bit) }
+    }
+    :burst(burst) => flip_burst(edit memory, address, burst)
+  }
 }
 
 // Once a read of a line has failed, for whatever cause, so does every read until it's written.
@@ -159,7 +222,10 @@ pub fn damaged_line_stays_damaged(
 
     carry_on(edit memory, address, steps)
     strike(edit memory, address, hit)
-    proof freebits.lost_line_stays_lost(address, hit.first, hit.second)
+    if hit is :scatter(flips) {
+      proof freebits.lost_line_stays_lost(address, flips.first, flips.second)
+    }
+
     if read_or_none(edit memory, address) is not none { return false }
   }
 
@@ -167,7 +233,7 @@ pub fn damaged_line_stays_damaged(
   read_or_none(edit memory, address) is none
 }
 
-// A line that isn't raw never gives wrong data, if it's read after every one or two flips.
+// A line that isn't raw never gives wrong data, if it's read after each hit.
 pub fn watched_line_gives_no_wrong_data(
   edit memory: Memory,
   address: Size,
@@ -192,12 +258,15 @@ pub fn watched_line_gives_no_wrong_data(
 
     carry_on(edit memory, address, steps)
     strike(edit memory, address, hit)
-    proof freebits.line_survives_one_flip(line, address, hit.first)
-    if hit.second is some(bit) {
-      proof freebits.two_flips_never_mislead(line, address, hit.first, bit)
+    if hit is :scatter(flips) {
+      proof freebits.line_survives_one_flip(line, address, flips.first)
+      if flips.second is some(bit) {
+        proof freebits.two_flips_never_mislead(line, address, flips.first, bit)
+      }
+
+      proof freebits.lost_line_stays_lost(address, flips.first, flips.second)
     }
 
-    proof freebits.lost_line_stays_lost(address, hit.first, hit.second)
     if read_or_none(edit memory, address) is some(found) and found != bytes { return false }
   }
 
@@ -358,6 +427,36 @@ spec fn expected_finding(line: limbs.Limbs, address: Size, flips: [BitIndex]) ->
   } else {
     :raw
   }
+}
+
+// The same after a burst, which never gets a line counted as raw unless it was written so.
+pub fn burst_is_reported(
+  edit memory: Memory,
+  address: Size,
+  bytes: [u8; line_size],
+  burst: Burst,
+) -> Coverage? {
+  require address < memory.line_count()
+
+  spec line = limbs.from_bytes(bytes)
+  spec written = expected_finding(line, address, [])
+  spec expected = if written is :protected(_) and hits_a_word_twice(burst) {
+    Finding.damaged
+  } else {
+    written
+  }
+
+  claim if result is some(report) {
+    every finding: Finding {
+      reported(report, finding) - Int(finding == expected)
+        == (old memory).count(finding, 0, (old memory).line_count())
+          - Int((old memory).finding_at(address) == finding)
+    }
+  }
+
+  placement = memory.write(address, bytes) catch _ { return none }
+  if placement is not :raw { flip_burst(edit memory, address, burst) }
+  memory.coverage()
 }
 
 // A scrub lists the lines that can't be read, and the report counts as many as damaged.

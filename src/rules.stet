@@ -1,7 +1,7 @@
 // The rules that README.md gives, written out for claims to use. They're slow and obvious, and are
 // never compiled. They share no code with hamming.stet or packing.stet, which they check.
 
-import ./limbs { Limbs }
+import ./limbs { BitIndex, Limbs }
 import ./packing { Packing }
 
 // 2^-31 and 2^33.
@@ -48,6 +48,10 @@ pub spec fn zero_pair_count(line: Limbs) -> Int {
 pub spec fn is_zero_pair(line: Limbs, pair: Int) -> Bool {
   0 <= pair < 32 and u16.wrap(line[pair / 4] >> (16 * (pair % 4))) == 0
 }
+
+// Any set of flips within four neighboring bits, which is a short burst, or within one byte. If
+// bit i of `flips` is set, bit `start + i` of the line flips.
+pub data Burst { start: BitIndex, flips: u8 } where (flips < 16 and start <= 508) or start % 8 == 0
 
 // How many of a line's four words are valid codewords, at an address that has this salt.
 pub spec fn valid_word_count(line: Limbs, salt: u32) -> Int {

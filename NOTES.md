@@ -3,15 +3,16 @@
 ## Open questions about the spec
 - **How many valid words make a line protected?** SPEC.md doesn't say. Here it's two of four. With three, a second flip could make a protected line pass for raw data, and its packed bits would be returned as if they were right. The price is that about 1 raw line in 11,000 is misleading, and not 1 in 4 million.
 - **Is the side table safe from flips?** It's taken to be, as a memory controller's own storage would be. It has no check bits.
-- **Should a burst of three or four neighboring flips be repaired?** It spoils three or four words, so the line passes for raw data, and its packed bits are returned with no failure. Each word has only one flip, so it could be repaired, at the price of a further test on every raw line and a few more diverted ones.
 - **Should a diverted line survive three flips in its marker?** About 38% of those give wrong data, though the side table still has the line. Reads could ask the table first, as writes do, at the price of a further load on every read.
 - **Should one memory be able to hold another's stored bytes?** Copied to the same addresses, they all look protected, so those that no packing fits soon fill the side table, and their writes fail. A random salt for each memory would stop that, and also someone who fills the table on purpose, but runs would no longer repeat exactly.
 - **Does anyone need what's left of a damaged line?** It's taken that nobody does, so a marker replaces it. Keeping it as well would need a place in the side table.
 
 ## Rules that must always hold
-1. When nothing has flipped, I read back exactly what I last wrote, even if it resembles a protected line.
-2. If any one bit of a protected line flips, I still read what I wrote.
-3. If two bits of a protected line flip, I read what I wrote or get a failure, and never wrong data. After a failure, reads keep failing until I write the line, as long as no more than two of its bits flip between reads.
+A *short burst* is any set of flips within four neighboring stored bits. A *garbled byte* is any set of flips within one stored byte.
+
+1. When nothing has flipped, I read back exactly what I last wrote, even if it resembles a protected line, or one after a burst.
+2. If one flip or a short burst hits a protected or diverted line, I still read what I wrote.
+3. A line that isn't raw never gives me wrong data, if all that hits it between reads is up to two flips, one short burst or one garbled byte. After a failure, reads keep failing until I write the line, on the same terms.
 4. A write fails only if it needs a place in a full side table, and then it changes nothing.
 5. Writing or reading one line never changes another.
 6. A line takes 64 bytes, and nothing else records whether it's protected.
@@ -19,8 +20,8 @@
 
 ## Other rules that a user would notice
 - Whether a raw line is misleading depends on its address too, so the same bytes may be diverted at one address and raw at another.
-- A diverted line isn't counted as protected, though it survives one or two flips in its marker.
-- Two flips in one word of a marker don't add to `repaired_bits`, since the marker is written again and not repaired by its check bits.
+- A diverted line isn't counted as protected, though it survives one or two flips, a short burst or a garbled byte in its marker.
+- If a word of a marker has two flips, none of the marker's flips add to `repaired_bits`, since it's written again and not repaired by its check bits.
 - A line with flips that can be repaired is still counted as protected.
 - A report changes nothing, so only a read or a scrub marks a line as damaged. From then on, `stored_bytes` shows the marker and not what was left of the line.
 - The report's text rounds its percentage down, and a memory with no lines is 100% protected.

@@ -1,8 +1,9 @@
 // A memory that squeezes each 64-byte line to make room for error correction.
 //
 // A line that can be squeezed by four bytes is stored with Hamming check bits, and any other is
-// stored raw. No flag says which is which: a protected line is known by its valid codewords. The
-// rare raw line that has them by chance is diverted to a small side table.
+// stored raw. No flag says which is which: a protected line is known by its valid codewords, or
+// by the checks that a burst of flips makes them fail. The rare raw line that looks like that by
+// chance is diverted to a small side table.
 //
 // hamming.stet and packing.stet are the plain code, which defines the format and handles the rare
 // cases. The code in src/fast/ handles the rest, and is proved to agree with it.

@@ -43,15 +43,16 @@ test "a raw line that resembles a protected one is diverted, and reads back" (se
   expect memory.read(5) == impostor(5, seed)
 }
 
-test "a raw line is diverted exactly when two or more of its words are valid" {
+test "a raw line is diverted if two or more of its words are valid, or a burst spoiled them" {
   spoiled = each(0..16)
+  gap = each(1, 5, 41)
   var line = limbs.from_bytes(impostor(0, 1)), memory = Memory(1)
   for word in 0..4 {
-    if (spoiled >> word) & 1 == 1 { line = limbs.flipped(line, 200 + word) }
+    if (spoiled >> word) & 1 == 1 { line = limbs.flipped(line, 200 + gap * word) }
   }
 
   placement = memory.write(0, limbs.to_bytes(line))
-  expect placement == if u8(spoiled).count_ones() <= 2 { :diverted } else { :raw }
+  expect placement == if u8(spoiled).count_ones() <= 2 or gap == 1 { :diverted } else { :raw }
   expect memory.read(0) == limbs.to_bytes(line)
 }
 
@@ -172,7 +173,8 @@ test "a diverted line survives two flips in its marker" (first: BitIndex) {
 test "overwriting a diverted line frees its place, even if its marker is ruined" {
   var memory = Memory(2, side_capacity: 1)
   memory.write(0, impostor(0, 1))
-  for bit in 40..44 { memory.flip(0, bit) }
+  for bit in [40, 81, 122, 163] { memory.flip(0, bit) }
+  expect memory.coverage().raw == 1
   memory.write(0, sample(:ascii, 1))
   expect memory.write(1, impostor(1, 1)) == :diverted
 }

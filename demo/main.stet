@@ -16,7 +16,7 @@ fn main() {
   Console.print("After a flip, the memo reads: {memory.read(0).utf8_lossy()}")
   Console.print("Bits repaired so far: {memory.repaired_bits}")
 
-  // About one raw line in 11,000 looks protected by chance, so this tries until it finds one.
+  // About one raw line in 10,600 looks protected by chance, so this tries until it finds one.
   var noise = rng.bytes(line_size)
   while memory.write(2, noise) != :diverted { noise = rng.bytes(line_size) }
   Console.print("A misleading line is diverted, and reads back: {memory.read(2) == noise}")

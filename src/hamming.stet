@@ -19,7 +19,8 @@ import ./rules
 pub type Parities = u32
 
 // A line counts as protected if this many of its four words are valid. Two flips spoil at most two
-// words, so they can't make a protected line pass for a raw one.
+// words, so they can't make a protected line pass for a raw one. A burst can spoil all four, so
+// there's a further test for that.
 const min_valid_words = 2
 
 const low_half: u64 = 0xffff_ffff
@@ -77,7 +78,34 @@ inline fn invalid_words(failed: Parities) -> u32 {
 }
 
 pub inline fn looks_protected(failed: Parities) -> Bool {
-  4 - invalid_words(failed).count_ones() >= min_valid_words
+  4 - invalid_words(failed).count_ones() >= min_valid_words or looks_like_burst(failed)
+}
+
+// Whether just these checks fail after some flips within one byte, or within four neighboring bits.
+//
+// A byte holds two positions of each word, one in each half. So for a word with one flip, the check
+// at position 1 says which half it's in, and the six checks after that name the byte. A word with
+// both of its flips in one byte fails only the check at position 1.
+inline fn looks_like_burst(failed: Parities) -> Bool {
+  in_low_half = failed & ~(failed >> 4) & 0xf
+  in_high_half = failed & (failed >> 4) & 0xf
+  low_byte = byte_checks(failed, in_low_half)
+  high_byte = byte_checks(failed, in_high_half)
+
+  // The flips in each half have to name one byte. Almost every raw line stops here, so this branch
+  // is easy to predict.
+  if failed >> 8 != (low_byte *% in_low_half) | (high_byte *% in_high_half) { return false }
+  if in_low_half == 0 or in_high_half == 0 or low_byte == high_byte { return true }
+
+  // Only a short burst can be in two bytes. It starts in a high half, and hits no word twice.
+  first = flipped_bit(failed, in_high_half)
+  last = flipped_bit(failed, u32(1) << (31 - in_low_half.leading_zeros()))
+  invalid_words(failed) == failed & 0xf and first < last < first + 4
+}
+
+// The checks that name a byte, for the first of a set of words. Each is the low bit of a nibble.
+inline fn byte_checks(failed: Parities, words: u32) -> u32 {
+  u32.wrap(u64(failed >> 8) >> words.trailing_zeros()) & 0x11_1111
 }
 
 // Returns what's in the outer checks' places, at their nibbles in Parities.

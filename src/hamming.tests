@@ -72,3 +72,65 @@ test "any two flips are undone if they're in different words, and otherwise refu
     }
   }
 }
+
+// The bits that flip in each short burst, and in each garbled byte.
+fn every_burst() -> List<List<BitIndex>> {
+  var bursts = List<List<BitIndex>>()
+  for start in 0..=508 {
+    for flips in 1..if start % 8 == 0 { 256 } else { 16 } {
+      var bits = List<BitIndex>()
+      for i in 0..8 {
+        if (flips >> i) & 1 == 1 { bits.push(start + i) }
+      }
+
+      bursts.push(bits)
+    }
+  }
+
+  bursts
+}
+
+fn with_flips(line: Limbs, bits: [BitIndex]) -> Limbs {
+  var hit = line
+  for bit in bits { hit = flipped(hit, bit) }
+  hit
+}
+
+test "any burst is noticed, and is undone unless it hits a word twice" {
+  salt = salt_for(7)
+  line = seal(random_packed_line(1), salt)
+  for bits in every_burst() {
+    hit = with_flips(line, bits)
+    failed = syndrome(hit, salt)
+    expect failed != 0 and looks_protected(failed)
+    if Set.of(bits.map(bit => bit % 4)).size < bits.size {
+      expect repair(hit, failed) is none
+    } else {
+      expect repair(hit, failed) == Repair { line, flips: bits.size }
+    }
+  }
+}
+
+// The checks that fail after each burst that leaves fewer than two valid words.
+fn wide_bursts() -> Set<Parities> {
+  found = every_burst().map(bits => parities(with_flips([0; 8], bits)))
+  Set.of(found.filter(failed => invalid_words(failed).count_ones() > 2))
+}
+
+test "a line that's one check away from a burst is raw, unless it's like another" {
+  bursts = wide_bursts()
+  for burst in bursts {
+    for check in 0..32 {
+      failed = burst ^ (u32(1) << check)
+      expect looks_protected(failed)
+        == (invalid_words(failed).count_ones() <= 2 or bursts.has(failed))
+    }
+  }
+}
+
+test "fewer than 1 random line in 10,000 looks protected" {
+  // Each of the 2^32 sets of failed checks is as likely as any other. A word can fail in 255 ways.
+  with_two_valid_words = 1 + 4 * 255 + 6 * 255 * 255
+  one_in = (1 << 32) / (with_two_valid_words + wide_bursts().size)
+  expect one_in == 10_640
+}

@@ -28,7 +28,7 @@ fn main() {
   if report.protected() + report.diverted != flips { panic("the report is wrong") }
   if report.protected() < line_count / 2 { panic("a line with slack isn't protected") }
 
-  // One raw line in 10,979 has two valid words, which makes 191 here, give or take 14.
+  // One raw line in 10,640 looks protected, which makes 197 here, give or take 14.
   if not (140 <= report.diverted <= 240) { panic("lines aren't diverted at the expected rate") }
 
   if memory.scrub() != [] or memory.repaired_bits != flips { panic("a flip wasn't repaired") }

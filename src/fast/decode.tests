@@ -27,14 +27,15 @@ test "so are any three places for zero pairs, even if they're the same" {
   }
 }
 
-test "a line with two or three valid words is left for repair, and one with fewer is raw" {
+test "a line with two or three valid words or a burst is left for repair, and any other is raw" {
   spoiled = each(1..16)
+  gap = each(1, 5, 41)
   var stored = limbs.from_bytes(sample(:noise, 1))
   salt = hamming.parities(stored)
   for word in 0..4 {
-    if (spoiled >> word) & 1 == 1 { stored = limbs.flipped(stored, 200 + word) }
+    if (spoiled >> word) & 1 == 1 { stored = limbs.flipped(stored, 200 + gap * word) }
   }
 
   expect intact_line(stored, salt)
-    == if u8(spoiled).count_ones() <= 2 { none } else { some(stored) }
+    == if u8(spoiled).count_ones() <= 2 or gap == 1 { none } else { some(stored) }
 }

@@ -24,6 +24,7 @@ import ./src/fast/encode
 import ./src/hamming
 import ./src/limbs { Limbs }
 import ./src/packing
+import ./src/rules
 import ./src/side_table { SideTable }
 
 pub const line_size = 64
@@ -524,6 +525,10 @@ internal spec fn lost_slot(address: Size) -> Slot {
 
 internal spec fn with_flip(slot: Slot, bit: BitIndex) -> Slot {
   Slot { ..slot, stored: limbs.flipped(slot.stored, bit) }
+}
+
+internal spec fn with_burst(slot: Slot, burst: rules.Burst) -> Slot {
+  Slot { ..slot, stored: rules.after_burst(slot.stored, burst) }
 }
 
 spec fn passes_for_raw(slot: Slot, address: Size) -> Bool {

@@ -8,7 +8,7 @@ import ./src/coverage { Coverage, Finding, reported }
 import ./src/hamming
 import ./src/limbs
 import ./src/packing
-import ./src/rules { Burst }
+import ./src/rules { Burst, hits_a_word_twice }
 
 // Whatever else may happen to a memory between a write and a read.
 pub type Step = write(Size, [u8; line_size]) | read(Size) | flip(Size, BitIndex) | scrub
@@ -134,7 +134,17 @@ pub fn two_flips_give_no_wrong_data(
 fn flip_burst(edit memory: Memory, address: Size, burst: Burst) {
   require address < memory.line_count()
 
+  claim memory.slot(address) == freebits.with_burst((old memory).slot(address), burst)
+  claim memory.changes_only(address, old memory)
+  claim memory.repaired_bits == (old memory).repaired_bits
+
+  spec before = memory.slot(address)
+  proof burst_grows_from_nothing(before.stored, burst)
   for i in 0..8 {
+    invariant memory.changes_only(address, old memory)
+    invariant memory.slot(address) == freebits.with_burst(before, first_flips(burst, i))
+
+    proof burst_grows_by_a_flip(before.stored, burst, i)
     if (burst.flips >> i) & 1 == 1 { memory.flip(address, burst.start + i) }
   }
 }
@@ -156,6 +166,8 @@ pub fn short_burst_is_repaired(
   stored = memory.stored_bytes(address)
   before = memory.repaired_bits
   flip_burst(edit memory, address, burst)
+  proof limbs.bytes_round_trip(bytes)
+  proof freebits.burst_never_misleads(limbs.from_bytes(bytes), address, burst)
   found = memory.read(address) catch _ { return false }
   found == bytes
     and memory.stored_bytes(address) == stored
@@ -179,12 +191,11 @@ pub fn burst_gives_no_wrong_data(
   stored = memory.stored_bytes(address)
   is_lost = placement is :protected and hits_a_word_twice(burst)
   flip_burst(edit memory, address, burst)
+  proof limbs.bytes_round_trip(bytes)
+  proof freebits.burst_never_misleads(limbs.from_bytes(bytes), address, burst)
   found = memory.read(address) catch _ { return is_lost }
   found == bytes and memory.stored_bytes(address) == stored and not is_lost
 }
-
-// Bits that are four apart share a word.
-fn hits_a_word_twice(burst: Burst) -> Bool { burst.flips & (burst.flips >> 4) != 0 }
 
 // One or two flips, anywhere in a line.
 pub data Scatter { first: BitIndex, second: BitIndex? } where second != first
@@ -194,6 +205,9 @@ pub type Hit = scatter(Scatter) | burst(Burst)
 
 fn strike(edit memory: Memory, address: Size, hit: Hit) {
   require address < memory.line_count()
+
+  claim memory.slot(address) == with_hit((old memory).slot(address), hit)
+  claim memory.line_count() == (old memory).line_count()
 
   match hit {
     :scatter(flips) => {
@@ -222,10 +236,7 @@ pub fn damaged_line_stays_damaged(
 
     carry_on(edit memory, address, steps)
     strike(edit memory, address, hit)
-    if hit is :scatter(flips) {
-      proof freebits.lost_line_stays_lost(address, flips.first, flips.second)
-    }
-
+    proof hit_leaves_line_lost(address, hit)
     if read_or_none(edit memory, address) is not none { return false }
   }
 
@@ -258,15 +269,8 @@ pub fn watched_line_gives_no_wrong_data(
 
     carry_on(edit memory, address, steps)
     strike(edit memory, address, hit)
-    if hit is :scatter(flips) {
-      proof freebits.line_survives_one_flip(line, address, flips.first)
-      if flips.second is some(bit) {
-        proof freebits.two_flips_never_mislead(line, address, flips.first, bit)
-      }
-
-      proof freebits.lost_line_stays_lost(address, flips.first, flips.second)
-    }
-
+    proof hit_never_misleads(line, address, hit)
+    proof hit_leaves_line_lost(address, hit)
     if read_or_none(edit memory, address) is some(found) and found != bytes { return false }
   }
 
@@ -338,8 +342,8 @@ pub fn repairs_are_counted(
   memory.repaired_bits - undone == before
 }
 
-// A line is diverted only if no packing fits it and two or more of its words are valid, and only
-// such a line's write can fail. That's what it returns none for.
+// A line is diverted only if no packing fits it and it could mislead a read, and only such a line's
+// write can fail. That's what it returns none for.
 pub fn placement_follows_the_rules(
   edit memory: Memory,
   address: Size,
@@ -351,7 +355,7 @@ pub fn placement_follows_the_rules(
   spec salt = hamming.salt_for(address)
   claim if rules.packing_for(line) is not none {
     result == :protected
-  } else if rules.valid_word_count(line, salt) < 2 {
+  } else if not rules.is_misleading(line, salt) {
     result == :raw
   } else if (old memory).has_room_for(address) {
     result == :diverted
@@ -360,7 +364,7 @@ pub fn placement_follows_the_rules(
   }
 
   proof packing.first_fit_is_used(line)
-  proof hamming.two_valid_words_look_protected(line, salt)
+  proof hamming.misleading_lines_look_protected(line, salt)
   some(memory.write(address, bytes)) catch _ { none }
 }
 
@@ -422,7 +426,7 @@ pub fn written_line_is_reported(
 spec fn expected_finding(line: limbs.Limbs, address: Size, flips: [BitIndex]) -> Finding {
   if rules.packing_for(line) is some(used) {
     if flips.size == 2 and flips[0] % 4 == flips[1] % 4 { :damaged } else { :protected(used) }
-  } else if rules.valid_word_count(line, hamming.salt_for(address)) >= 2 {
+  } else if rules.is_misleading(line, hamming.salt_for(address)) {
     :diverted
   } else {
     :raw
@@ -456,6 +460,9 @@ pub fn burst_is_reported(
 
   placement = memory.write(address, bytes) catch _ { return none }
   if placement is not :raw { flip_burst(edit memory, address, burst) }
+  proof finding_is_expected(line, address, [])
+  proof finding_after_burst(line, address, burst)
+  proof one_line_moves(old memory, memory, address)
   memory.coverage()
 }
 

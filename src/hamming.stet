@@ -8,10 +8,10 @@
 // check bits, each of which covers the positions that have its bit set, and position 0 covers the
 // whole word. A nibble of the line holds the same position of all four words.
 
-part proofs/hamming
+part proofs/bursts, proofs/hamming
 
 import ./limbs { BitIndex, Limbs, Shifts, flipped, union, with_first }
-import ./rules
+import ./rules { Burst }
 
 // The parities of all eight checks, a nibble for each, with a bit in each nibble for each word.
 // From the low nibble up, they're the checks at positions 0, 1, 2, 16, 4, 32, 64 and 8. That order
@@ -97,10 +97,11 @@ inline fn looks_like_burst(failed: Parities) -> Bool {
   if failed >> 8 != (low_byte *% in_low_half) | (high_byte *% in_high_half) { return false }
   if in_low_half == 0 or in_high_half == 0 or low_byte == high_byte { return true }
 
-  // Only a short burst can be in two bytes. It starts in a high half, and hits no word twice.
-  first = flipped_bit(failed, in_high_half)
-  last = flipped_bit(failed, u32(1) << (31 - in_low_half.leading_zeros()))
-  invalid_words(failed) == failed & 0xf and first < last < first + 4
+  // Only a short burst can be in two bytes. It hits the last words at the end of one, and earlier
+  // words at the start of the next.
+  invalid_words(failed) == failed & 0xf
+    and in_low_half >> in_high_half.trailing_zeros() == 0
+    and flipped_bit(failed, in_low_half) / 8 == flipped_bit(failed, in_high_half) / 8 + 1
 }
 
 // The checks that name a byte, for the first of a set of words. Each is the low bit of a nibble.

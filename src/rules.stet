@@ -53,6 +53,39 @@ pub spec fn is_zero_pair(line: Limbs, pair: Int) -> Bool {
 // bit i of `flips` is set, bit `start + i` of the line flips.
 pub data Burst { start: BitIndex, flips: u8 } where (flips < 16 and start <= 508) or start % 8 == 0
 
+pub spec fn after_burst(line: Limbs, burst: Burst) -> Limbs {
+  // A proof by bits doesn't follow a loop in a spec function, so the limbs are written out.
+  [
+    line[0] ^ flips_in_limb(burst, 0),
+    line[1] ^ flips_in_limb(burst, 1),
+    line[2] ^ flips_in_limb(burst, 2),
+    line[3] ^ flips_in_limb(burst, 3),
+    line[4] ^ flips_in_limb(burst, 4),
+    line[5] ^ flips_in_limb(burst, 5),
+    line[6] ^ flips_in_limb(burst, 6),
+    line[7] ^ flips_in_limb(burst, 7),
+  ]
+}
+
+pub spec fn flips_in_limb(burst: Burst, limb: Int) -> u64 {
+  if limb == burst.start >> 6 {
+    u64(burst.flips) <<% (burst.start & 63)
+  } else if limb == (burst.start >> 6) + 1 {
+    (u64(burst.flips) >> 1) >> (63 - (burst.start & 63))
+  } else {
+    0
+  }
+}
+
+// Bits that are four apart share a word.
+pub fn hits_a_word_twice(burst: Burst) -> Bool { burst.flips & (burst.flips >> 4) != 0 }
+
+// Whether a read could take these bits for a protected line that has had two flips, or a burst.
+pub spec fn is_misleading(line: Limbs, salt: u32) -> Bool {
+  valid_word_count(line, salt) >= 2
+    or any burst: Burst { valid_word_count(after_burst(line, burst), salt) == 4 }
+}
+
 // How many of a line's four words are valid codewords, at an address that has this salt.
 pub spec fn valid_word_count(line: Limbs, salt: u32) -> Int {
   range_list(0, 4).count(word => is_valid_word(line, salt, word))

@@ -106,6 +106,35 @@ internal proof fn lost_line_stays_lost(address: Size, first: BitIndex, second: B
   }
 }
 
+internal proof fn burst_never_misleads(line: Limbs, address: Size, burst: rules.Burst) {
+  require placement_for(line, address) is not :raw
+
+  spec slot = slot_for(line, address)
+  spec hit = with_burst(slot, burst)
+  spec is_lost = rules.hits_a_word_twice(burst) and placement_for(line, address) is :protected
+  claim if is_lost {
+    contents_of(hit, address) is none and after_read(hit, address) == lost_slot(address)
+  } else {
+    contents_of(hit, address) == line and after_read(hit, address) == slot
+  }
+
+  claim finding_for(hit, address) == if is_lost { :damaged } else { finding_for(slot, address) }
+  claim if burst.flips < 16 {
+    not is_lost and repairs_in(hit, address) == burst.flips.count_ones()
+  }
+
+  written_line_is_found(line, address)
+  hamming.burst_is_undone_or_refused(slot.stored, hamming.salt_for(address), burst)
+}
+
+internal proof fn burst_leaves_line_lost(address: Size, burst: rules.Burst) {
+  spec hit = with_burst(lost_slot(address), burst)
+  claim contents_of(hit, address) is none and after_read(hit, address) == lost_slot(address)
+
+  marker_is_sound(address)
+  hamming.burst_is_undone_or_refused(marker(address), hamming.salt_for(address), burst)
+}
+
 internal proof fn written_line_is_counted(line: Limbs, address: Size) {
   spec finding = finding_for(slot_for(line, address), address)
   claim if packing.pack(line) is some(packed) {

@@ -90,11 +90,11 @@ pub proof fn two_flips_are_undone_or_refused(
   }
 }
 
-// A line is taken to be protected exactly if two or more of its words are valid.
-pub proof fn two_valid_words_look_protected(line: Limbs, salt: Parities) {
-  claim looks_protected(syndrome(line, salt)) == (rules.valid_word_count(line, salt) >= 2)
-
+proof fn valid_words_are_counted(line: Limbs, salt: Parities) {
   spec failed = syndrome(line, salt)
+  claim rules.valid_word_count(line, salt) == 4 - invalid_words(failed).count_ones()
+  claim (rules.valid_word_count(line, salt) == 4) == (failed == 0)
+
   prove every word in 0..4 {
     rules.is_valid_word(line, salt, word) == passes(failed, word)
   } by {
@@ -118,7 +118,9 @@ proof fn checks_pass_by_word(found: Parities, salt: Parities, word: Int) {
 }
 
 proof fn passing_words_are_counted(failed: Parities) {
-  claim looks_protected(failed) == (range_list(0, 4).count(word => passes(failed, word)) >= 2)
+  claim range_list(0, 4).count(word => passes(failed, word))
+    == 4 - invalid_words(failed).count_ones()
+  claim (invalid_words(failed).count_ones() == 0) == (failed == 0)
 }
 
 proof fn parities_follow_the_rules(line: Limbs) {

@@ -42,7 +42,7 @@ proof fn finding_is_expected(line: limbs.Limbs, address: Size, flips: [BitIndex]
 
   claim freebits.finding_for(hit, address) == expected_finding(line, address, flips)
 
-  hamming.two_valid_words_look_protected(line, hamming.salt_for(address))
+  hamming.misleading_lines_look_protected(line, hamming.salt_for(address))
   packing.first_fit_is_used(line)
   freebits.written_line_is_counted(line, address)
   if freebits.placement_for(line, address) is not :raw and flips.size > 0 {
@@ -54,6 +54,97 @@ proof fn finding_is_expected(line: limbs.Limbs, address: Size, flips: [BitIndex]
     }
 
     freebits.damaged_means_unreadable(hit, address)
+  }
+}
+
+proof fn finding_after_burst(line: limbs.Limbs, address: Size, burst: Burst) {
+  spec slot = freebits.slot_for(line, address)
+  spec written = freebits.finding_for(slot, address)
+  claim if freebits.placement_for(line, address) is :raw {
+    written is :raw
+  } else {
+    freebits.finding_for(freebits.with_burst(slot, burst), address)
+      == if written is :protected(_) and hits_a_word_twice(burst) { :damaged } else { written }
+  }
+
+  freebits.written_line_is_counted(line, address)
+  if freebits.placement_for(line, address) is not :raw {
+    freebits.burst_never_misleads(line, address, burst)
+  }
+}
+
+// The flips of a burst that are in its first `count` bits.
+spec fn first_flips(burst: Burst, count: Int) -> Burst {
+  require 0 <= count <= 8
+
+  Burst { start: burst.start, flips: burst.flips & u8.wrap((u32(1) << count) - 1) }
+}
+
+proof fn burst_grows_from_nothing(line: limbs.Limbs, burst: Burst) {
+  claim rules.after_burst(line, first_flips(burst, 0)) == line
+  claim first_flips(burst, 8) == burst
+}
+
+proof fn burst_grows_by_a_flip(line: limbs.Limbs, burst: Burst, i: Int) {
+  require 0 <= i < 8
+
+  spec before = rules.after_burst(line, first_flips(burst, i))
+  spec after = rules.after_burst(line, first_flips(burst, i + 1))
+  claim if (burst.flips >> i) & 1 == 1 {
+    burst.start + i < 512 and after == limbs.flipped(before, burst.start + i)
+  } else {
+    after == before
+  }
+
+  if (burst.flips >> i) & 1 == 1 {
+    hamming.flip_shrinks_burst(line, first_flips(burst, i + 1), i)
+    prove first_flips(burst, i + 1).flips ^ (u8(1) << i) == first_flips(burst, i).flips
+    hamming.flips_cancel(after, burst.start + i, burst.start + i)
+  } else {
+    prove first_flips(burst, i + 1) == first_flips(burst, i)
+  }
+}
+
+spec fn with_hit(slot: freebits.Slot, hit: Hit) -> freebits.Slot {
+  match hit {
+    :scatter(flips) => {
+      once = freebits.with_flip(slot, flips.first)
+      if flips.second is some(bit) { freebits.with_flip(once, bit) } else { once }
+    }
+    :burst(burst) => freebits.with_burst(slot, burst)
+  }
+}
+
+proof fn hit_leaves_line_lost(address: Size, hit: Hit) {
+  spec struck = with_hit(freebits.lost_slot(address), hit)
+  claim freebits.contents_of(struck, address) is none
+  claim freebits.after_read(struck, address) == freebits.lost_slot(address)
+
+  match hit {
+    :scatter(flips) => freebits.lost_line_stays_lost(address, flips.first, flips.second)
+    :burst(burst) => freebits.burst_leaves_line_lost(address, burst)
+  }
+}
+
+proof fn hit_never_misleads(line: limbs.Limbs, address: Size, hit: Hit) {
+  require freebits.placement_for(line, address) is not :raw
+
+  spec slot = freebits.slot_for(line, address)
+  spec struck = with_hit(slot, hit)
+  claim if freebits.contents_of(struck, address) is some(found) {
+    found == line and freebits.after_read(struck, address) == slot
+  } else {
+    freebits.after_read(struck, address) == freebits.lost_slot(address)
+  }
+
+  match hit {
+    :scatter(flips) => {
+      freebits.line_survives_one_flip(line, address, flips.first)
+      if flips.second is some(bit) {
+        freebits.two_flips_never_mislead(line, address, flips.first, bit)
+      }
+    }
+    :burst(burst) => freebits.burst_never_misleads(line, address, burst)
   }
 }
 

@@ -567,6 +567,9 @@ internal spec fn contents_of(slot: Slot, address: Size) -> Limbs? {
 
 // What the coverage report counts a line as. It's protected if a read would unpack it.
 internal spec fn finding_for(slot: Slot, address: Size) -> Finding {
+  // A proof about a count of lines gets lost if it looks inside this.
+  opaque
+
   if passes_for_raw(slot, address) { return :raw }
   if repaired(slot, address) is some(sealed)
       and packing.packing_of(hamming.unseal(sealed)) is some(used) {

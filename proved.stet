@@ -139,9 +139,7 @@ fn flip_burst(edit memory: Memory, address: Size, burst: Burst) {
   claim memory.repaired_bits == (old memory).repaired_bits
 
   spec before = memory.slot(address)
-  proof burst_grows_from_nothing(before.stored, burst)
   for i in 0..8 {
-    invariant memory.changes_only(address, old memory)
     invariant memory.slot(address) == freebits.with_burst(before, first_flips(burst, i))
 
     proof burst_grows_by_a_flip(before.stored, burst, i)

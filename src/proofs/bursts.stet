@@ -45,7 +45,6 @@ spec fn words_flipped_back(line: Limbs, failed: Parities) -> Limbs {
 proof fn flips_go_back_by_word(line: Limbs, failed: Parities) {
   claim flipped_back(line, failed, failed & 0xf) == words_flipped_back(line, failed) by {
     cases failed & 0xf
-    unfold flipped_back(line, failed, failed & 0xf) 5
   }
 }
 
@@ -90,7 +89,6 @@ pub proof fn flip_shrinks_burst(line: Limbs, burst: Burst, i: Int) {
   } by {
     flip_shrinks_limb(burst, i, limb)
     flip_is_in_one_limb(before, burst.start + i, limb)
-    burst_goes_by_limb(line, burst, limb)
     burst_goes_by_limb(line, rest, limb)
   }
 }
@@ -224,7 +222,6 @@ proof fn flips_are_in_one_byte(failed: Parities) {
 
   prove failed >> 8 == byte_checks_for(failed, failed & 0xf) by bits
   prove found >> 8 == byte_checks_for(failed, failed & 0xf) by bits
-  prove found & 0xff == failed & 0xff by bits
 }
 
 proof fn position_names_its_byte(failed: Parities, words: u32) {

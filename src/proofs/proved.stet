@@ -80,11 +80,6 @@ spec fn first_flips(burst: Burst, count: Int) -> Burst {
   Burst { start: burst.start, flips: burst.flips & u8.wrap((u32(1) << count) - 1) }
 }
 
-proof fn burst_grows_from_nothing(line: limbs.Limbs, burst: Burst) {
-  claim rules.after_burst(line, first_flips(burst, 0)) == line
-  claim first_flips(burst, 8) == burst
-}
-
 proof fn burst_grows_by_a_flip(line: limbs.Limbs, burst: Burst, i: Int) {
   require 0 <= i < 8
 
@@ -98,10 +93,7 @@ proof fn burst_grows_by_a_flip(line: limbs.Limbs, burst: Burst, i: Int) {
 
   if (burst.flips >> i) & 1 == 1 {
     hamming.flip_shrinks_burst(line, first_flips(burst, i + 1), i)
-    prove first_flips(burst, i + 1).flips ^ (u8(1) << i) == first_flips(burst, i).flips
     hamming.flips_cancel(after, burst.start + i, burst.start + i)
-  } else {
-    prove first_flips(burst, i + 1) == first_flips(burst, i)
   }
 }
 

@@ -40,11 +40,34 @@ A write uses the first of these packings that fits. Values are little-endian.
 
 Some fit a little more than that. `text` looks only at the first five bytes of each eight, and `small_integers` and `moderate_floats` ignore the first value.
 
-A packed line is stored as four interleaved words of 128 bits, each a Hamming codeword with 8 check bits. Any other line is stored raw. A read takes a line to be protected if at least two of its words are valid. About 1 raw line in 11,000 passes that test by chance, so a write diverts it to the side table, and leaves a protected marker in its place. A read or a scrub replaces a damaged line with that marker too, so that later flips can't make it pass for good data.
+A packed line is stored as four interleaved words of 128 bits, each a Hamming codeword with 8 check bits. Any other line is stored raw. A read takes a line to be protected if at least two of its words are valid, or if a short burst or a garbled byte would make all four so. One random line in 10,640 passes that test by chance, so a write diverts it to the side table, and leaves a protected marker in its place. A read or a scrub replaces a damaged line with that marker too, so that later flips can't make it pass for good data. What was left of the line isn't kept.
 
 These packings protected 98% of the lines of a Python process's heap, over 99% of a text file, 55 to 61% of two x86-64 executables, and 0.1% of a gzip file.
 
-**What it can't do.** A flip in a raw line is almost never noticed, and on rare occasions it makes the line look protected, which garbles all of it. Three or more flips in a protected line or a marker, with no read or scrub of it between them, can give wrong data too, so scrub now and then. Three or four neighboring bits that flip together are enough. The side table has no check bits. Someone who chooses the data and its addresses can fill that table on purpose, and so can a copy of another memory's stored bytes at the same addresses.
+## Which faults are covered
+A *short burst* is any set of flips within four neighboring stored bits, wherever they start. A *garbled byte* is any set of flips within one stored byte. Bits share a word if they're a multiple of four apart.
+
+| All that hits a line between two reads or scrubs | A protected line | A diverted line | A damaged line |
+|-|-|-|-|
+| One flip, or a short burst | is repaired | survives | stays damaged |
+| Two flips or a garbled byte, with no word hit twice | is repaired | survives | stays damaged |
+| Two flips or a garbled byte, with a word hit twice | fails with `Damaged` | survives | stays damaged |
+
+Of the 255 ways to garble a byte, 80 are repaired and the rest are reported.
+
+**What it can't do.** Anything more can give wrong data with no failure, so scrub now and then. These are from 400,000 random tries each. The other tries in a protected line nearly all failed with `Damaged`.
+
+| Fault | Gave wrong data |
+|-|-:|
+| Three scattered flips in a protected line | 44% |
+| Three scattered flips in a diverted line's marker | 38% |
+| Five neighboring bits of a protected line, all flipped | 50% |
+| Two neighboring bytes of a protected line, both garbled | 88% |
+| Four neighboring flips in a protected line, and one more anywhere | 99% |
+
+A flip in a raw line is almost never noticed. About 1 in 20,000 makes the line look protected, which garbles all of it or makes it unreadable.
+
+The side table has no check bits, and is taken not to flip. Which lines are misleading at an address is fixed, so that runs repeat exactly. So someone who chooses the data and its addresses can fill that table on purpose, and so can a copy of another memory's stored bytes at the same addresses.
 
 ## Speed
 Nanoseconds for a line, going through 1 GiB in order on one core of an AMD EPYC with AVX-512. With only AVX2, writes and reads take two to three times as long.
@@ -56,7 +79,9 @@ Nanoseconds for a line, going through 1 GiB in order on one core of an AMD EPYC 
 | Zero pairs | 11 | 4 | 32 |
 | Random | 4 | 3 | |
 
-That gigabyte of random data diverted 1,460 lines, of the 4,112 that there was room for. To measure your own machine, build with `stet build bench/main.stet -o tmp/bench`, and run `tmp/bench 1024`.
+The last row leaves out the test for bursts, which adds 2 to 3 ns to a raw line on an Intel Xeon. A protected line with no flips never reaches that test.
+
+That gigabyte of random data diverted 1,505 lines, of the 4,112 that there was room for. To measure your own machine, build with `stet build bench/main.stet -o tmp/bench`, and run `tmp/bench 1024`.
 
 bench/office.stet is a mixed load, with half of its calls at scattered addresses and a scrub and a report after every 10 million. Built the same way, `tmp/office 4194304 100000000` makes 100 million calls on 256 MiB in 3.2 s, or 6.9 s with only AVX2. Its peak is 259 MiB. Most of that time is spent waiting for scattered lines.
 
@@ -65,20 +90,22 @@ bench/office.stet is a mixed load, with half of its calls at scattered addresses
 - The side table keeps one byte for every 128 lines, so that most writes needn't search it.
 
 ## What's proved
-These hold for every line and address. proved.stet states most of them with the real calls, and src/rules.stet defines the packings and a valid word for them, apart from the code.
+These hold for every line and address. proved.stet states most of them with the real calls, and src/rules.stet defines the packings, a valid word, a burst and a misleading line for them, apart from the code.
 
 **Reading and repairing**
 - A new memory reads as zeros, and all its lines are protected.
-- A line that was written reads back exactly if none of its bits has flipped, even if it resembles a protected line, and whatever is written or flipped at other addresses.
+- A line that was written reads back exactly if none of its bits has flipped, even if it resembles a protected line or one after a burst, and whatever is written or flipped at other addresses.
 - Any one flip in a protected line is repaired, in the memory too. So it survives any number of flips if it's read after each.
 - Two flips in a protected line never give wrong data. They're repaired if they hit different words, as neighboring bits do, and otherwise the read fails.
-- A line whose read has failed can't be read until it's written again, if it's read after every one or two further flips. So a protected line that's read that often never gives wrong data, however many bits flip.
-- A diverted line survives any one or two flips in its marker, and a read puts the marker right.
-- `repaired_bits` starts at zero. It goes up by one for a single flip and by two for flips in two words, when a read or a scrub repairs them. It isn't changed by a write, by a line that has no flips, or by two flips in one word.
+- Any short burst in a protected line is repaired, in the memory too.
+- A garbled byte in a protected line never gives wrong data. It's repaired if it hits no word twice, and otherwise the read fails.
+- A diverted line survives any one or two flips, short burst or garbled byte in its marker, and a read puts the marker right.
+- A line whose read has failed can't be read until it's written again, if all that hits it between reads is up to two flips, one short burst or one garbled byte. On the same terms, a line that isn't raw never gives wrong data, however many bits flip in all.
+- `repaired_bits` starts at zero. It goes up by one for a single flip, by two for flips in two words, and by the number of flips in a short burst, when a read or a scrub repairs them. It isn't changed by a write, by a line that has no flips, or by two flips in one word.
 
 **Writing**
 - A line is protected exactly when one of the packings fits it, as every line in their table does. The first that fits is used.
-- Any other line is diverted if two or more of its words are valid, and otherwise raw.
+- Any other line is diverted if two or more of its words are valid, or if a short burst or a garbled byte would make all four so. Otherwise it's raw.
 - A write fails exactly when its line has to be diverted, isn't replacing a diverted line, and finds the side table full. It then changes nothing.
 - A line holds a place in the side table only while it's diverted, so overwriting it with one that isn't makes room for another. The table never outgrows its capacity.
 - A write or a read changes no other line.
@@ -86,20 +113,21 @@ These hold for every line and address. proved.stet states most of them with the 
 
 **Scrubs and reports**
 - A scrub repairs each line as a read would, and returns exactly the addresses that can't be read, in order.
-- The report counts each line once. A line is counted as its write placed it, under the packing that was used, and one or two flips in a protected line or a marker don't change that, unless they make it unreadable. Whatever has flipped, the lines counted as damaged are those that can't be read.
+- The report counts each line once. A line is counted as its write placed it, under the packing that was used, and one or two flips, a short burst or a garbled byte in a protected line or a marker don't change that, unless they make it unreadable and so damaged. Whatever has flipped, the lines counted as damaged are those that can't be read.
 
 **The code**
 - The vector code in src/fast/ writes, reads and counts a line exactly as the plain code in src/hamming.stet and src/packing.stet does.
 - A read never allocates. `Memory(…)` and its methods never panic, apart from the checks below.
 
-**Where the proofs stop.** They take the side table to have no flips. After a flip in a raw line, or three between reads of any other, they say that reads, scrubs and reports agree with each other, and not that the data is right. They're about the source, and so they trust the compiler, and that a loop on all the cores gives what it would on one. They don't cover running out of memory.
+**Where the proofs stop.** They take the side table to have no flips. After a flip in a raw line, or a fault in any other that isn't listed as covered, they say that reads, scrubs and reports agree with each other, and not that the data is right. They're about the source, and so they trust the compiler, and that a loop on all the cores gives what it would on one. They don't cover running out of memory.
 
 ## What's checked at run time
 A call panics if its address, its bit or a size is out of range, if a line isn't 64 bytes, or if `repaired_bits` would reach 2^63.
 
 ## What's only tested
 - That a line takes 64 bytes. A test runs 65,536 lines under a limit on memory that has room for the side table's byte for every 128, and none for another bit a line.
+- That a garbled byte that's repaired adds its flips to `repaired_bits`.
 - How rare a misleading line is, and that one which is misleading at one address seldom is at another.
 - `percent_protected()`, and the text of the report and of the failures.
 
-The tests compare the packings and the check bits with plain versions, and the memory with a list of lines. They also run the fast and the plain code side by side while flips pile up, and follow a line through many flips and scrubs. Two scripts run the optimized build on all the cores. One fills 256 MiB, and flips a bit in every line that isn't raw. The other uses every packing, damages lines in several blocks, and checks each count and each line.
+The tests compare the packings and the check bits with plain versions, and the memory with a list of lines. They also run the fast and the plain code side by side while flips pile up, and follow lines through many flips, bursts and scrubs. Three scripts run the optimized build. One fills 256 MiB, and flips a bit in every line that isn't raw. One uses every packing, damages lines in several blocks, and checks each count and each line. Those two use all the cores. The third tries every short burst and every garbled byte.

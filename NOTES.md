@@ -1,11 +1,7 @@
 # Notes
 
 ## Open questions about the spec
-- **How many valid words make a line protected?** SPEC.md doesn't say. Here it's two of four. With three, a second flip could make a protected line pass for raw data, and its packed bits would be returned as if they were right. The price is that about 1 raw line in 11,000 is misleading, and not 1 in 4 million.
-- **Is the side table safe from flips?** It's taken to be, as a memory controller's own storage would be. It has no check bits.
-- **Should a diverted line survive three flips in its marker?** About 38% of those give wrong data, though the side table still has the line. Reads could ask the table first, as writes do, at the price of a further load on every read.
-- **Should one memory be able to hold another's stored bytes?** Copied to the same addresses, they all look protected, so those that no packing fits soon fill the side table, and their writes fail. A random salt for each memory would stop that, and also someone who fills the table on purpose, but runs would no longer repeat exactly.
-- **Does anyone need what's left of a damaged line?** It's taken that nobody does, so a marker replaces it. Keeping it as well would need a place in the side table.
+None.
 
 ## Rules that must always hold
 A *short burst* is any set of flips within four neighboring stored bits. A *garbled byte* is any set of flips within one stored byte.

@@ -10,7 +10,7 @@
 
 pub module
 
-part src/proofs/freebits
+part src/span_calls, src/proofs/freebits
 
 must only panic explicitly
 
@@ -26,6 +26,7 @@ import ./src/limbs { Limbs }
 import ./src/packing
 import ./src/rules
 import ./src/side_table { SideTable }
+import ./src/span { Span }
 
 pub const line_size = 64
 
@@ -378,7 +379,7 @@ pub fn Memory.coverage(self) -> Coverage {
   total
 }
 
-simd fn Memory.block_coverage(self, block: Size) -> Coverage {
+fn Memory.block_coverage(self, block: Size) -> Coverage {
   require block < @block_count()
 
   claim result.line_count() == @bounds(block).1 - @bounds(block).0
@@ -387,6 +388,15 @@ simd fn Memory.block_coverage(self, block: Size) -> Coverage {
   }
 
   (start, end) = @bounds(block)
+  @lines_coverage(start, end)
+}
+
+simd fn Memory.lines_coverage(self, start: Size, end: Size) -> Coverage {
+  require start <= end <= @lines.size
+
+  claim result.line_count() == end - start
+  claim every finding: Finding { reported(result, finding) == @count(finding, start, end) }
+
   coverage.of_lines(start, end, address => @look_at(address))
 }
 

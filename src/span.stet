@@ -1,0 +1,13 @@
+// A run of bytes, and the lines that hold them. Byte offset n is byte n % 64 of line n / 64.
+
+import ../freebits { line_size }
+
+pub data Span { offset: Size, length: Size }
+
+// The address of the first line that the span touches.
+pub inline fn Span.start(self) -> Size { @offset / line_size }
+
+// The address after that of the last. An empty span touches no line, even if it starts inside one.
+pub inline fn Span.end(self) -> Size {
+  if @length == 0 { @start() } else { (@offset + @length - 1) / line_size + 1 }
+}

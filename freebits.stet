@@ -74,7 +74,7 @@ pub type Memory {
   }
   // Only a write can take a place in the side table, or free one.
   claim every pub method except [write] { identical(@side_table, old @side_table) }
-  claim every pub method except [read, scrub] { @repaired_bits == old @repaired_bits }
+  claim every pub method except [read, read_span, scrub] { @repaired_bits == old @repaired_bits }
   // Nothing else ever changes, so there's nowhere to note which lines are protected.
   claim every pub method {
     identical(self, Memory {

@@ -11,3 +11,11 @@ pub inline fn Span.start(self) -> Size { @offset / line_size }
 pub inline fn Span.end(self) -> Size {
   if @length == 0 { @start() } else { (@offset + @length - 1) / line_size + 1 }
 }
+
+// Where the span's bytes begin and end, within a line that it touches.
+pub inline fn Span.part_of(self, address: Size) -> (Size, Size) {
+  require @start() <= address < @end()
+
+  line_offset = line_size * address
+  (max(@offset - line_offset, 0), min(@offset + @length - line_offset, line_size))
+}

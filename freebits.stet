@@ -73,8 +73,10 @@ pub type Memory {
     @lines.size == old @lines.size and @side_capacity == old @side_capacity
   }
   // Only a write can take a place in the side table, or free one.
-  claim every pub method except [write] { identical(@side_table, old @side_table) }
-  claim every pub method except [read, read_span, scrub] { @repaired_bits == old @repaired_bits }
+  claim every pub method except [write, write_span] { identical(@side_table, old @side_table) }
+  claim every pub method except [read, read_span, write_span, scrub] {
+    @repaired_bits == old @repaired_bits
+  }
   // Nothing else ever changes, so there's nowhere to note which lines are protected.
   claim every pub method {
     identical(self, Memory {
@@ -249,8 +251,12 @@ inline fn Memory.repair(edit self, address: Size, failed: hamming.Parities) -> B
 
   done = hamming.repair(@lines[address], failed) else return false
   @lines[address] = done.line
-  @repaired_bits = @repaired_bits.checked_add(done.flips) else count_is_full()
+  @count_repairs(done.flips)
   true
+}
+
+inline fn Memory.count_repairs(edit self, flips: Int) {
+  @repaired_bits = @repaired_bits.checked_add(flips) else count_is_full()
 }
 
 // This is apart from its caller so that the claims can allow this panic, and no other.

@@ -30,6 +30,14 @@ pub inline fn SideTable.may_have(self, address: Size) -> Bool {
   @counts[address / group_size] != 0
 }
 
+pub inline fn SideTable.has(self, address: Size) -> Bool {
+  require @covers(address + 1)
+
+  claim result == @lines.has(address)
+
+  @may_have(address) and @lines.has(address)
+}
+
 pub fn SideTable.put(edit self, address: Size, line: Limbs) {
   require @covers(address + 1)
 

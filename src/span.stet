@@ -19,3 +19,8 @@ pub inline fn Span.part_of(self, address: Size) -> (Size, Size) {
   line_offset = line_size * address
   (max(@offset - line_offset, 0), min(@offset + @length - line_offset, line_size))
 }
+
+// Whether the span holds every byte of a line.
+pub inline fn Span.covers(self, address: Size) -> Bool {
+  @offset <= line_size * address and line_size * (address + 1) <= @offset + @length
+}

@@ -13,6 +13,7 @@ test "the parts of its lines are a span's bytes, in order" (offset: Small, lengt
   var offsets = List<Int>()
   for address in span.start()..span.end() {
     (from, to) = span.part_of(address)
+    expect span.covers(address) == (to - from == 64)
     for i in from..to { offsets.push(64 * address + i) }
   }
 

@@ -2,6 +2,9 @@
 
 part of freebits
 
+// How many of the lines that a write touched are now kept in each way.
+pub data Placements { protected: Size = 0, raw: Size = 0, diverted: Size = 0 }
+
 // Returns the bytes of a span. Every line that it touches is read, and so repaired or marked, even
 // beyond a damaged one. The failure names the first that's damaged.
 pub simd fn Memory.read_span(edit self, offset: Size, length: Size) -> List<u8> fails Damaged {
@@ -30,4 +33,155 @@ pub fn Memory.span_coverage(self, offset: Size, length: Size) -> Coverage {
 
   span = Span { offset, length }
   @lines_coverage(span.start(), span.end())
+}
+
+// Replaces the bytes from `offset` on, and keeps all others. A write that fails changes nothing, so
+// it doesn't even repair a flip, or mark a line as damaged.
+pub fn Memory.write_span(edit self, offset: Size, bytes: [u8]) -> ignorable Placements
+    fails Damaged | SideTableFull {
+  require offset + bytes.size <= line_size * @line_count()
+
+  if bytes.is_empty() { return Placements {} }
+
+  // These steps only look at the memory, and between them they find every cause of failure.
+  draft = @draft(Span { offset, length: bytes.size }, bytes)
+  placements = @check(draft)
+
+  @count_repairs(draft.repairs)
+  @store_all(draft)
+  placements
+}
+
+// The lines that a write is going to store. The first and the last may keep some of their old
+// bytes, so they're put together here. The rest are only borrowed from the caller.
+type Draft {
+  span: Span,
+  bytes: [u8],
+  first: [u8; line_size],
+  last: [u8; line_size],
+  // The flips that were undone to get those old bytes.
+  repairs: Int,
+}
+
+inline fn Draft.line(self, address: Size) -> [u8] {
+  require @span.start() <= address < @span.end()
+
+  if address == @span.start() { return @first[..] }
+  if address == @span.end() - 1 { return @last[..] }
+
+  at = line_size * address - @span.offset
+  @bytes[at..at + line_size]
+}
+
+fn Memory.draft(self, span: Span, bytes: [u8]) -> Draft fails Damaged {
+  from bytes
+  require span.length == bytes.size, span.start() < span.end() <= @lines.size
+
+  (first, first_repairs) = @merged(span, bytes, span.start())
+  (last, last_repairs) = if span.end() - span.start() == 1 {
+    (first, 0)
+  } else {
+    @merged(span, bytes, span.end() - 1)
+  }
+
+  Draft { span, bytes, first, last, repairs: first_repairs + last_repairs }
+}
+
+// Returns a touched line's new bytes, and the number of flips that were undone to get them.
+fn Memory.merged(self, span: Span, bytes: [u8], address: Size) -> ([u8; line_size], Int)
+    fails Damaged {
+  require span.length == bytes.size, span.start() <= address < span.end() <= @lines.size
+
+  (kept, repairs) = if span.covers(address) { ([u64(0); 8], 0) } else { @peek(address) }
+  (from, to) = span.part_of(address)
+  at = line_size * address - span.offset
+  var line = limbs.to_bytes(kept)
+  line[from..to].copy_from(bytes[at + from..at + to])
+  (line, repairs)
+}
+
+// Returns the line that a read would, and the number of flips that it would count.
+simd fn Memory.peek(self, address: Size) -> (Limbs, Int) fails Damaged {
+  require address < @lines.size
+
+  stored = @lines[address]
+  salt = hamming.salt_for(address)
+  if decode.intact_line(stored, salt) is some(line) { return (line, 0) }
+
+  var flips = 0
+  if hamming.repair(stored, hamming.syndrome(stored, salt)) is some(done) {
+    flips = done.flips
+    if packing.unpack(hamming.unseal(done.line)) is some(line) { return (line, flips) }
+  }
+
+  (@side_table.lines.get(address) else fail Damaged { address }, flips)
+}
+
+// Works out how a draft's lines would be kept, and fails if they can't be.
+simd fn Memory.check(self, draft: Draft) -> Placements fails SideTableFull {
+  require draft.span.end() <= @lines.size
+
+  simd512.enable()
+  var placements = Placements {}, needed = 0, spare = @side_capacity - @side_table.lines.size
+  for address in draft.span.start()..draft.span.end() {
+    placement = placement_of(draft.line(address), address)
+    match placement {
+      :protected => placements.protected += 1
+      :raw => placements.raw += 1
+      :diverted => placements.diverted += 1
+    }
+
+    if @side_table.has(address) {
+      if placement is not :diverted { spare += 1 }
+    } else {
+      if placement is :diverted { needed += 1 }
+    }
+  }
+
+  if needed > spare {
+    fail SideTableFull { address: @first_left_out(draft, spare), capacity: @side_capacity }
+  }
+
+  placements
+}
+
+// Gives the spare places to the lines that need one, in order, and returns the first that gets
+// none.
+simd fn Memory.first_left_out(self, draft: Draft, spare: Int) -> Size {
+  require draft.span.end() <= @lines.size
+
+  simd512.enable()
+  var left = spare
+  for address in draft.span.start()..draft.span.end() {
+    if placement_of(draft.line(address), address) is :diverted and not @side_table.has(address) {
+      if left == 0 { return address }
+      left -= 1
+    }
+  }
+
+  panic("more lines need a place than there are to spare")
+}
+
+// How a write would keep these bytes at this address.
+inline fn placement_of(bytes: [u8], address: Size) -> Placement {
+  require bytes.size == line_size
+
+  line = limbs.from_bytes(bytes)
+  salt = hamming.salt_for(address)
+  if encode.protected_line(line, salt) is not none { return :protected }
+  if hamming.looks_protected(checks.parities(line) ^ salt) { :diverted } else { :raw }
+}
+
+// Stores a draft that has been checked.
+simd fn Memory.store_all(edit self, draft: Draft) {
+  require draft.span.end() <= @lines.size
+
+  // The old lines all give up their places first, since an early line may need a later one's.
+  for address in draft.span.start()..draft.span.end() {
+    if @side_table.may_have(address) { @side_table.remove(address) }
+  }
+
+  for address in draft.span.start()..draft.span.end() {
+    @write(address, draft.line(address)) catch _ { panic("the check found room for every line") }
+  }
 }

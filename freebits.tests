@@ -189,6 +189,7 @@ test "a flip in a raw line goes unnoticed" {
 
 test "failures say which line they're about" {
   expect "{Damaged { address: 3 }}" == "line 3 has more flipped bits than can be repaired"
+  expect "{Unprotected { address: 3 }}" == "line 3 would have no room for check bits"
   expect "{SideTableFull { address: 3, capacity: 2 }}"
     == "line 3 needs a place in the side table, but its capacity of 2 is used up"
 }

@@ -5,6 +5,13 @@ part of freebits
 // How many of the lines that a write touched are now kept in each way.
 pub data Placements { protected: Size = 0, raw: Size = 0, diverted: Size = 0 }
 
+// The caller insisted on protection, and the line at this address would have been raw or diverted.
+pub data Unprotected { address: Size }
+
+Unprotected is Shown {
+  fn text(self) -> Text { "line {@address} would have no room for check bits" }
+}
+
 // Returns the bytes of a span. Every line that it touches is read, and so repaired or marked, even
 // beyond a damaged one. The failure names the first that's damaged.
 pub simd fn Memory.read_span(edit self, offset: Size, length: Size) -> List<u8> fails Damaged {
@@ -36,16 +43,21 @@ pub fn Memory.span_coverage(self, offset: Size, length: Size) -> Coverage {
 }
 
 // Replaces the bytes from `offset` on, and keeps all others. A write that fails changes nothing, so
-// it doesn't even repair a flip, or mark a line as damaged.
-pub fn Memory.write_span(edit self, offset: Size, bytes: [u8]) -> ignorable Placements
-    fails Damaged | SideTableFull {
+// it doesn't even repair a flip, or mark a line as damaged. If several failures apply, it's the
+// first in the list below, for the lowest line.
+pub fn Memory.write_span(
+  edit self,
+  offset: Size,
+  bytes: [u8],
+  must_protect: Bool = false,
+) -> ignorable Placements fails Damaged | Unprotected | SideTableFull {
   require offset + bytes.size <= line_size * @line_count()
 
   if bytes.is_empty() { return Placements {} }
 
   // These steps only look at the memory, and between them they find every cause of failure.
   draft = @draft(Span { offset, length: bytes.size }, bytes)
-  placements = @check(draft)
+  placements = @check(draft, must_protect)
 
   @count_repairs(draft.repairs)
   @store_all(draft)
@@ -118,13 +130,16 @@ simd fn Memory.peek(self, address: Size) -> (Limbs, Int) fails Damaged {
 }
 
 // Works out how a draft's lines would be kept, and fails if they can't be.
-simd fn Memory.check(self, draft: Draft) -> Placements fails SideTableFull {
+simd fn Memory.check(self, draft: Draft, must_protect: Bool) -> Placements
+    fails Unprotected | SideTableFull {
   require draft.span.end() <= @lines.size
 
   simd512.enable()
   var placements = Placements {}, needed = 0, spare = @side_capacity - @side_table.lines.size
   for address in draft.span.start()..draft.span.end() {
     placement = placement_of(draft.line(address), address)
+    if must_protect and placement is not :protected { fail Unprotected { address } }
+
     match placement {
       :protected => placements.protected += 1
       :raw => placements.raw += 1

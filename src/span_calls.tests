@@ -128,3 +128,28 @@ test "a line that stays diverted keeps its place, even from an earlier one" {
 
   expect memory == before
 }
+
+test "insisting on protection refuses a letter that would make its line raw" {
+  var memory = record_memory()
+  sentence = "The invoice for February has been paid, and the statement is due"
+  expect memory.write_span(256, sentence, must_protect: true) == Placements { protected: 1 }
+  expect memory.write_span(273, [0xc3, 0xa9], must_protect: true) fails Unprotected { address: 4 }
+  expect memory.read_span(256, 64) == sentence.bytes
+
+  expect memory.write_span(273, [0xc3, 0xa9]) == Placements { raw: 1 }
+  report = memory.span_coverage(256, 1)
+  expect report.line_count() == 1 and report.raw == 1
+}
+
+test "damage is reported first, then a lack of protection, and then a full side table" {
+  var memory = record_memory(side_capacity: 0)
+  memory.flip_all(8, [8, 12])
+  bytes = concat(["a", diverted_at_7()])
+  expect memory.write_span(447, concat([bytes, "b"]), must_protect: true) fails Damaged {
+    address: 8,
+  }
+
+  expect memory.write_span(447, bytes, must_protect: true) fails Unprotected { address: 7 }
+  expect memory.write_span(447, bytes) fails SideTableFull { address: 7, capacity: 0 }
+  expect memory.read_span(384, 128) == [u8(0); 128]
+}

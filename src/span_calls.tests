@@ -1,6 +1,9 @@
+import arrays
 import codec
 import sim
 import tasks
+
+import ./samples { sample }
 
 // A memory of 16 lines, with a record that lies across lines 1 and 2.
 fn record_memory(side_capacity: Size? = none) -> Memory {
@@ -152,4 +155,211 @@ test "damage is reported first, then a lack of protection, and then a full side 
   expect memory.write_span(447, bytes, must_protect: true) fails Unprotected { address: 7 }
   expect memory.write_span(447, bytes) fails SideTableFull { address: 7, capacity: 0 }
   expect memory.read_span(384, 128) == [u8(0); 128]
+}
+
+// The rest compares the calls with plain versions, which make only whole-line calls on a copy.
+
+const model_lines = 4
+
+type Within = Size where it < line_size
+
+// A place where a span starts or ends. Half of them are between two lines.
+data Boundary { address: Address, within: Within? }
+
+fn Boundary.offset(self) -> Size { line_size * @address + (@within else line_size) }
+
+type Fill = text | integers | noise | misleading
+
+// The bytes from `from` up to `to` of a memory that's filled in this way.
+fn bytes_for(fills: [Fill; model_lines], seed: u64, from: Size, to: Size) -> List<u8> {
+  var image = List<u8>()
+  for address, fill in fills {
+    image.extend(match fill {
+      :text => sample(:ascii, seed +% u64(address))
+      :integers => sample(:integers, seed +% u64(address))
+      :noise => sample(:noise, seed +% u64(address))
+      :misleading => impostor(address, 1)
+    })
+  }
+
+  copy image[from..to]
+}
+
+fn touched_lines(offset: Size, length: Size) -> List<Size> {
+  var addresses = List<Size>()
+  for at in offset..offset + length { addresses.push_unique(at / line_size) }
+  addresses
+}
+
+type Outcome = bytes(List<u8>) | stored(Placements) | damaged(Size) | unprotected(Size) | full(Size)
+
+fn Memory.plain_read_span(edit self, offset: Size, length: Size) -> Outcome {
+  var lines = Map<Size, [u8; line_size]>(), damaged = List<Size>()
+  for address in touched_lines(offset, length) {
+    lines[address] = @read(address) catch _ {
+      damaged.push(address)
+      continue
+    }
+  }
+
+  if damaged.min() is some(address) { return :damaged(address) }
+  :bytes(List.filled_by(length, i => lines[(offset + i) / line_size][(offset + i) % line_size]))
+}
+
+fn Memory.plain_write_span(edit self, offset: Size, bytes: [u8], must_protect: Bool) -> Outcome {
+  require offset + bytes.size <= line_size * @line_count()
+
+  touched = touched_lines(offset, bytes.size)
+  var after = Memory { ..self, side_capacity: @side_capacity + touched.size }
+  var placed = Map<Size, Placement>()
+  for address in touched {
+    covered = List
+      .filled_by(line_size, i => line_size * address + i - offset)
+      .filter(at => 0 <= at < bytes.size)
+    var line = [u8(0); line_size]
+    if covered.size < line_size {
+      line = after.read(address) catch _ { return :damaged(address) }
+    }
+
+    for at in covered { line[(offset + at) % line_size] = bytes[at] }
+    placed[address] = after.write(address, line) catch _ { panic("every line has a place") }
+  }
+
+  for address in touched {
+    if must_protect and placed[address] != :protected { return :unprotected(address) }
+  }
+
+  newcomers = touched.filter(at => placed[at] == :diverted and not @side_table.lines.has(at))
+  staying = after.side_table.lines.size - newcomers.size
+  if newcomers.get(@side_capacity - staying) is some(address) { return :full(address) }
+
+  self = Memory { ..after, side_capacity: @side_capacity }
+  :stored(Placements {
+    protected: placed.count((_, placement) => placement == :protected),
+    raw: placed.count((_, placement) => placement == :raw),
+    diverted: placed.count((_, placement) => placement == :diverted),
+  })
+}
+
+fn Memory.try_write_span(edit self, offset: Size, bytes: [u8], must_protect: Bool) -> Outcome {
+  Outcome.stored(@write_span(offset, bytes, must_protect)) catch failure {
+    match failure {
+      Damaged(damaged) => :damaged(damaged.address)
+      Unprotected(unprotected) => :unprotected(unprotected.address)
+      SideTableFull(full) => :full(full.address)
+    }
+  }
+}
+
+type SpanStep =
+  | write([Fill; model_lines], u8)
+  | insist([Fill; model_lines], u8)
+  | read
+  | flip(Address, BitIndex)
+  | burst(Address, rules.Burst)
+  | damage(Address)
+
+// Here flips pile up, and hit raw lines too.
+test "span calls agree with their plain versions, whatever flips" (
+  side_capacity: Address,
+  steps: List<(SpanStep, Boundary?, Boundary)>,
+) {
+  var fast = Memory(model_lines, side_capacity), plain = Memory(model_lines, side_capacity)
+  for (step, one, other) in steps {
+    offset = min(one?.offset() else 0, other.offset())
+    end = max(one?.offset() else 0, other.offset())
+    match step {
+      :write(fills, seed) | :insist(fills, seed) => {
+        bytes = bytes_for(fills, seed, offset, end)
+        expect fast.try_write_span(offset, bytes, step is :insist(_, _))
+          == plain.plain_write_span(offset, bytes, step is :insist(_, _))
+      }
+      :read => {
+        found = Outcome.bytes(fast.read_span(offset, end - offset)) catch failure {
+          :damaged(failure.address)
+        }
+
+        expect found == plain.plain_read_span(offset, end - offset)
+      }
+      :flip(address, bit) => flip_both(edit fast, edit plain, address, [bit])
+      :burst(address, burst) => flip_both(edit fast, edit plain, address, bits_of(burst))
+      :damage(address) => flip_both(edit fast, edit plain, address, [8, 12])
+    }
+
+    touched = touched_lines(offset, end - offset)
+    expect fast == plain
+    expect fast.span_coverage(offset, end - offset)
+      == coverage.of_lines(0, touched.size, i => plain.plain_finding(touched[i]))
+  }
+}
+
+fn flip_both(edit one: Memory, edit other: Memory, address: Size, bits: [BitIndex]) {
+  one.flip_all(address, bits)
+  other.flip_all(address, bits)
+}
+
+test "places are shared out as in the plain version, whichever lines have and need one" {
+  (held, needed, side_capacity) = (each(0..16), each(0..16), each(0..=model_lines))
+  fills_for = [held, needed].map(set => {
+    arrays.map([0, 1, 2, 3], at => if (set >> at) & 1 == 1 { Fill.misleading } else { :text })
+  })
+
+  var fast = Memory(model_lines, side_capacity)
+  fast.write_span(0, bytes_for(fills_for[0], 1, 0, 256)) catch _ { return }
+
+  // Line 0 is outside the span, so it keeps any place that it has.
+  var plain = copy fast
+  bytes = bytes_for(fills_for[1], 2, 64, 256)
+  expect fast.try_write_span(64, bytes, false) == plain.plain_write_span(64, bytes, false)
+  expect fast == plain
+}
+
+test "with no flips, it behaves like a plain list of bytes" (
+  side_capacity: Address,
+  writes: List<([Fill; model_lines], Boundary, Boundary?)>,
+) {
+  var memory = Memory(model_lines, side_capacity)
+  var model = List.filled(model_lines * line_size, u8(0))
+  for seed, (fills, one, other) in writes {
+    // With only one boundary, it's a whole-line write.
+    (from, to) = if other is some(second) {
+      (min(one.offset(), second.offset()), max(one.offset(), second.offset()))
+    } else {
+      (line_size * one.address, line_size * (one.address + 1))
+    }
+
+    bytes = bytes_for(fills, u64(seed), from, to)
+    {
+      if other is none { memory.write(one.address, bytes) } else { memory.write_span(from, bytes) }
+      model[from..to].copy_from(bytes)
+    } catch SideTableFull(_) {}
+
+    expect memory.read_span(0, model.size) == model
+    for address in 0..model_lines {
+      expect memory.read(address) == model[line_size * address..line_size * (address + 1)]
+    }
+  }
+}
+
+test "writing part of a line after a burst keeps the rest right, or else is refused" (
+  burst: rules.Burst,
+  within: Within,
+) {
+  for address in [0, 1, 2, 3, 4, 6, 7] {
+    var memory = mixed_memory(), wanted = memory.read(address)
+    if address == 7 {
+      memory.flip_all(7, [8, 12])
+      expect memory.scrub() == [7]
+    }
+
+    memory.flip_all(address, bits_of(burst))
+    wanted[within] = '!'
+    if address == 7 or (address != 6 and rules.hits_a_word_twice(burst)) {
+      expect memory.write_span(line_size * address + within, "!") fails Damaged { address }
+      expect memory.read(address) fails Damaged { address }
+    } else {
+      memory.write_span(line_size * address + within, "!")
+      expect memory.read(address) == wanted
+    }
+  }
 }

@@ -1,0 +1,92 @@
+// Times one long span against whole-line calls on the same lines, and then short records. Its
+// argument is the size of the memory in MiB.
+
+import freebits { Memory, line_size }
+import random
+
+type Kind = text | noise
+
+const record_size = 100
+
+// Small memories are gone over several times, so that each timing covers this many bytes.
+const min_bytes_timed = 1 << 30
+
+fn sample_data(kind: Kind, size: Size) -> List<u8> {
+  var rng = random.new(1), bytes = rng.bytes(size)
+  if kind is :text {
+    for edit byte in bytes { byte &= 0x7f }
+  }
+
+  bytes
+}
+
+// Returns the nanoseconds that a pass takes for each of `count` things.
+fn time<E>(size: Size, count: Size, pass: fn() fails E) -> Text fails E {
+  passes = min_bytes_timed.ceil_div(size)
+  start = Clock.monotonic()
+  for _ in 0..passes { pass() }
+  seconds = (Clock.monotonic() - start).float_seconds()
+  (1e9 * seconds / F64(passes * count)).to_fixed(1).pad_start(9)
+}
+
+// A read whose bytes aren't used doesn't unpack them, so this uses every one.
+inline fn note(edit seen: [u8; line_size], bytes: [u8; line_size]) {
+  for i in 0..line_size { seen[i] |= bytes[i] }
+}
+
+fn time_memory(size: Size, kind: Kind) {
+  data = sample_data(kind, size)
+  line_count = size / line_size
+  var memory = Memory(line_count), seen = [u8(0); line_size], last: u8 = 0
+
+  line_write = time(size, line_count, () => {
+    for address in 0..line_count {
+      memory.write(address, data[line_size * address..line_size * (address + 1)])
+    }
+  })
+
+  span_write = time(size, line_count, () => { memory.write_span(1, data[1..size - 1]) })
+  line_read = time(size, line_count, () => {
+    for address in 0..line_count { note(edit seen, memory.read(address)) }
+  })
+
+  span_read = time(size, line_count, () => { last |= memory.read_span(1, size - 2)[size - 3] })
+  report = time(size, line_count, () => {
+    if memory.span_coverage(1, size - 2).damaged > 0 { panic("a line is damaged") }
+  })
+
+  records = size / record_size
+  record_write = time(size, records, () => {
+    for at in 0..=size - record_size by record_size {
+      memory.write_span(at, data[at..at + record_size])
+    }
+  })
+
+  record_read = time(size, records, () => {
+    for at in 0..=size - record_size by record_size { last |= memory.read_span(at, record_size)[0] }
+  })
+
+  if memory.read_span(0, size) != data { panic("the bytes changed") }
+  if last == 0 or seen.all(byte => byte == 0) { panic("only zeros were read") }
+
+  Console.print(
+    "{kind.name.pad_end(5)}{line_write}{span_write}{line_read}{span_read}{report}"
+      + "{record_write}{record_read}"
+  )
+}
+
+fn main() -> u8 {
+  [argument] = Env.args() else return usage()
+  mebibytes = argument.to_int() else return usage()
+  if not (1 <= mebibytes <= 1 << 20) { return usage() }
+
+  Console.print("       write, ns a line   read, ns a line   report      ns a record")
+  Console.print("         lines     span    lines     span     span    write     read")
+  for kind in Kind.all { time_memory(mebibytes << 20, kind) }
+  0
+}
+
+fn usage() -> u8 {
+  Log.line("usage: spans MEBIBYTES")
+  2
+}

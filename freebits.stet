@@ -74,7 +74,7 @@ pub type Memory {
   }
   // Only a write can take a place in the side table, or free one.
   claim every pub method except [write, write_span] { identical(@side_table, old @side_table) }
-  claim every pub method except [read, read_span, write_span, scrub] {
+  claim every pub method except [read, read_span, read_span_into, write_span, scrub] {
     @repaired_bits == old @repaired_bits
   }
   // Nothing else ever changes, so there's nowhere to note which lines are protected.

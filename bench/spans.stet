@@ -50,6 +50,8 @@ fn time_memory(size: Size, kind: Kind) {
     for address in 0..line_count { note(edit seen, memory.read(address)) }
   })
 
+  var buffer = copy data[2..]
+  span_into = time(size, line_count, () => memory.read_span_into(1, edit buffer))
   span_read = time(size, line_count, () => { last |= memory.read_span(1, size - 2)[size - 3] })
   report = time(size, line_count, () => {
     if memory.span_coverage(1, size - 2).damaged > 0 { panic("a line is damaged") }
@@ -66,11 +68,11 @@ fn time_memory(size: Size, kind: Kind) {
     for at in 0..=size - record_size by record_size { last |= memory.read_span(at, record_size)[0] }
   })
 
-  if memory.read_span(0, size) != data { panic("the bytes changed") }
+  if memory.read_span(0, size) != data or buffer != data[1..size - 1] { panic("the bytes changed") }
   if last == 0 or seen.all(byte => byte == 0) { panic("only zeros were read") }
 
   Console.print(
-    "{kind.name.pad_end(5)}{line_write}{span_write}{line_read}{span_read}{report}"
+    "{kind.name.pad_end(5)}{line_write}{span_write}{line_read}{span_into}{span_read}{report}"
       + "{record_write}{record_read}"
   )
 }
@@ -80,8 +82,8 @@ fn main() -> u8 {
   mebibytes = argument.to_int() else return usage()
   if not (1 <= mebibytes <= 1 << 20) { return usage() }
 
-  Console.print("       write, ns a line   read, ns a line   report      ns a record")
-  Console.print("         lines     span    lines     span     span    write     read")
+  Console.print("       write, ns a line            read, ns a line   report       ns a record")
+  Console.print("         lines     span    lines     into     span     span    write     read")
   for kind in Kind.all { time_memory(mebibytes << 20, kind) }
   0
 }

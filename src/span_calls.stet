@@ -14,24 +14,38 @@ Unprotected is Shown {
 
 // Returns the bytes of a span. Every line that it touches is read, and so repaired or marked, even
 // beyond a damaged one. The failure names the first that's damaged.
-pub simd fn Memory.read_span(edit self, offset: Size, length: Size) -> List<u8> fails Damaged {
+pub fn Memory.read_span(edit self, offset: Size, length: Size) -> List<u8> fails Damaged {
   require offset + length <= line_size * @line_count()
 
-  span = Span { offset, length }
-  var bytes = List<u8>(), first_damaged: Size? = none
-  bytes.reserve(length)
+  var bytes = List.filled(length, u8(0))
+  @read_span_into(offset, edit bytes)
+  bytes
+}
+
+// The same, into bytes that the caller already has. For a long span, new memory can cost several
+// times as much as the reading. After a failure, only the parts from readable lines are filled in.
+pub simd fn Memory.read_span_into(edit self, offset: Size, edit bytes: [u8]) fails Damaged {
+  require offset + bytes.size <= line_size * @line_count()
+
+  span = Span { offset, length: bytes.size }
+  var first_damaged: Size? = none
   for address in span.start()..span.end() {
     line = @read(address) catch _ {
       if first_damaged is none { first_damaged = address }
       continue
     }
 
-    (from, to) = span.part_of(address)
-    bytes.extend(line[from..to])
+    at = line_size * address - offset
+    if span.covers(address) {
+      // A copy of a fixed size is a single instruction.
+      bytes[at..at + line_size].copy_from(line)
+    } else {
+      (from, to) = span.part_of(address)
+      bytes[at + from..at + to].copy_from(line[from..to])
+    }
   }
 
   if first_damaged is some(address) { fail Damaged { address } }
-  bytes
 }
 
 // Counts the lines that a span touches, by how they're stored.

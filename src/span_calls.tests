@@ -57,6 +57,16 @@ test "a span's read gives exactly its bytes" {
   expect memory.read_span(1023, 1) == [0]
 }
 
+test "a read into the caller's bytes fills in each line that can be read" {
+  var memory = record_memory(), bytes = spaces(12)
+  memory.read_span_into(120, edit bytes[1..11])
+  expect bytes == " Payroll is ".bytes
+
+  memory.flip_all(1, [8, 12])
+  expect memory.read_span_into(122, edit bytes) fails Damaged { address: 1 }
+  expect bytes == " Payrois due".bytes
+}
+
 test "an empty span touches no line, even a damaged one that it starts in" {
   var memory = record_memory()
   memory.flip_all(2, [8, 12])

@@ -70,12 +70,24 @@ pub fn Memory.write_span(
   if bytes.is_empty() { return Placements {} }
 
   // These steps only look at the memory, and between them they find every cause of failure.
-  draft = @draft(Span { offset, length: bytes.size }, bytes)
-  placements = @check(draft, must_protect)
+  span = Span { offset, length: bytes.size }
+  draft = @draft(span, bytes)
+  placements = draft.placements()
+  if must_protect and placements.find_where(placement => placement is not :protected) is some(i) {
+    fail Unprotected { address: span.start() + i }
+  }
+
+  if @first_left_out(span.start(), placements) is some(address) {
+    fail SideTableFull { address, capacity: @side_capacity }
+  }
 
   @count_repairs(draft.repairs)
-  @store_all(draft)
-  placements
+  @store_all(draft, placements)
+  Placements {
+    protected: placements.count(placement => placement is :protected),
+    raw: placements.count(placement => placement is :raw),
+    diverted: placements.count(placement => placement is :diverted),
+  }
 }
 
 // The lines that a write is going to store. The first and the last may keep some of their old
@@ -143,52 +155,11 @@ simd fn Memory.peek(self, address: Size) -> (Limbs, Int) fails Damaged {
   (@side_table.lines.get(address) else fail Damaged { address }, flips)
 }
 
-// Works out how a draft's lines would be kept, and fails if they can't be.
-simd fn Memory.check(self, draft: Draft, must_protect: Bool) -> Placements
-    fails Unprotected | SideTableFull {
-  require draft.span.end() <= @lines.size
-
+// How each of a draft's lines would be kept, in order.
+simd fn Draft.placements(self) -> List<Placement> {
   simd512.enable()
-  var placements = Placements {}, needed = 0, spare = @side_capacity - @side_table.lines.size
-  for address in draft.span.start()..draft.span.end() {
-    placement = placement_of(draft.line(address), address)
-    if must_protect and placement is not :protected { fail Unprotected { address } }
-
-    match placement {
-      :protected => placements.protected += 1
-      :raw => placements.raw += 1
-      :diverted => placements.diverted += 1
-    }
-
-    if @side_table.has(address) {
-      if placement is not :diverted { spare += 1 }
-    } else {
-      if placement is :diverted { needed += 1 }
-    }
-  }
-
-  if needed > spare {
-    fail SideTableFull { address: @first_left_out(draft, spare), capacity: @side_capacity }
-  }
-
-  placements
-}
-
-// Gives the spare places to the lines that need one, in order, and returns the first that gets
-// none.
-simd fn Memory.first_left_out(self, draft: Draft, spare: Int) -> Size {
-  require draft.span.end() <= @lines.size
-
-  simd512.enable()
-  var left = spare
-  for address in draft.span.start()..draft.span.end() {
-    if placement_of(draft.line(address), address) is :diverted and not @side_table.has(address) {
-      if left == 0 { return address }
-      left -= 1
-    }
-  }
-
-  panic("more lines need a place than there are to spare")
+  (start, end) = (@span.start(), @span.end())
+  List.filled_by(end - start, i => placement_of(@line(start + i), start + i))
 }
 
 // How a write would keep these bytes at this address.
@@ -201,16 +172,43 @@ inline fn placement_of(bytes: [u8], address: Size) -> Placement {
   if hamming.looks_protected(checks.parities(line) ^ salt) { :diverted } else { :raw }
 }
 
-// Stores a draft that has been checked.
-simd fn Memory.store_all(edit self, draft: Draft) {
-  require draft.span.end() <= @lines.size
+// The first line that would get no place in the side table, if the lines from `start` on were kept
+// in these ways. A place that any of them gives up can serve another.
+fn Memory.first_left_out(self, start: Size, placements: [Placement]) -> Size? {
+  require start + placements.size <= @lines.size
 
-  // The old lines all give up their places first, since an early line may need a later one's.
-  for address in draft.span.start()..draft.span.end() {
-    if @side_table.may_have(address) { @side_table.remove(address) }
+  var spare = @side_capacity - @side_table.lines.size
+  for i, placement in placements {
+    if placement is not :diverted and @side_table.has(start + i) { spare += 1 }
   }
 
-  for address in draft.span.start()..draft.span.end() {
-    @write(address, draft.line(address)) catch _ { panic("the check found room for every line") }
+  for i, placement in placements {
+    if placement is :diverted and not @side_table.has(start + i) {
+      if spare == 0 { return start + i }
+      spare -= 1
+    }
+  }
+
+  none
+}
+
+// Stores a draft that has been checked.
+simd fn Memory.store_all(edit self, draft: Draft, placements: [Placement]) {
+  require draft.span.end() <= @lines.size
+
+  // Places are given up first, since an early line may need a later one's.
+  start = draft.span.start()
+  for i, placement in placements {
+    if placement is not :diverted and @side_table.has(start + i) { @side_table.remove(start + i) }
+  }
+
+  for i, placement in placements {
+    bytes = draft.line(start + i)
+    if placement is :raw {
+      // `write` would test the line again, which is nearly all that a raw one costs.
+      @lines[start + i] = limbs.from_bytes(bytes)
+    } else {
+      @write(start + i, bytes) catch _ { panic("the check found room for every line") }
+    }
   }
 }

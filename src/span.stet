@@ -24,3 +24,15 @@ pub inline fn Span.part_of(self, address: Size) -> (Size, Size) {
 pub inline fn Span.covers(self, address: Size) -> Bool {
   @offset <= line_size * address and line_size * (address + 1) <= @offset + @length
 }
+
+// The claims about spans use the functions above, so this ties them to the bytes themselves.
+pub proof fn lines_hold_the_bytes(span: Span, address: Size) {
+  spec held = range_list(64 * address, 64 * (address + 1))
+  claim (span.start() <= address < span.end()) == any at in held { span.has(at) }
+  claim span.covers(address) == every at in held { span.has(at) }
+
+  prove held.has(64 * address) and held.has(64 * address + 63)
+  prove if span.offset / 64 == address { held.has(span.offset) }
+}
+
+pub spec fn Span.has(self, at: Int) -> Bool { @offset <= at < @offset + @length }

@@ -17,6 +17,15 @@ Unprotected is Shown {
 pub fn Memory.read_span(edit self, offset: Size, length: Size) -> List<u8> fails Damaged {
   require offset + length <= line_size * @line_count()
 
+  spec span = Span { offset, length }
+  claim never panics except [count_is_full]
+  claim @has_read(span, old self)
+  claim fails == (old self).has_damage(span.start(), span.end())
+  claim if fails Damaged { address } { (old self).is_first_damaged(span, address) }
+  claim if succeeds {
+    result.size == length and every i in 0..length { (old self).byte_at(offset + i) == result[i] }
+  }
+
   var bytes = List.filled(length, u8(0))
   @read_span_into(offset, edit bytes)
   bytes
@@ -27,9 +36,43 @@ pub fn Memory.read_span(edit self, offset: Size, length: Size) -> List<u8> fails
 pub simd fn Memory.read_span_into(edit self, offset: Size, edit bytes: [u8]) fails Damaged {
   require offset + bytes.size <= line_size * @line_count()
 
+  spec asked = Span { offset, length: bytes.size }
+  claim never panics except [count_is_full]
+  claim @has_read(asked, old self)
+  claim fails == (old self).has_damage(asked.start(), asked.end())
+  claim if fails Damaged { address } { (old self).is_first_damaged(asked, address) }
+  claim every i in 0..bytes.size {
+    bytes[i] == ((old self).byte_at(offset + i) else (old bytes)[i])
+  }
+
   span = Span { offset, length: bytes.size }
   var first_damaged: Size? = none
   for address in span.start()..span.end() {
+    invariant @repaired_bits == old @repaired_bits + (old self).repairs(span.start(), address)
+    invariant every other in 0..@line_count() {
+      @slot(other)
+        == if span.start() <= other < address {
+          after_read((old self).slot(other), other)
+        } else {
+          (old self).slot(other)
+        }
+    }
+
+    invariant if first_damaged is some(first) {
+      (old self).is_first_damaged(span, first)
+    } else {
+      not (old self).has_damage(span.start(), address)
+    }
+
+    invariant every i in 0..bytes.size {
+      bytes[i]
+        == if offset + i < line_size * address {
+          (old self).byte_at(offset + i) else (old bytes)[i]
+        } else {
+          (old bytes)[i]
+        }
+    }
+
     line = @read(address) catch _ {
       if first_damaged is none { first_damaged = address }
       continue
@@ -51,6 +94,13 @@ pub simd fn Memory.read_span_into(edit self, offset: Size, edit bytes: [u8]) fai
 // Counts the lines that a span touches, by how they're stored.
 pub fn Memory.span_coverage(self, offset: Size, length: Size) -> Coverage {
   require offset + length <= line_size * @line_count()
+
+  spec asked = Span { offset, length }
+  claim never panics
+  claim result.line_count() == asked.end() - asked.start()
+  claim every finding: Finding {
+    reported(result, finding) == @count(finding, asked.start(), asked.end())
+  }
 
   span = Span { offset, length }
   @lines_coverage(span.start(), span.end())
@@ -100,6 +150,7 @@ type Draft {
   // The flips that were undone to get those old bytes.
   repairs: Int,
 }
+  claim @bytes.size == @span.length
 
 inline fn Draft.line(self, address: Size) -> [u8] {
   require @span.start() <= address < @span.end()
@@ -194,7 +245,7 @@ fn Memory.first_left_out(self, start: Size, placements: [Placement]) -> Size? {
 
 // Stores a draft that has been checked.
 simd fn Memory.store_all(edit self, draft: Draft, placements: [Placement]) {
-  require draft.span.end() <= @lines.size
+  require draft.span.start() + placements.size == draft.span.end() <= @lines.size
 
   // Places are given up first, since an early line may need a later one's.
   start = draft.span.start()
@@ -211,4 +262,36 @@ simd fn Memory.store_all(edit self, draft: Draft, placements: [Placement]) {
       @write(start + i, bytes) catch _ { panic("the check found room for every line") }
     }
   }
+}
+
+// The claims above are written in terms of these definitions, which are never compiled.
+
+// The byte that a read would give. It's none if its line is damaged, or isn't in the memory.
+internal spec fn Memory.byte_at(self, at: Int) -> u8? {
+  if not (0 <= at < line_size * @lines.size) { return none }
+  limbs.to_bytes(try contents_of(@slot(at / line_size), at / line_size))[at % line_size]
+}
+
+// Whether this is `before` after a read of each line that the span touches, and of no other.
+internal spec fn Memory.has_read(self, span: Span, before: Memory) -> Bool {
+  @lines.size == before.lines.size
+    and @repaired_bits == before.repaired_bits + before.repairs(span.start(), span.end())
+    and every address in 0..@lines.size {
+      @slot(address)
+        == if span.start() <= address < span.end() {
+          after_read(before.slot(address), address)
+        } else {
+          before.slot(address)
+        }
+    }
+}
+
+internal spec fn Memory.has_damage(self, start: Int, end: Int) -> Bool {
+  any address in start..end { @is_unreadable(address) }
+}
+
+internal spec fn Memory.is_first_damaged(self, span: Span, address: Int) -> Bool {
+  span.start() <= address < span.end()
+    and @is_unreadable(address)
+    and not @has_damage(span.start(), address)
 }

@@ -10,7 +10,7 @@
 
 pub module
 
-part src/span_calls, src/proofs/freebits
+part src/span_calls, src/proofs/freebits, src/proofs/span_calls
 
 must only panic explicitly
 

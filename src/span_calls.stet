@@ -117,12 +117,54 @@ pub fn Memory.write_span(
 ) -> ignorable Placements fails Damaged | Unprotected | SideTableFull {
   require offset + bytes.size <= line_size * @line_count()
 
+  spec asked = Span { offset, length: bytes.size }
+  spec start = asked.start()
+  spec planned = (old self).placements_after(asked, bytes)
+  claim never panics except [count_is_full]
+  claim if fails { identical(self, old self) }
+  claim if succeeds {
+    every address in 0..@line_count() {
+      @slot(address)
+        == if start <= address < asked.end() {
+          slot_for((old self).line_after(offset, bytes, address), address)
+        } else {
+          (old self).slot(address)
+        }
+    }
+  }
+
+  claim if succeeds {
+    result.protected == planned.count(placement => placement is :protected)
+      and result.raw == planned.count(placement => placement is :raw)
+      and result.diverted == planned.count(placement => placement is :diverted)
+  }
+
+  claim if succeeds {
+    @repaired_bits == old @repaired_bits + (old self).kept_repairs(asked)
+  }
+
+  claim if succeeds { @places_used() == (old self).places_after(start, planned) }
+
+  claim if (old self).keeps_damage(asked, asked.end()) {
+    fails Damaged { address } and (old self).is_first_kept_damage(asked, address)
+  } else if must_protect
+      and planned.find_where(placement => placement is not :protected) is some(i) {
+    fails Unprotected { address } and address == start + i
+  } else if (old self).places_after(start, planned) > @side_capacity {
+    fails SideTableFull { address, capacity }
+      and (old self).is_first_left_out(start, planned, address)
+      and capacity == @side_capacity
+  } else {
+    succeeds
+  }
+
   if bytes.is_empty() { return Placements {} }
 
   // These steps only look at the memory, and between them they find every cause of failure.
   span = Span { offset, length: bytes.size }
   draft = @draft(span, bytes)
   placements = draft.placements()
+  prove placements == planned
   if must_protect and placements.find_where(placement => placement is not :protected) is some(i) {
     fail Unprotected { address: span.start() + i }
   }
@@ -166,11 +208,32 @@ fn Memory.draft(self, span: Span, bytes: [u8]) -> Draft fails Damaged {
   from bytes
   require span.length == bytes.size, span.start() < span.end() <= @lines.size
 
+  claim fails == @keeps_damage(span, span.end())
+  claim if fails Damaged { address } { @is_first_kept_damage(span, address) }
+  claim if succeeds {
+    result.span == span and result.repairs == @kept_repairs(span)
+  }
+
+  claim if succeeds {
+    every address in span.start()..span.end() {
+      result.limbs_at(address) == @line_after(span.offset, bytes, address)
+    }
+  }
+
   (first, first_repairs) = @merged(span, bytes, span.start())
   (last, last_repairs) = if span.end() - span.start() == 1 {
     (first, 0)
   } else {
     @merged(span, bytes, span.end() - 1)
+  }
+
+  proof only_the_ends_are_kept(self, span)
+  prove every address in span.start() + 1..span.end() - 1 {
+    limbs.from_bytes(
+      bytes[line_size * address - span.offset..line_size * address - span.offset + line_size]
+    ) == @line_after(span.offset, bytes, address)
+  } by {
+    covered_line_is_replaced(self, span.offset, bytes, address)
   }
 
   Draft { span, bytes, first, last, repairs: first_repairs + last_repairs }
@@ -181,17 +244,32 @@ fn Memory.merged(self, span: Span, bytes: [u8], address: Size) -> ([u8; line_siz
     fails Damaged {
   require span.length == bytes.size, span.start() <= address < span.end() <= @lines.size
 
+  claim if @is_kept_damage(span, address) {
+    fails Damaged { address: failed } and failed == address
+  } else {
+    succeeds
+      and limbs.from_bytes(result.0) == @line_after(span.offset, bytes, address)
+      and result.1 == @kept_repairs_at(span, address)
+  }
+
   (kept, repairs) = if span.covers(address) { ([u64(0); 8], 0) } else { @peek(address) }
   (from, to) = span.part_of(address)
   at = line_size * address - span.offset
   var line = limbs.to_bytes(kept)
   line[from..to].copy_from(bytes[at + from..at + to])
+  proof line_has_these_bytes(self, span.offset, bytes, address, line)
   (line, repairs)
 }
 
 // Returns the line that a read would, and the number of flips that it would count.
 simd fn Memory.peek(self, address: Size) -> (Limbs, Int) fails Damaged {
   require address < @lines.size
+
+  claim if contents_of(@slot(address), address) is some(line) {
+    succeeds and result.0 == line and result.1 == repairs_in(@slot(address), address)
+  } else {
+    fails Damaged { address: failed } and failed == address
+  }
 
   stored = @lines[address]
   salt = hamming.salt_for(address)
@@ -208,6 +286,11 @@ simd fn Memory.peek(self, address: Size) -> (Limbs, Int) fails Damaged {
 
 // How each of a draft's lines would be kept, in order.
 simd fn Draft.placements(self) -> List<Placement> {
+  claim result.size == @span.end() - @span.start()
+  claim every i, placement in result {
+    placement == placement_for(@limbs_at(@span.start() + i), @span.start() + i)
+  }
+
   simd512.enable()
   (start, end) = (@span.start(), @span.end())
   List.filled_by(end - start, i => placement_of(@line(start + i), start + i))
@@ -216,6 +299,8 @@ simd fn Draft.placements(self) -> List<Placement> {
 // How a write would keep these bytes at this address.
 inline fn placement_of(bytes: [u8], address: Size) -> Placement {
   require bytes.size == line_size
+
+  claim result == placement_for(limbs.from_bytes(bytes), address)
 
   line = limbs.from_bytes(bytes)
   salt = hamming.salt_for(address)
@@ -228,12 +313,20 @@ inline fn placement_of(bytes: [u8], address: Size) -> Placement {
 fn Memory.first_left_out(self, start: Size, placements: [Placement]) -> Size? {
   require start + placements.size <= @lines.size
 
+  claim (result is none) == (@places_after(start, placements) <= @side_capacity)
+  claim if result is some(address) { @is_first_left_out(start, placements, address) }
+
   var spare = @side_capacity - @side_table.lines.size
   for i, placement in placements {
+    invariant spare == @side_capacity - @places_used() + @given_up(start, placements, i)
+
     if placement is not :diverted and @side_table.has(start + i) { spare += 1 }
   }
 
   for i, placement in placements {
+    invariant 0 <= spare == @spare_places(start, placements) - @taken(start, placements, i)
+
+    proof taken_only_grows(self, start, placements, i + 1)
     if placement is :diverted and not @side_table.has(start + i) {
       if spare == 0 { return start + i }
       spare -= 1
@@ -247,13 +340,53 @@ fn Memory.first_left_out(self, start: Size, placements: [Placement]) -> Size? {
 simd fn Memory.store_all(edit self, draft: Draft, placements: [Placement]) {
   require draft.span.start() + placements.size == draft.span.end() <= @lines.size
 
+  spec lowest = draft.span.start()
+  proved require every i, placement in placements {
+    placement == placement_for(draft.limbs_at(lowest + i), lowest + i)
+  }
+
+  proved require @places_after(lowest, placements) <= @side_capacity
+  claim never panics
+  claim @lines.size == old @lines.size
+  claim @places_used() == (old self).places_after(lowest, placements)
+  claim every address in 0..@lines.size {
+    @slot(address)
+      == if lowest <= address < draft.span.end() {
+        slot_for(draft.limbs_at(address), address)
+      } else {
+        (old self).slot(address)
+      }
+  }
+
   // Places are given up first, since an early line may need a later one's.
   start = draft.span.start()
   for i, placement in placements {
+    invariant @places_used() == (old self).places_used() - (old self).given_up(start, placements, i)
+    invariant every address in 0..@lines.size {
+      @side_table.lines.get(address)
+        == if start <= address < start + i and placements[address - start] is not :diverted {
+          none
+        } else {
+          (old @side_table).lines.get(address)
+        }
+    }
+
     if placement is not :diverted and @side_table.has(start + i) { @side_table.remove(start + i) }
   }
 
+  spec freed = self
   for i, placement in placements {
+    invariant @places_used() == freed.places_used() + (old self).taken(start, placements, i)
+    invariant every address in 0..@lines.size {
+      @slot(address)
+        == if start <= address < start + i {
+          slot_for(draft.limbs_at(address), address)
+        } else {
+          freed.slot(address)
+        }
+    }
+
+    proof taken_only_grows(old self, start, placements, i + 1)
     bytes = draft.line(start + i)
     if placement is :raw {
       // `write` would test the line again, which is nearly all that a raw one costs.
@@ -294,4 +427,87 @@ internal spec fn Memory.is_first_damaged(self, span: Span, address: Int) -> Bool
   span.start() <= address < span.end()
     and @is_unreadable(address)
     and not @has_damage(span.start(), address)
+}
+
+// The byte that should be at `at` once `bytes` are written at `offset`.
+internal spec fn Memory.byte_after(self, offset: Int, bytes: [u8], at: Int) -> u8? {
+  if offset <= at < offset + bytes.size { bytes[at - offset] } else { @byte_at(at) }
+}
+
+// The same, for a whole line. It means nothing if it would keep a byte of a damaged one.
+internal spec fn Memory.line_after(self, offset: Int, bytes: [u8], address: Int) -> Limbs {
+  opaque
+
+  limbs.from_bytes(
+    range_list(0, line_size).map(i => @byte_after(offset, bytes, line_size * address + i) else 0)
+  )
+}
+
+internal spec fn Memory.placements_after(self, span: Span, bytes: [u8]) -> [Placement] {
+  range_list(span.start(), span.end())
+    .map(address => placement_for(@line_after(span.offset, bytes, address), address))
+}
+
+spec fn Draft.limbs_at(self, address: Int) -> Limbs {
+  if @span.start() <= address < @span.end() { limbs.from_bytes(@line(address)) } else { [0; 8] }
+}
+
+// Whether a write of the span would have to keep some bytes of this line, and can't read them.
+internal spec fn Memory.is_kept_damage(self, span: Span, address: Int) -> Bool {
+  span.start() <= address < span.end() and not span.covers(address) and @is_unreadable(address)
+}
+
+// Whether there's such a line before `end`.
+internal spec fn Memory.keeps_damage(self, span: Span, end: Int) -> Bool {
+  any address in 0..end { @is_kept_damage(span, address) }
+}
+
+internal spec fn Memory.is_first_kept_damage(self, span: Span, address: Int) -> Bool {
+  @is_kept_damage(span, address) and not @keeps_damage(span, address)
+}
+
+// The number of bits that reads of the partly covered lines would repair.
+internal spec fn Memory.kept_repairs(self, span: Span) -> Int {
+  range_list(span.start(), span.end()).sum(address => @kept_repairs_at(span, address))
+}
+
+spec fn Memory.kept_repairs_at(self, span: Span, address: Int) -> Int {
+  if 0 <= address < @lines.size and not span.covers(address) { @repairs_at(address) } else { 0 }
+}
+
+// Suppose that the lines from `start` on are to be kept in these ways. This is how many of the
+// first `count` give up a place in the side table.
+spec fn Memory.given_up(self, start: Int, placements: [Placement], count: Int) -> Int {
+  range_list(0, count)
+    .count(i => placements.get(i) != :diverted and @side_table.lines.has(start + i))
+}
+
+// And this is how many of them need a place that they don't have.
+spec fn Memory.taken(self, start: Int, placements: [Placement], count: Int) -> Int {
+  range_list(0, count).count(i => @needs_place(start, placements, i))
+}
+
+spec fn Memory.needs_place(self, start: Int, placements: [Placement], i: Int) -> Bool {
+  placements.get(i) == :diverted and not @side_table.lines.has(start + i)
+}
+
+spec fn Memory.spare_places(self, start: Int, placements: [Placement]) -> Int {
+  @side_capacity - @places_used() + @given_up(start, placements, placements.size)
+}
+
+internal spec fn Memory.places_after(self, start: Int, placements: [Placement]) -> Int {
+  @places_used()
+    - @given_up(start, placements, placements.size)
+    + @taken(start, placements, placements.size)
+}
+
+// Whether this line needs a place, and the lines before it take just as many as there are.
+internal spec fn Memory.is_first_left_out(
+  self,
+  start: Int,
+  placements: [Placement],
+  address: Int,
+) -> Bool {
+  @needs_place(start, placements, address - start)
+    and @taken(start, placements, address - start) == @spare_places(start, placements)
 }

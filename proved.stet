@@ -9,9 +9,16 @@ import ./src/hamming
 import ./src/limbs
 import ./src/packing
 import ./src/rules { Burst, hits_a_word_twice }
+import ./src/span { Span }
 
 // Whatever else may happen to a memory between a write and a read.
-pub type Step = write(Size, [u8; line_size]) | read(Size) | flip(Size, BitIndex) | scrub
+pub type Step =
+  | write(Size, [u8; line_size])
+  | read(Size)
+  | write_span(Size, List<u8>, Bool)
+  | read_span(Size, Size)
+  | flip(Size, BitIndex)
+  | scrub
 
 // Takes each step, apart from those that would overwrite or flip the watched line.
 fn carry_on(edit memory: Memory, watched: Size, steps: [Step]) {
@@ -33,10 +40,25 @@ fn carry_on(edit memory: Memory, watched: Size, steps: [Step]) {
       :read(address) if address < memory.line_count() => _ = memory.read(address) catch _ {
         continue
       }
+      :write_span(offset, bytes, must_protect)
+          if is_inside(memory, offset, bytes.size) and misses(offset, bytes.size, watched) => {
+        _ = memory.write_span(offset, bytes, must_protect) catch _ { continue }
+      }
+      :read_span(offset, length) if is_inside(memory, offset, length) => {
+        _ = memory.read_span(offset, length) catch _ { continue }
+      }
       :scrub => _ = memory.scrub()
       else => {}
     }
   }
+}
+
+fn is_inside(memory: Memory, offset: Size, length: Size) -> Bool {
+  offset + length <= line_size * memory.line_count()
+}
+
+fn misses(offset: Size, length: Size, address: Size) -> Bool {
+  length == 0 or offset + length <= line_size * address or offset >= line_size * (address + 1)
 }
 
 // A line that was never written reads as zeros, and is protected from the start.
@@ -503,4 +525,127 @@ spec fn has_slack(bytes: [u8; line_size]) -> Bool {
 
 spec fn is_zero_pair(bytes: [u8; line_size], pair: Int) -> Bool {
   0 <= pair < 32 and bytes[2 * pair] == 0 and bytes[2 * pair + 1] == 0
+}
+
+// What a read of one byte gives, or none if it fails. It reads a copy, so it repairs nothing.
+fn byte_or_none(memory: Memory, at: Size) -> u8? {
+  require at < line_size * memory.line_count()
+
+  claim result == memory.byte_at(at)
+
+  var other = copy memory
+  some(other.read_span(at, 1)[0]) catch _ { none }
+}
+
+// Whatever has flipped, a byte reads as a span's write gave it, if the write succeeded and the byte
+// is in the span. Otherwise it reads as it would have before, or still can't be read.
+pub fn span_write_is_all_or_nothing(
+  edit memory: Memory,
+  offset: Size,
+  bytes: [u8],
+  must_protect: Bool,
+  at: Size,
+) -> Bool {
+  require is_inside(memory, offset, bytes.size), at < line_size * memory.line_count()
+
+  claim result
+
+  before = byte_or_none(memory, at)
+  _ = memory.write_span(offset, bytes, must_protect) catch _ {
+    return byte_or_none(memory, at) == before
+  }
+
+  proof freebits.written_byte_is_found(old memory, offset, bytes, at)
+  byte_or_none(memory, at)
+    == if offset <= at < offset + bytes.size { some(bytes[at - offset]) } else { before }
+}
+
+// With no flips in its line, a byte reads back as it was last written, by a call of either kind.
+pub fn byte_reads_as_last_written(
+  line_count: Size,
+  side_capacity: Size?,
+  steps: [Step],
+  at: Size,
+) -> Bool {
+  require at < line_size * line_count
+
+  claim result
+
+  watched = at / line_size
+  proof freebits.written_line_is_found([0; 8], watched)
+  var memory = Memory(line_count, side_capacity), last_written: u8 = 0
+  for i, step in steps {
+    invariant memory.line_count() == line_count
+    invariant freebits.after_read(memory.slot(watched), watched) == memory.slot(watched)
+    invariant memory.byte_at(at) == last_written
+
+    match step {
+      :write(address, bytes) if address == watched => {
+        _ = memory.write(address, bytes) catch _ { continue }
+        proof limbs.bytes_round_trip(bytes)
+        proof freebits.written_line_is_found(limbs.from_bytes(bytes), watched)
+        last_written = bytes[at % line_size]
+      }
+      :write_span(offset, bytes, must_protect) if is_inside(memory, offset, bytes.size) => {
+        proof freebits.written_byte_is_found(memory, offset, bytes, at)
+        _ = memory.write_span(offset, bytes, must_protect) catch _ { continue }
+        if offset <= at < offset + bytes.size { last_written = bytes[at - offset] }
+      }
+      else => carry_on(edit memory, watched, steps[i..=i])
+    }
+  }
+
+  line = read_or_none(edit memory, watched) else return false
+  line[at % line_size] == last_written and byte_or_none(memory, at) == last_written
+}
+
+// A line that isn't raw is hit, and then a span is written. The line's other bytes are still right,
+// unless it was damaged, and then they still can't be read.
+pub fn partial_write_gives_no_wrong_data(
+  edit memory: Memory,
+  original: [u8; line_size],
+  hit: Hit,
+  offset: Size,
+  bytes: [u8],
+  must_protect: Bool,
+  at: Size,
+) -> Bool {
+  require is_inside(memory, offset, bytes.size), at < line_size * memory.line_count()
+  require at < offset or at >= offset + bytes.size
+
+  claim result
+
+  address = at / line_size
+  placement = memory.write(address, original) catch _ { return true }
+  if placement is :raw { return true }
+
+  strike(edit memory, address, hit)
+  proof limbs.bytes_round_trip(original)
+  proof hit_never_misleads(limbs.from_bytes(original), address, hit)
+  is_lost = byte_or_none(memory, at) is none
+  proof freebits.written_byte_is_found(memory, offset, bytes, at)
+  _ = memory.write_span(offset, bytes, must_protect) catch _ {}
+  byte_or_none(memory, at) == if is_lost { none } else { some(original[at % line_size]) }
+}
+
+// After a write that insisted on protection, the span's report has every line as protected.
+pub fn insisting_protects_every_line(edit memory: Memory, offset: Size, bytes: [u8]) -> Bool {
+  require is_inside(memory, offset, bytes.size)
+
+  claim result
+
+  _ = memory.write_span(offset, bytes, must_protect: true) catch _ { return true }
+  spec span = Span { offset, length: bytes.size }
+  prove every address in span.start()..span.end() {
+    memory.finding_at(address) is some(:protected(_))
+  } by {
+    prove (old memory).placements_after(span, bytes)[address - span.start()] is :protected
+    freebits.written_line_is_counted((old memory).line_after(offset, bytes, address), address)
+  }
+
+  report = memory.span_coverage(offset, bytes.size)
+  prove reported(report, :raw) == 0
+    and reported(report, :diverted) == 0
+    and reported(report, :damaged) == 0
+  report.protected() == report.line_count()
 }

@@ -27,12 +27,12 @@ pub inline fn Span.covers(self, address: Size) -> Bool {
 
 // The claims about spans use the functions above, so this ties them to the bytes themselves.
 pub proof fn lines_hold_the_bytes(span: Span, address: Size) {
-  spec held = range_list(64 * address, 64 * (address + 1))
-  claim (span.start() <= address < span.end()) == any at in held { span.has(at) }
-  claim span.covers(address) == every at in held { span.has(at) }
+  spec first = 64 * address
+  claim (span.start() <= address < span.end()) == any at in first..first + 64 { span.has(at) }
+  claim span.covers(address) == every at in first..first + 64 { span.has(at) }
 
-  prove held.has(64 * address) and held.has(64 * address + 63)
-  prove if span.offset / 64 == address { held.has(span.offset) }
+  prove if span.start() <= address < span.end() { span.has(max(first, span.offset)) }
+  prove if span.has(first) and span.has(first + 63) { span.covers(address) }
 }
 
-pub spec fn Span.has(self, at: Int) -> Bool { @offset <= at < @offset + @length }
+spec fn Span.has(self, at: Int) -> Bool { @offset <= at < @offset + @length }

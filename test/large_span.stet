@@ -45,10 +45,8 @@ fn check_refusal(data: [u8], diverted: Size) {
 
 fn main() {
   var data = sample_data(), rng = random.new(2)
-  limits = tasks.Limits { memory: room }
-  var memory = tasks.isolated(limits, () => filled_memory(data))
-  diverted = memory.coverage().diverted
-  tasks.isolated(limits, () => check_refusal(data, diverted))
+  var memory = tasks.isolated(tasks.Limits { memory: room }, () => filled_memory(data))
+  check_refusal(data, memory.coverage().diverted)
 
   for _ in 0..100_000 {
     record = rng.bytes(rng.below(200))

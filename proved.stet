@@ -575,7 +575,6 @@ pub fn byte_reads_as_last_written(
   proof freebits.written_line_is_found([0; 8], watched)
   var memory = Memory(line_count, side_capacity), last_written: u8 = 0
   for i, step in steps {
-    invariant memory.line_count() == line_count
     invariant freebits.after_read(memory.slot(watched), watched) == memory.slot(watched)
     invariant memory.byte_at(at) == last_written
 

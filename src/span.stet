@@ -32,7 +32,6 @@ pub proof fn lines_hold_the_bytes(span: Span, address: Size) {
   claim span.covers(address) == every at in first..first + 64 { span.has(at) }
 
   prove if span.start() <= address < span.end() { span.has(max(first, span.offset)) }
-  prove if span.has(first) and span.has(first + 63) { span.covers(address) }
 }
 
 spec fn Span.has(self, at: Int) -> Bool { @offset <= at < @offset + @length }

@@ -326,7 +326,6 @@ fn Memory.first_left_out(self, start: Size, placements: [Placement]) -> Size? {
   for i, placement in placements {
     invariant 0 <= spare == @spare_places(start, placements) - @taken(start, placements, i)
 
-    proof taken_only_grows(self, start, placements, i + 1)
     if placement is :diverted and not @side_table.has(start + i) {
       if spare == 0 { return start + i }
       spare -= 1

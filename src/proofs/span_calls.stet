@@ -34,7 +34,6 @@ proof fn only_the_ends_are_kept(memory: Memory, span: Span) {
       + if last == start { 0 } else { memory.kept_repairs_at(span, last) }
 
   if start < last {
-    range_list_join(start, start + 1, last)
     prove range_list(start + 1, last).sum(address => memory.kept_repairs_at(span, address)) == 0
   }
 }
@@ -43,8 +42,6 @@ proof fn taken_only_grows(memory: Memory, start: Int, placements: [Placement], c
   require 0 <= count <= placements.size
 
   claim memory.taken(start, placements, count) <= memory.taken(start, placements, placements.size)
-
-  range_list_join(0, count, placements.size)
 }
 
 // A read of a line that a span's write has stored finds the bytes that it should.

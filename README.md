@@ -27,6 +27,34 @@ demo/main.stet goes further, with the side table and a line that can't be repair
 
 An address is the number of a line. One that's out of range, or a line that isn't 64 bytes, is the caller's mistake and panics.
 
+## Records of any size
+A *span* is an offset and a length, in bytes. Offset n is byte n mod 64 of line n div 64, and a span *touches* each line that holds one of its bytes. This stores a record, changes it and checks it:
+
+    var memory = Memory(1024)
+    memory.write_span(120, "Payroll is due on Friday.")    // in lines 1 and 2
+    memory.write_span(138, "Monday", must_protect: true)   // with check bits, or not at all
+    Console.print(memory.read_span(120, 25).utf8_lossy())  // Payroll is due on Monday.
+    Console.print("{memory.span_coverage(120, 25)}")       // 2 of 2 lines protected (100.0%), …
+
+| Call | What it does |
+|-|-|
+| `write_span(offset, bytes, must_protect)` | Replaces those bytes and keeps all others, or fails and changes nothing. It returns how many touched lines are now `protected`, `raw` and `diverted`. `must_protect` is false if you leave it out. |
+| `read_span(offset, length)` | Returns the bytes. It reads every touched line as `read` does, even beyond a damaged one, and then fails with `Damaged` for the lowest, if there is one. |
+| `read_span_into(offset, edit bytes)` | Does the same into bytes that you already have, which is faster for a long span. If it fails, the parts from damaged lines are left as they were. |
+| `span_coverage(offset, length)` | Reports on the touched lines as `coverage()` does on all, and changes nothing. |
+
+A span that passes the memory's end panics. An empty one touches no line.
+
+A write doesn't read a line that it wholly covers, so that makes a damaged one usable again. In a line that it partly covers, it repairs and counts flips as a read would. It fails with the first of these that applies, for the lowest line:
+
+1. `Damaged`, if a line that it partly covers is damaged.
+2. `Unprotected`, if `must_protect` is true and a touched line would be raw or diverted.
+3. `SideTableFull`, if the table would be over its capacity once the whole write is done. Lines that stay diverted keep their places, the others take what's left in order of address, and the failure names the first that gets none.
+
+A write that fails doesn't repair a flip or mark a line as damaged either, so it doesn't count as a read in the table of faults below.
+
+**Text that isn't ASCII is often left raw.** One accented letter in a full line of text makes it raw about three times in four, and that exposes any other record in the same line too. Use `must_protect` to be refused instead, or `span_coverage` to find out afterward.
+
 ## How it works
 A write uses the first of these packings that fits. Values are little-endian.
 
@@ -85,6 +113,16 @@ That gigabyte of random data diverted 1,505 lines, of the 4,112 that there was r
 
 bench/office.stet is a mixed load, with half of its calls at scattered addresses and a scrub and a report after every 10 million. Built the same way, `tmp/office 4194304 100000000` makes 100 million calls on 256 MiB in 3.2 s, or 6.9 s with only AVX2. Its peak is 259 MiB. Most of that time is spent waiting for scattered lines.
 
+bench/spans.stet times one span of 256 MiB against whole-line calls on the same lines. These are nanoseconds for a line, from `tmp/spans 256`.
+
+| Data | `write` | `write_span` | `read` | `read_span_into` | `read_span` | `span_coverage` |
+|-|-:|-:|-:|-:|-:|-:|
+| Text | 5.2 | 9.6 | 3.2 | 4.0 | 6 to 17 | 2.4 |
+| Random | 6.3 | 11.9 | 5.3 | 5.9 | 8 to 18 | 5.4 |
+
+The rest of `read_span`'s time goes on getting 256 MiB from the system for its result. A record of 100 bytes takes about 65 ns to write and 22 to read.
+
+- A span's write goes over its bytes twice, first to see whether it can succeed. In between it keeps one byte for each line, and a copy of only the first line and the last.
 - `read` and `write` are inlined, and the function that calls them gets a version for AVX-512.
 - `Memory(…)`, `scrub()` and `coverage()` use all the cores if the memory is over 2 MiB. On four, each takes about 6 to 10 ms for 256 MiB. `STET_CORES` limits the cores.
 - The side table keeps one byte for every 128 lines, so that most writes needn't search it.
@@ -101,9 +139,9 @@ These hold for every line and address. proved.stet states most of them with the 
 - A garbled byte in a protected line never gives wrong data. It's repaired if it hits no word twice, and otherwise the read fails.
 - A diverted line survives any one or two flips, short burst or garbled byte in its marker, and a read puts the marker right.
 - A line whose read has failed can't be read until it's written again, if all that hits it between reads is up to two flips, one short burst or one garbled byte. On the same terms, a line that isn't raw never gives wrong data, however many bits flip in all.
-- `repaired_bits` starts at zero. It goes up by one for a single flip, by two for flips in two words, and by the number of flips in a short burst, when a read or a scrub repairs them. It isn't changed by a write, by a line that has no flips, or by two flips in one word.
+- `repaired_bits` starts at zero. It goes up by one for a single flip, by two for flips in two words, and by the number of flips in a short burst, when a read or a scrub repairs them. It isn't changed by a whole-line write, by a line that has no flips, or by two flips in one word.
 
-**Writing**
+**Writing whole lines**
 - A line is protected exactly when one of the packings fits it, as every line in their table does. The first that fits is used.
 - Any other line is diverted if two or more of its words are valid, or if a short burst or a garbled byte would make all four so. Otherwise it's raw.
 - A write fails exactly when its line has to be diverted, isn't replacing a diverted line, and finds the side table full. It then changes nothing.
@@ -111,23 +149,34 @@ These hold for every line and address. proved.stet states most of them with the 
 - A write or a read changes no other line.
 - Nothing outside a line's stored bytes records whether it's protected. Unless the old line or the new one is diverted, a write changes those bytes and nothing else in the memory.
 
+**Spans**
+- A span's write that fails changes nothing at all. One that succeeds stores each touched line as a whole-line write of its new bytes would, leaves every other line alone, and returns the right counts.
+- Whatever has flipped, a byte outside the span reads after the write as it would have before, or still can't be read. So after up to two flips, a short burst or a garbled byte in a line that isn't raw, writing part of it never gives the rest wrong data.
+- If its line has no flips, a byte reads back as it was last written, however spans and whole lines are mixed.
+- A span's write fails exactly as the list of three failures above says, and names that line. If it insisted and succeeded, the span's report has every line as protected.
+- A span's write adds to `repaired_bits` just what reads of its partly covered lines would, if it succeeds.
+- A span's read gives exactly its bytes, or fails for its lowest damaged line. Either way it leaves the memory as a read of each touched line would.
+- A span's report counts each touched line once, as the whole memory's does.
+
 **Scrubs and reports**
 - A scrub repairs each line as a read would, and returns exactly the addresses that can't be read, in order.
 - The report counts each line once. A line is counted as its write placed it, under the packing that was used, and one or two flips, a short burst or a garbled byte in a protected line or a marker don't change that, unless they make it unreadable and so damaged. Whatever has flipped, the lines counted as damaged are those that can't be read.
 
 **The code**
 - The vector code in src/fast/ writes, reads and counts a line exactly as the plain code in src/hamming.stet and src/packing.stet does.
-- A read never allocates. `Memory(…)` and its methods never panic, apart from the checks below.
+- A whole-line read never allocates. `Memory(…)` and its methods never panic, apart from the checks below.
 
 **Where the proofs stop.** They take the side table to have no flips. After a flip in a raw line, or a fault in any other that isn't listed as covered, they say that reads, scrubs and reports agree with each other, and not that the data is right. They're about the source, and so they trust the compiler, and that a loop on all the cores gives what it would on one. They don't cover running out of memory.
 
 ## What's checked at run time
-A call panics if its address, its bit or a size is out of range, if a line isn't 64 bytes, or if `repaired_bits` would reach 2^63.
+A call panics if its address, its span, its bit or a size is out of range, if a line isn't 64 bytes, or if `repaired_bits` would reach 2^63.
 
 ## What's only tested
 - That a line takes 64 bytes. A test runs 65,536 lines under a limit on memory that has room for the side table's byte for every 128, and none for another bit a line.
+- That a span's write needs no second copy. A script writes 256 MiB under a limit on memory that has room for one more byte a line, and 1 MiB.
+- That a span's call doesn't take longer in a larger memory. That script makes 100,000 short ones of each kind. Their speed is only measured by hand.
 - That a garbled byte that's repaired adds its flips to `repaired_bits`.
 - How rare a misleading line is, and that one which is misleading at one address seldom is at another.
 - `percent_protected()`, and the text of the report and of the failures.
 
-The tests compare the packings and the check bits with plain versions, and the memory with a list of lines. They also run the fast and the plain code side by side while flips pile up, and follow lines through many flips, bursts and scrubs. Three scripts run the optimized build. One fills 256 MiB, and flips a bit in every line that isn't raw. One uses every packing, damages lines in several blocks, and checks each count and each line. Those two use all the cores. The third tries every short burst and every garbled byte.
+The tests compare the packings and the check bits with plain versions, the memory with a list of lines and a list of bytes, and the span calls with plain versions that make only whole-line calls. They also run the fast and the plain code side by side while flips pile up, and follow lines through many flips, bursts and scrubs. Four scripts run at a larger size. `stet test --scripts` doesn't optimize them, so to try the real vector code, build one with `stet build` and run that. One fills 256 MiB, and flips a bit in every line that isn't raw. One uses every packing, damages lines in several blocks, and checks each count and each line. Those two use all the cores. The third tries every short burst and every garbled byte, and the fourth writes and reads a span of 256 MiB.

@@ -6,7 +6,8 @@
 // chance is diverted to a small side table.
 //
 // hamming.stet and packing.stet are the plain code, which defines the format and handles the rare
-// cases. The code in src/fast/ handles the rest, and is proved to agree with it.
+// cases. The code in src/fast/ handles the rest, and is proved to agree with it. The calls
+// here take whole lines, and src/span_calls.stet builds those for any span of bytes on them.
 
 pub module
 
@@ -52,7 +53,7 @@ SideTableFull is Shown {
   }
 }
 
-// The line at this address has flips that can't be repaired. Writing to it makes it usable again.
+// The line at this address has flips that can't be repaired. Writing all of it makes it usable.
 pub data Damaged { address: Size }
 
 Damaged is Shown {

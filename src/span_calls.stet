@@ -106,9 +106,11 @@ pub fn Memory.span_coverage(self, offset: Size, length: Size) -> Coverage {
   @lines_coverage(span.start(), span.end())
 }
 
-// Replaces the bytes from `offset` on, and keeps all others. A write that fails changes nothing, so
-// it doesn't even repair a flip, or mark a line as damaged. If several failures apply, it's the
-// first in the list below, for the lowest line.
+// Stores bytes at an offset, and keeps all others. A line that's only partly covered has to be
+// readable, and with `must_protect`, every touched line has to get check bits.
+//
+// A write that fails changes nothing, so it doesn't even repair a flip, or mark a line as damaged.
+// If several failures apply, it's the first in the list below, for the lowest line.
 pub fn Memory.write_span(
   edit self,
   offset: Size,

@@ -1,4 +1,3 @@
-import arrays
 import codec
 import sim
 import tasks
@@ -308,18 +307,24 @@ fn flip_both(edit one: Memory, edit other: Memory, address: Size, bits: [BitInde
   other.flip_all(address, bits)
 }
 
+// Line i is misleading if bit i of the set is set, and otherwise it's text.
+fn misleading_at(set: Int) -> [Fill; model_lines] {
+  var fills = [Fill.text; model_lines]
+  for i in 0..model_lines {
+    if (set >> i) & 1 == 1 { fills[i] = :misleading }
+  }
+
+  fills
+}
+
 test "places are shared out as in the plain version, whichever lines have and need one" {
   (held, needed, side_capacity) = (each(0..16), each(0..16), each(0..=model_lines))
-  fills_for = [held, needed].map(set => {
-    arrays.map([0, 1, 2, 3], at => if (set >> at) & 1 == 1 { Fill.misleading } else { :text })
-  })
-
   var fast = Memory(model_lines, side_capacity)
-  fast.write_span(0, bytes_for(fills_for[0], 1, 0, 256)) catch _ { return }
+  fast.write_span(0, bytes_for(misleading_at(held), 1, 0, 256)) catch _ { return }
 
   // Line 0 is outside the span, so it keeps any place that it has.
   var plain = copy fast
-  bytes = bytes_for(fills_for[1], 2, 64, 256)
+  bytes = bytes_for(misleading_at(needed), 2, 64, 256)
   expect fast.try_write_span(64, bytes, false) == plain.plain_write_span(64, bytes, false)
   expect fast == plain
 }

@@ -171,7 +171,7 @@ pub fn Memory.write_span(
     fail Unprotected { address: span.start() + i }
   }
 
-  if @first_left_out(span.start(), placements) is some(address) {
+  if @first_left_out(span.start(), placements.size, i => placements[i]) is some(address) {
     fail SideTableFull { address, capacity: @side_capacity }
   }
 
@@ -310,25 +310,32 @@ inline fn placement_of(bytes: [u8], address: Size) -> Placement {
   if hamming.looks_protected(checks.parities(line) ^ salt) { :diverted } else { :raw }
 }
 
-// The first line that would get no place in the side table, if the lines from `start` on were kept
-// in these ways. A place that any of them gives up can serve another.
-fn Memory.first_left_out(self, start: Size, placements: [Placement]) -> Size? {
-  require start + placements.size <= @lines.size
+// The first line that would get no place in the side table, if `count` lines from `start` on were
+// kept in these ways. A place that any of them gives up can serve another.
+fn Memory.first_left_out(
+  self,
+  start: Size,
+  count: Size,
+  placement_at: pure fn(Size) -> Placement,
+) -> Size? {
+  require start + count <= @lines.size
 
+  spec placements = range_list(0, count).map(i => placement_at(i))
   claim (result is none) == (@places_after(start, placements) <= @side_capacity)
   claim if result is some(address) { @is_first_left_out(start, placements, address) }
 
   var spare = @side_capacity - @side_table.lines.size
-  for i, placement in placements {
+  for i in 0..count {
     invariant spare == @side_capacity - @places_used() + @given_up(start, placements, i)
 
-    if placement is not :diverted and @side_table.has(start + i) { spare += 1 }
+    if placement_at(i) is not :diverted and @side_table.has(start + i) { spare += 1 }
   }
 
-  for i, placement in placements {
+  for i in 0..count {
     invariant 0 <= spare == @spare_places(start, placements) - @taken(start, placements, i)
 
-    if placement is :diverted and not @side_table.has(start + i) {
+    proof taken_only_grows(self, start, placements, i + 1)
+    if placement_at(i) is :diverted and not @side_table.has(start + i) {
       if spare == 0 { return start + i }
       spare -= 1
     }

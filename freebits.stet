@@ -73,9 +73,11 @@ pub type Memory {
   claim every pub method {
     @lines.size == old @lines.size and @side_capacity == old @side_capacity
   }
-  // Only a write can take a place in the side table, or free one.
-  claim every pub method except [write, write_span] { identical(@side_table, old @side_table) }
-  claim every pub method except [read, read_span, read_span_into, write_span, scrub] {
+  // Only a write or an erase can take a place in the side table, or free one.
+  claim every pub method except [write, write_span, erase_span] {
+    identical(@side_table, old @side_table)
+  }
+  claim every pub method except [read, read_span, read_span_into, write_span, erase_span, scrub] {
     @repaired_bits == old @repaired_bits
   }
   // Nothing else ever changes, so there's nowhere to note which lines are protected.

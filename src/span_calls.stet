@@ -2,7 +2,7 @@
 
 part of freebits
 
-// How many of the lines that a write touched are now kept in each way.
+// How many of the lines that a write or an erase touched are now kept in each way.
 pub data Placements { protected: Size = 0, raw: Size = 0, diverted: Size = 0 }
 
 // The caller insisted on protection, and the line at this address would have been raw or diverted.
@@ -403,6 +403,86 @@ simd fn Memory.store_all(edit self, draft: Draft, placements: [Placement]) {
       @write(start + i, bytes) catch _ { panic("the check found room for every line") }
     }
   }
+}
+
+// Sets the bytes of a span to zero, and keeps all others. A line that's wholly covered is then as
+// in a new memory, even if it was damaged.
+//
+// Only a line that's partly covered can refuse. If it's damaged, its other bytes can't be kept, and
+// making it readable would pass made-up ones for good data. And what's left of it may have to be
+// diverted. An erase fails just as a write of zeros would, and then it changes nothing.
+pub fn Memory.erase_span(edit self, offset: Size, length: Size) -> ignorable Placements
+    fails Damaged | SideTableFull {
+  require offset + length <= line_size * @line_count()
+
+  if length == 0 { return Placements {} }
+
+  // These steps only look at the memory, and between them they find every cause of failure.
+  span = Span { offset, length }
+  (start, end) = (span.start(), span.end())
+  first = @remnant(span, start)
+  last = if end - start == 1 { first } else { @remnant(span, end - 1) }
+  if @first_left_out(start, end - start, i => erased_placement(first, last, start + i))
+      is some(address) {
+    fail SideTableFull { address, capacity: @side_capacity }
+  }
+
+  // Places are given up first, since an end may need another line's.
+  @clear(start, end)
+  var placed = Placements { protected: end - start }
+  @put_back(first, edit placed)
+  if end - start > 1 { @put_back(last, edit placed) }
+  placed
+}
+
+// What an erase is going to leave of its first line or its last.
+data Remnant {
+  address: Size,
+  bytes: [u8; line_size],
+  placement: Placement,
+  // The flips that were undone to get the bytes that are kept.
+  repairs: Int,
+}
+
+fn Memory.remnant(self, span: Span, address: Size) -> Remnant fails Damaged {
+  require span.start() <= address < span.end() <= @lines.size
+
+  (kept, repairs) = if span.covers(address) { ([u64(0); 8], 0) } else { @peek(address) }
+  (from, to) = span.part_of(address)
+  var bytes = limbs.to_bytes(kept)
+  bytes[from..to].fill(0)
+  Remnant { address, bytes, placement: placement_of(bytes, address), repairs }
+}
+
+// Every line between the two ends is all zeros, and so it's protected.
+inline fn erased_placement(first: Remnant, last: Remnant, address: Size) -> Placement {
+  if address == first.address { return first.placement }
+  if address == last.address { last.placement } else { :protected }
+}
+
+// Makes the lines from `start` up to `end` as they are in a new memory.
+fn Memory.clear(edit self, start: Size, end: Size) {
+  require start <= end <= @lines.size
+
+  for address in start..end {
+    if @side_table.has(address) { @side_table.remove(address) }
+  }
+
+  seal_zeros(edit @lines[start..end], start)
+}
+
+// Stores a remnant over a line that has been cleared, and counted as protected.
+fn Memory.put_back(edit self, remnant: Remnant, edit placed: Placements) {
+  require remnant.address < @lines.size
+
+  @count_repairs(remnant.repairs)
+  placement = @write(remnant.address, remnant.bytes) catch _ {
+    panic("the check found room for both ends")
+  }
+
+  if placement is not :protected { placed.protected -= 1 }
+  if placement is :raw { placed.raw += 1 }
+  if placement is :diverted { placed.diverted += 1 }
 }
 
 // The claims above are written in terms of these definitions, which are never compiled.

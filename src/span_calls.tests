@@ -27,6 +27,8 @@ fn diverted_at_6() -> List<u8> {
 
 fn spaces(count: Size) -> List<u8> { List.filled(count, ' ') }
 
+fn zeros(count: Size) -> List<u8> { List.filled(count, 0) }
+
 test "a span's report counts each line that it touches once" {
   memory = mixed_memory()
   expect memory.span_coverage(0, 512) == memory.coverage()
@@ -164,6 +166,92 @@ test "damage is reported first, then a lack of protection, and then a full side 
   expect memory.write_span(447, bytes, must_protect: true) fails Unprotected { address: 7 }
   expect memory.write_span(447, bytes) fails SideTableFull { address: 7, capacity: 0 }
   expect memory.read_span(384, 128) == [u8(0); 128]
+}
+
+test "an erase zeroes its bytes, and keeps the others" {
+  var memory = record_memory()
+  expect memory.erase_span(120, 7) == Placements { protected: 1 }
+  expect memory.erase_span(130, 0) == Placements {}
+  expect memory.erase_span(1024, 0) == Placements {}
+  expect memory.read_span(120, 25) == concat([zeros(7), " is due on Friday."])
+}
+
+test "an erase that passes the end panics" {
+  (offset, length) = each((1024, 1), (1025, 0), (1000, 25), (0, 1025))
+  sim.allow_panics(1)
+  expect tasks.isolated(() => {
+    var memory = record_memory()
+    memory.erase_span(offset, length)
+  }) fails tasks.StopReport { reason: :panic, .. }
+}
+
+test "an erase counts the flips in a line that it partly covers, and no others" {
+  var memory = record_memory()
+  memory.flip(1, 300)
+  memory.flip_all(2, [8, 9, 10])
+  expect memory.erase_span(64, 74) == Placements { protected: 2 }
+  expect memory.repaired_bits == 3
+  expect memory.read_span(120, 25) == concat([zeros(18), "Friday."])
+  expect memory.repaired_bits == 3
+}
+
+test "erasing a damaged line makes it usable, whether or not a read had found the damage" {
+  var memory = record_memory()
+  for address in [3, 4] { memory.flip_all(address, [8, 12]) }
+  expect memory.read(3) fails Damaged { address: 3 }
+  expect memory.erase_span(150, 200) == Placements { protected: 4 }
+  expect memory.read_span(150, 200) == zeros(200)
+  expect memory.read_span(120, 25) == "Payroll is due on Friday.".bytes
+  expect memory.scrub() == [] and memory.repaired_bits == 0
+}
+
+test "erasing part of a damaged line is refused, so that the rest of it isn't made up" {
+  var memory = record_memory()
+  memory.flip(1, 300)
+  memory.flip_all(2, [8, 12])
+  if each(false, true) { expect memory.read(2) fails Damaged { address: 2 } }
+  before = copy memory
+  (offset, length) = each((120, 10), (130, 2), (129, 200))
+  expect memory.erase_span(offset, length) fails Damaged { address: 2 }
+  expect memory.erase_span(130, 0) == Placements {}
+  expect memory == before
+  expect memory.read_span(138, 6) fails Damaged { address: 2 }
+
+  expect memory.erase_span(128, 64) == Placements { protected: 1 }
+  expect memory.read_span(120, 25) == concat(["Payroll ", zeros(17)])
+}
+
+test "a line that an erase leaves protected gives up its place in the side table" {
+  var memory = record_memory(side_capacity: 1)
+  memory.write(7, diverted_at_7())
+  expect memory.write(6, diverted_at_6()) fails SideTableFull { address: 6, capacity: 1 }
+  expect memory.erase_span(504, 8) == Placements { protected: 1 }
+  expect memory.read(7) == concat([diverted_at_7()[..56], zeros(8)])
+  expect memory.write(6, diverted_at_6()) == :diverted
+}
+
+test "a raw line stays so until an erase gives it slack" {
+  var memory = record_memory()
+  memory.write_span(256, "The invoice for February has been paid, and the statement is due")
+  expect memory.write_span(273, [0xc3, 0xa9]) == Placements { raw: 1 }
+  expect memory.erase_span(256, 1) == Placements { raw: 1 }
+  expect memory.erase_span(273, 2) == Placements { protected: 1 }
+  expect memory.read(4)
+    == "\0he invoice for F\0\0ruary has been paid, and the statement is due".bytes
+}
+
+test "erasing everything leaves a new memory" {
+  var memory = record_memory(side_capacity: 1)
+  memory.write(7, diverted_at_7())
+  expect memory.write(9, diverted_at_6()) == :raw
+  memory.flip_all(3, [8, 12])
+  expect memory.erase_span(0, 1024) == Placements { protected: 16 }
+  for address in 0..16 {
+    expect memory.stored_bytes(address) == Memory(16).stored_bytes(address)
+  }
+
+  expect memory == Memory(16, side_capacity: 1)
+  expect memory.write(6, diverted_at_6()) == :diverted
 }
 
 // The rest compares the calls with plain versions, which make only whole-line calls on a copy.

@@ -348,9 +348,19 @@ fn Memory.try_write_span(edit self, offset: Size, bytes: [u8], must_protect: Boo
   }
 }
 
+fn Memory.try_erase_span(edit self, offset: Size, length: Size) -> Outcome {
+  Outcome.stored(@erase_span(offset, length)) catch failure {
+    match failure {
+      Damaged(damaged) => :damaged(damaged.address)
+      SideTableFull(full) => :full(full.address)
+    }
+  }
+}
+
 type SpanStep =
   | write([Fill; model_lines], u8)
   | insist([Fill; model_lines], u8)
+  | erase
   | read
   | flip(Address, BitIndex)
   | burst(Address, rules.Burst)
@@ -370,6 +380,10 @@ test "span calls agree with their plain versions, whatever flips" (
         bytes = bytes_for(fills, seed, offset, end)
         expect fast.try_write_span(offset, bytes, step is :insist(_, _))
           == plain.plain_write_span(offset, bytes, step is :insist(_, _))
+      }
+      :erase => {
+        expect fast.try_erase_span(offset, end - offset)
+          == plain.plain_write_span(offset, zeros(end - offset), false)
       }
       :read => {
         found = Outcome.bytes(fast.read_span(offset, end - offset)) catch failure {
@@ -417,6 +431,64 @@ test "places are shared out as in the plain version, whichever lines have and ne
   expect fast == plain
 }
 
+// What erasing one byte does to a line's place in the side table.
+type Change = keeps_place | needs_place | gives_up_place | stays_raw
+
+// Returns a line that changes in this way when the byte at `within` is erased. An impostor is still
+// misleading with the low half of one byte flipped, and is raw with that of two.
+fn line_that(change: Change, address: Size, within: Within) -> [u8; line_size] {
+  if change is :stays_raw { return sample(:noise, 1) }
+
+  original: u8 = if change is :gives_up_place { 0x0f } else { 0 }
+  var seed: u64 = 1
+  while impostor(address, seed)[within] != original { seed += 1 }
+
+  var line = impostor(address, seed)
+  line[within] = 0x0f
+  if change is not :keeps_place { line[30] ^= 0x0f }
+  line
+}
+
+test "an erase that needs a place in a full side table is refused, unless it frees one" {
+  var memory = record_memory(side_capacity: 1)
+  line = line_that(:needs_place, 6, 63)
+  expect memory.write(6, line) == :raw and memory.write(7, diverted_at_7()) == :diverted
+  memory.flip(7, 300)
+  before = copy memory
+  expect memory.erase_span(447, 1) fails SideTableFull { address: 6, capacity: 1 }
+  expect memory == before
+
+  expect memory.erase_span(447, each(9, 65)) == Placements { protected: 1, diverted: 1 }
+  expect memory.read(6) == concat([line[..63], zeros(1)])
+}
+
+test "an erase shares out places as the plain version does, whatever happens at its two ends" {
+  (first, last) = (each(Change.all), each(Change.all))
+  ends = [line_that(first, 1, 63), line_that(last, 3, 0)]
+  var roomy = Memory(model_lines)
+  expect (roomy.write(1, ends[0]) == :diverted) == (first is :keeps_place | :gives_up_place)
+  expect (roomy.write(3, ends[1]) == :diverted) == (last is :keeps_place | :gives_up_place)
+
+  for held in [0b0000, 0b0001, 0b0100, 0b0101] {
+    // Line 0 is outside the span, and line 2 is wholly inside it.
+    var image = bytes_for(misleading_at(held), 1, 0, 256)
+    image[64..128].copy_from(ends[0])
+    image[192..256].copy_from(ends[1])
+    for side_capacity in 0..=model_lines {
+      var fast = Memory(model_lines, side_capacity)
+      fast.write_span(0, image) catch _ { continue }
+      var plain = copy fast
+      outcome = fast.try_erase_span(127, 66)
+      expect outcome == plain.plain_write_span(127, zeros(66), false)
+      expect fast == plain
+      if outcome is :stored(placed) {
+        expect placed.diverted
+          == [first, last].count(change => change is :keeps_place | :needs_place)
+      }
+    }
+  }
+}
+
 test "with no flips, it behaves like a plain list of bytes" (
   side_capacity: Address,
   writes: List<([Fill; model_lines], Boundary, Boundary?)>,
@@ -462,6 +534,24 @@ test "writing part of a line after a burst keeps the rest right, or else is refu
       expect memory.read(address) fails Damaged { address }
     } else {
       memory.write_span(line_size * address + within, "!")
+      expect memory.read(address) == wanted
+    }
+  }
+}
+
+test "erasing part of a line after a burst keeps the rest right, or else is refused" (
+  burst: rules.Burst,
+  within: Within,
+) {
+  for address in [0, 1, 2, 3, 4, 6] {
+    var memory = mixed_memory(), wanted = memory.read(address)
+    memory.flip_all(address, bits_of(burst))
+    wanted[within] = 0
+    if address != 6 and rules.hits_a_word_twice(burst) {
+      expect memory.erase_span(line_size * address + within, 1) fails Damaged { address }
+      expect memory.read(address) fails Damaged { address }
+    } else {
+      memory.erase_span(line_size * address + within, 1)
       expect memory.read(address) == wanted
     }
   }

@@ -71,9 +71,15 @@ fn time_memory(size: Size, kind: Kind) {
   if memory.read_span(0, size) != data or buffer != data[1..size - 1] { panic("the bytes changed") }
   if last == 0 or seen.all(byte => byte == 0) { panic("only zeros were read") }
 
+  // Only the first pass finds old data, which makes no difference unless a line is diverted.
+  span_erase = time(size, line_count, () => { memory.erase_span(1, size - 2) })
+  record_erase = time(size, records, () => {
+    for at in 0..=size - record_size by record_size { memory.erase_span(at, record_size) }
+  })
+
   Console.print(
     "{kind.name.pad_end(5)}{line_write}{span_write}{line_read}{span_into}{span_read}{report}"
-      + "{record_write}{record_read}"
+      + "{span_erase}{record_write}{record_read}{record_erase}"
   )
 }
 
@@ -82,8 +88,12 @@ fn main() -> u8 {
   mebibytes = argument.to_int() else return usage()
   if not (1 <= mebibytes <= 1 << 20) { return usage() }
 
-  Console.print("       write, ns a line            read, ns a line   report       ns a record")
-  Console.print("         lines     span    lines     into     span     span    write     read")
+  Console.print(
+    "       write, ns a line            read, ns a line   report    erase                ns a record"
+  )
+  Console.print(
+    "         lines     span    lines     into     span     span     span    write     read    erase"
+  )
   for kind in Kind.all { time_memory(mebibytes << 20, kind) }
   0
 }

@@ -415,6 +415,44 @@ pub fn Memory.erase_span(edit self, offset: Size, length: Size) -> ignorable Pla
     fails Damaged | SideTableFull {
   require offset + length <= line_size * @line_count()
 
+  spec asked = Span { offset, length }
+  spec lowest = asked.start()
+  spec planned = (old self).placements_after(asked, zero_run(length))
+  claim never panics except [count_is_full]
+  claim if fails { identical(self, old self) }
+  claim if succeeds {
+    every address in 0..@line_count() {
+      @slot(address)
+        == if lowest <= address < asked.end() {
+          slot_for((old self).line_after(offset, zero_run(length), address), address)
+        } else {
+          (old self).slot(address)
+        }
+    }
+  }
+
+  claim if succeeds {
+    result.protected == planned.count(placement => placement is :protected)
+      and result.raw == planned.count(placement => placement is :raw)
+      and result.diverted == planned.count(placement => placement is :diverted)
+  }
+
+  claim if succeeds {
+    @repaired_bits == old @repaired_bits + (old self).kept_repairs(asked)
+  }
+
+  claim if succeeds { @places_used() == (old self).places_after(lowest, planned) }
+
+  claim if (old self).keeps_damage(asked, asked.end()) {
+    fails Damaged { address } and (old self).is_first_kept_damage(asked, address)
+  } else if (old self).places_after(lowest, planned) > @side_capacity {
+    fails SideTableFull { address, capacity }
+      and (old self).is_first_left_out(lowest, planned, address)
+      and capacity == @side_capacity
+  } else {
+    succeeds
+  }
+
   if length == 0 { return Placements {} }
 
   // These steps only look at the memory, and between them they find every cause of failure.
@@ -422,10 +460,14 @@ pub fn Memory.erase_span(edit self, offset: Size, length: Size) -> ignorable Pla
   (start, end) = (span.start(), span.end())
   first = @remnant(span, start)
   last = if end - start == 1 { first } else { @remnant(span, end - 1) }
+  proof only_the_ends_are_kept(self, span)
+  proof erasure_is_planned(self, span, first, last)
   if @first_left_out(start, end - start, i => erased_placement(first, last, start + i))
       is some(address) {
     fail SideTableFull { address, capacity: @side_capacity }
   }
+
+  proof erasure_is_counted(self, start, planned)
 
   // Places are given up first, since an end may need another line's.
   @clear(start, end)
@@ -447,10 +489,17 @@ data Remnant {
 fn Memory.remnant(self, span: Span, address: Size) -> Remnant fails Damaged {
   require span.start() <= address < span.end() <= @lines.size
 
+  claim if @is_kept_damage(span, address) {
+    fails Damaged { address: failed } and failed == address
+  } else {
+    succeeds and @leaves(span, address, result)
+  }
+
   (kept, repairs) = if span.covers(address) { ([u64(0); 8], 0) } else { @peek(address) }
   (from, to) = span.part_of(address)
   var bytes = limbs.to_bytes(kept)
   bytes[from..to].fill(0)
+  proof line_has_these_bytes(self, span.offset, zero_run(span.length), address, bytes)
   Remnant { address, bytes, placement: placement_of(bytes, address), repairs }
 }
 
@@ -464,7 +513,20 @@ inline fn erased_placement(first: Remnant, last: Remnant, address: Size) -> Plac
 fn Memory.clear(edit self, start: Size, end: Size) {
   require start <= end <= @lines.size
 
+  claim @lines.size == old @lines.size
+  claim @places_used() == (old self).places_used() - (old self).places_held(start, end)
+  claim every address in 0..@lines.size {
+    @slot(address)
+      == if start <= address < end { slot_for([0; 8], address) } else { (old self).slot(address) }
+  }
+
   for address in start..end {
+    invariant @places_used() == (old self).places_used() - (old self).places_held(start, address)
+    invariant every other in 0..@lines.size {
+      @side_table.lines.get(other)
+        == if start <= other < address { none } else { (old @side_table).lines.get(other) }
+    }
+
     if @side_table.has(address) { @side_table.remove(address) }
   }
 
@@ -474,6 +536,20 @@ fn Memory.clear(edit self, start: Size, end: Size) {
 // Stores a remnant over a line that has been cleared, and counted as protected.
 fn Memory.put_back(edit self, remnant: Remnant, edit placed: Placements) {
   require remnant.address < @lines.size
+
+  spec line = limbs.from_bytes(remnant.bytes)
+  proved require remnant.placement == placement_for(line, remnant.address)
+  proved require @places_used_by(remnant.address) == 0
+  proved require @places_used() + Int(remnant.placement is :diverted) <= @side_capacity
+  proved require placed.protected >= 1 and placed.raw + placed.diverted <= 1
+  claim never panics except [count_is_full]
+  claim @slot(remnant.address) == slot_for(line, remnant.address)
+  claim @changes_only(remnant.address, old self)
+  claim @places_used() == (old self).places_used() + Int(remnant.placement is :diverted)
+  claim @repaired_bits == old @repaired_bits + remnant.repairs
+  claim placed.protected == (old placed).protected - Int(remnant.placement is not :protected)
+    and placed.raw == (old placed).raw + Int(remnant.placement is :raw)
+    and placed.diverted == (old placed).diverted + Int(remnant.placement is :diverted)
 
   @count_repairs(remnant.repairs)
   placement = @write(remnant.address, remnant.bytes) catch _ {
@@ -598,4 +674,20 @@ internal spec fn Memory.is_first_left_out(
 ) -> Bool {
   @needs_place(start, placements, address - start)
     and @taken(start, placements, address - start) == @spare_places(start, placements)
+}
+
+// What an erase writes, in effect.
+internal spec fn zero_run(length: Size) -> [u8] { range_list(0, length).map(_ => u8(0)) }
+
+// Whether this is what erasing the span leaves of the line at this address.
+spec fn Memory.leaves(self, span: Span, address: Size, remnant: Remnant) -> Bool {
+  remnant.address == address
+    and limbs.from_bytes(remnant.bytes) == @line_after(span.offset, zero_run(span.length), address)
+    and remnant.placement == placement_for(limbs.from_bytes(remnant.bytes), address)
+    and remnant.repairs == @kept_repairs_at(span, address)
+}
+
+// How many of the lines from `start` up to `end` have a place in the side table.
+spec fn Memory.places_held(self, start: Int, end: Int) -> Int {
+  range_list(0, end - start).count(i => @side_table.lines.has(start + i))
 }

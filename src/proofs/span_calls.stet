@@ -60,3 +60,46 @@ internal proof fn written_byte_is_found(memory: Memory, offset: Int, bytes: [u8]
       .map(i => memory.byte_after(offset, bytes, line_size * address + i) else 0)
   )
 }
+
+internal proof fn covered_line_is_zeros(memory: Memory, span: Span, address: Size) {
+  require span.covers(address)
+
+  claim memory.line_after(span.offset, zero_run(span.length), address) == [0; 8]
+  claim placement_for([0; 8], address) is :protected
+
+  line_has_these_bytes(memory, span.offset, zero_run(span.length), address, [u8(0); line_size])
+}
+
+// The two remnants are all that an erase has to work out, since it covers every line between them.
+proof fn erasure_is_planned(memory: Memory, span: Span, first: Remnant, last: Remnant) {
+  spec start = span.start()
+  spec end = span.end()
+
+  require start < end, memory.leaves(span, start, first), memory.leaves(span, end - 1, last)
+
+  spec planned = memory.placements_after(span, zero_run(span.length))
+  claim every address in start + 1..end - 1 {
+    memory.line_after(span.offset, zero_run(span.length), address) == [0; 8]
+  } by {
+    covered_line_is_zeros(memory, span, address)
+  }
+
+  claim planned.size == end - start
+  claim every i in 0..end - start { planned[i] == erased_placement(first, last, start + i) } by {
+    if 0 < i < end - start - 1 { covered_line_is_zeros(memory, span, start + i) }
+  }
+}
+
+// If the lines between the ends are protected, the ends decide each count.
+proof fn erasure_is_counted(memory: Memory, start: Int, planned: [Placement]) {
+  require planned.size > 0, every i in 1..planned.size - 1 { planned[i] is :protected }
+
+  spec size = planned.size
+  spec raw = Int(planned[0] is :raw) + Int(size > 1 and planned[size - 1] is :raw)
+  spec diverted = Int(planned[0] is :diverted) + Int(size > 1 and planned[size - 1] is :diverted)
+  claim planned.count(placement => placement is :raw) == raw
+  claim planned.count(placement => placement is :diverted) == diverted
+  claim planned.count(placement => placement is :protected) == size - raw - diverted
+  claim memory.places_after(start, planned)
+    == memory.places_used() - memory.places_held(start, start + size) + diverted
+}

@@ -17,6 +17,7 @@ pub type Step =
   | read(Size)
   | write_span(Size, List<u8>, Bool)
   | read_span(Size, Size)
+  | erase_span(Size, Size)
   | flip(Size, BitIndex)
   | scrub
 
@@ -46,6 +47,10 @@ fn carry_on(edit memory: Memory, watched: Size, steps: [Step]) {
       }
       :read_span(offset, length) if is_inside(memory, offset, length) => {
         _ = memory.read_span(offset, length) catch _ { continue }
+      }
+      :erase_span(offset, length)
+          if is_inside(memory, offset, length) and misses(offset, length, watched) => {
+        _ = memory.erase_span(offset, length) catch _ { continue }
       }
       :scrub => _ = memory.scrub()
       else => {}
@@ -560,7 +565,7 @@ pub fn span_write_is_all_or_nothing(
     == if offset <= at < offset + bytes.size { some(bytes[at - offset]) } else { before }
 }
 
-// With no flips in its line, a byte reads back as it was last written, by a call of either kind.
+// With no flips in its line, a byte reads back as it was last written or erased, by any call.
 pub fn byte_reads_as_last_written(
   line_count: Size,
   side_capacity: Size?,
@@ -589,6 +594,11 @@ pub fn byte_reads_as_last_written(
         proof freebits.written_byte_is_found(memory, offset, bytes, at)
         _ = memory.write_span(offset, bytes, must_protect) catch _ { continue }
         if offset <= at < offset + bytes.size { last_written = bytes[at - offset] }
+      }
+      :erase_span(offset, length) if is_inside(memory, offset, length) => {
+        proof freebits.written_byte_is_found(memory, offset, freebits.zero_run(length), at)
+        _ = memory.erase_span(offset, length) catch _ { continue }
+        if offset <= at < offset + length { last_written = 0 }
       }
       else => carry_on(edit memory, watched, steps[i..=i])
     }
@@ -647,4 +657,81 @@ pub fn insisting_protects_every_line(edit memory: Memory, offset: Size, bytes: [
     and reported(report, :diverted) == 0
     and reported(report, :damaged) == 0
   report.protected() == report.line_count()
+}
+
+// After an erase, a byte of its span reads as zero, whatever then happens to other lines.
+pub fn erased_byte_reads_as_zero(
+  edit memory: Memory,
+  offset: Size,
+  length: Size,
+  steps: [Step],
+  at: Size,
+) -> Bool {
+  require is_inside(memory, offset, length), offset <= at < offset + length
+
+  claim result
+
+  proof freebits.written_byte_is_found(memory, offset, freebits.zero_run(length), at)
+  _ = memory.erase_span(offset, length) catch _ { return true }
+  carry_on(edit memory, at / line_size, steps)
+  byte_or_none(memory, at) == 0
+}
+
+// Whatever has flipped, a byte outside the span reads as it would have before, or still can't be
+// read. So an erase never makes up a neighbor's bytes.
+pub fn erase_keeps_other_bytes(edit memory: Memory, offset: Size, length: Size, at: Size) -> Bool {
+  require is_inside(memory, offset, length), at < line_size * memory.line_count()
+  require at < offset or at >= offset + length
+
+  claim result
+
+  before = byte_or_none(memory, at)
+  proof freebits.written_byte_is_found(memory, offset, freebits.zero_run(length), at)
+  _ = memory.erase_span(offset, length) catch _ {}
+  byte_or_none(memory, at) == before
+}
+
+// Returns a new memory to compare with, or none if the erase fails. A line that's wholly covered is
+// the same in both, and has left nothing in the side table.
+pub fn erased_line_is_as_new(
+  edit memory: Memory,
+  offset: Size,
+  length: Size,
+  address: Size,
+) -> Memory? {
+  require is_inside(memory, offset, length)
+  require offset <= line_size * address, line_size * (address + 1) <= offset + length
+
+  claim if result is some(fresh) {
+    memory.stored_bytes(address) == fresh.stored_bytes(address)
+      and memory.slot(address).diverted is none
+  }
+
+  proof freebits.covered_line_is_zeros(memory, Span { offset, length }, address)
+  _ = memory.erase_span(offset, length) catch _ { return none }
+  Memory(memory.line_count())
+}
+
+// An erase of whole lines is never refused, however damaged they are or full the side table is.
+pub fn whole_lines_can_be_erased(edit memory: Memory, address: Size, count: Size) -> Bool {
+  require address + count <= memory.line_count()
+
+  claim result
+
+  spec span = Span { offset: line_size * address, length: line_size * count }
+  prove every placement in memory.placements_after(span, freebits.zero_run(span.length)) {
+    placement is :protected
+  } by {
+    prove every other in address..address + count {
+      freebits.placement_for(
+        memory.line_after(span.offset, freebits.zero_run(span.length), other),
+        other,
+      ) is :protected
+    } by {
+      freebits.covered_line_is_zeros(memory, span, other)
+    }
+  }
+
+  placed = memory.erase_span(line_size * address, line_size * count) catch _ { return false }
+  placed.protected == count
 }

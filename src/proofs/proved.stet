@@ -92,7 +92,10 @@ proof fn burst_grows_by_a_flip(line: limbs.Limbs, burst: Burst, i: Int) {
   }
 
   if (burst.flips >> i) & 1 == 1 {
+    // Flipping the new bit again gives the shorter burst.
     hamming.flip_shrinks_burst(line, first_flips(burst, i + 1), i)
+
+    // And flipping it twice changes nothing.
     hamming.flips_cancel(after, burst.start + i, burst.start + i)
   }
 }

@@ -19,7 +19,7 @@ demo/main.stet goes further, with the side table and a line that can't be repair
 |-|-|
 | `Memory(line_count, side_capacity)` | Makes a memory of zeros. If you leave the capacity out, it's 16 lines, plus one for every 4,096. |
 | `write(address, bytes)` | Stores 64 bytes, and says whether they're `protected`, `raw` or `diverted`. It fails with `SideTableFull` if they need a place there and none is left. |
-| `read(address)` | Returns the 64 bytes, and repairs the stored line. It fails with `Damaged` if it finds flips that it can't repair, and the line then stays damaged until it's written again. |
+| `read(address)` | Returns the 64 bytes, and repairs the stored line. It fails with `Damaged` if it finds flips that it can't repair, and the line then stays damaged until all of it is written or erased. |
 | `scrub()` | Repairs every line, and returns the addresses of the damaged ones, in order. |
 | `coverage()` | Looks at every line, and reports `protected()`, `protected_by(packing)`, `percent_protected()`, `raw`, `diverted` and `damaged`. |
 | `repaired_bits` | Counts the flips that the check bits have undone. |
@@ -28,19 +28,21 @@ demo/main.stet goes further, with the side table and a line that can't be repair
 An address is the number of a line. One that's out of range, or a line that isn't 64 bytes, is the caller's mistake and panics.
 
 ## Records of any size
-A *span* is an offset and a length, in bytes. Offset n is byte n mod 64 of line n div 64, and a span *touches* each line that holds one of its bytes. This stores a record, changes it and checks it:
+A *span* is an offset and a length, in bytes. Offset n is byte n mod 64 of line n div 64, and a span *touches* each line that holds one of its bytes. This stores a record, changes it, checks it and throws it away:
 
     var memory = Memory(1024)
     memory.write_span(120, "Payroll is due on Friday.")    // in lines 1 and 2
     memory.write_span(138, "Monday", must_protect: true)   // with check bits, or not at all
     Console.print(memory.read_span(120, 25).utf8_lossy())  // Payroll is due on Monday.
     Console.print("{memory.span_coverage(120, 25)}")       // 2 of 2 lines protected (100.0%), …
+    memory.erase_span(120, 25)                             // zeros again
 
 | Call | What it does |
 |-|-|
 | `write_span(offset, bytes, must_protect)` | Replaces those bytes and keeps all others, or fails and changes nothing. It returns how many touched lines are now `protected`, `raw` and `diverted`. `must_protect` is false if you leave it out. |
 | `read_span(offset, length)` | Returns the bytes. It reads every touched line as `read` does, even beyond a damaged one, and then fails with `Damaged` for the lowest, if there is one. |
 | `read_span_into(offset, edit bytes)` | Does the same into bytes that you already have, which is faster for a long span. If it fails, the parts from damaged lines are left as they were. |
+| `erase_span(offset, length)` | Sets those bytes to zero and keeps all others, or fails and changes nothing. It returns the same counts as a write, and needs no run of zeros. |
 | `span_coverage(offset, length)` | Reports on the touched lines as `coverage()` does on all, and changes nothing. |
 
 A span that passes the memory's end panics. An empty one touches no line.
@@ -52,6 +54,13 @@ A write doesn't read a line that it wholly covers, so that makes a damaged one u
 3. `SideTableFull`, if the table would be over its capacity once the whole write is done. Lines that stay diverted keep their places, the others take what's left in order of address, and the failure names the first that gets none.
 
 A write that fails doesn't repair a flip or mark a line as damaged either, so it doesn't count as a read in the table of faults below.
+
+An erase does just what a write of zeros would, without `must_protect`. A line that it wholly covers is then as in a new memory, even if it was damaged, so an erase of whole lines never fails. But a line that it only partly covers can refuse it:
+
+- With `Damaged`, if that line is damaged. Its other bytes are lost, and if it became readable, a neighboring record would read as made-up bytes with no failure. To give those up too, erase all of the line that the failure names, with `erase_span(64 * address, 64)`, and try again.
+- With `SideTableFull`, in the rare case that what's left of the line has to be diverted, and the table has no place for it even after the erase has freed some.
+
+An erase isn't a secure wipe of the process. No call can get the old bytes back, but a copy of a line that was once diverted may stay in space that the side table no longer uses.
 
 **Text that isn't ASCII is often left raw.** One accented letter in a full line of text makes it raw about three times in four, and that exposes any other record in the same line too. Use `must_protect` to be refused instead, or `span_coverage` to find out afterward.
 
@@ -123,6 +132,7 @@ bench/spans.stet times one span of 256 MiB against whole-line calls on the same 
 The rest of `read_span`'s time goes on getting 256 MiB from the system for its result. A record of 100 bytes takes about 65 ns to write and 22 to read.
 
 - A span's write goes over its bytes twice, first to see whether it can succeed. In between it keeps one byte for each line, and a copy of only the first line and the last.
+- An erase puts together only its first line and its last, and keeps nothing for the others. On an Intel Xeon, erasing 256 MiB takes about half as long as whole-line writes of text there, and erasing a record of 100 bytes about 1.3 times as long as writing it.
 - `read` and `write` are inlined, and the function that calls them gets a version for AVX-512.
 - `Memory(…)`, `scrub()` and `coverage()` use all the cores if the memory is over 2 MiB. On four, each takes about 6 to 10 ms for 256 MiB. `STET_CORES` limits the cores.
 - The side table keeps one byte for every 128 lines, so that most writes needn't search it.
@@ -138,7 +148,7 @@ These hold for every line and address. proved.stet states most of them with the 
 - Any short burst in a protected line is repaired, in the memory too.
 - A garbled byte in a protected line never gives wrong data. It's repaired if it hits no word twice, and otherwise the read fails.
 - A diverted line survives any one or two flips, short burst or garbled byte in its marker, and a read puts the marker right.
-- A line whose read has failed can't be read until it's written again, if all that hits it between reads is up to two flips, one short burst or one garbled byte. On the same terms, a line that isn't raw never gives wrong data, however many bits flip in all.
+- A line whose read has failed can't be read until it's written or erased, if all that hits it between reads is up to two flips, one short burst or one garbled byte. On the same terms, a line that isn't raw never gives wrong data, however many bits flip in all.
 - `repaired_bits` starts at zero. It goes up by one for a single flip, by two for flips in two words, and by the number of flips in a short burst, when a read or a scrub repairs them. It isn't changed by a whole-line write, by a line that has no flips, or by two flips in one word.
 
 **Writing whole lines**
@@ -152,11 +162,18 @@ These hold for every line and address. proved.stet states most of them with the 
 **Spans**
 - A span's write that fails changes nothing at all. One that succeeds stores each touched line as a whole-line write of its new bytes would, leaves every other line alone, and returns the right counts.
 - Whatever has flipped, a byte outside the span reads after the write as it would have before, or still can't be read. So after up to two flips, a short burst or a garbled byte in a line that isn't raw, writing part of it never gives the rest wrong data.
-- If its line has no flips, a byte reads back as it was last written, however spans and whole lines are mixed.
+- If its line has no flips, a byte reads back as it was last written or erased, however spans and whole lines are mixed.
 - A span's write fails exactly as the list of three failures above says, and names that line. If it insisted and succeeded, the span's report has every line as protected.
 - A span's write adds to `repaired_bits` just what reads of its partly covered lines would, if it succeeds.
 - A span's read gives exactly its bytes, or fails for its lowest damaged line. Either way it leaves the memory as a read of each touched line would.
 - A span's report counts each touched line once, as the whole memory's does.
+
+**Erasing**
+- After an erase succeeds, every byte of its span reads as zero, whatever had flipped before, and whatever is then written, erased or flipped in other lines.
+- Every line that it wholly covers then has the stored bytes that it has in a new memory, and no entry in the side table.
+- Whatever has flipped, a byte outside the span reads after the erase as it would have before, or still can't be read.
+- An erase stores each touched line as a whole-line write of its new bytes would, leaves every other line alone, and returns the right counts. It adds to `repaired_bits` just what reads of its partly covered lines would.
+- It fails exactly when a write of zeros would, with the same failure, and then it changes nothing at all. An erase of whole lines never fails.
 
 **Scrubs and reports**
 - A scrub repairs each line as a read would, and returns exactly the addresses that can't be read, in order.
@@ -174,9 +191,10 @@ A call panics if its address, its span, its bit or a size is out of range, if a 
 ## What's only tested
 - That a line takes 64 bytes. A test runs 65,536 lines under a limit on memory that has room for the side table's byte for every 128, and none for another bit a line.
 - That a span's write needs no second copy. A script writes 256 MiB under a limit on memory that has room for one more byte a line, and 1 MiB.
-- That a span's call doesn't take longer in a larger memory. That script makes 100,000 short ones of each kind. Their speed is only measured by hand.
+- That an erase's extra memory doesn't grow with its span. Another script erases 256 MiB under a limit that has room for 384 KiB more, which is less than a bit a line.
+- That a span's call doesn't take longer in a larger memory. Those scripts make 100,000 short ones of each kind. Their speed is only measured by hand.
 - That a garbled byte that's repaired adds its flips to `repaired_bits`.
 - How rare a misleading line is, and that one which is misleading at one address seldom is at another.
 - `percent_protected()`, and the text of the report and of the failures.
 
-The tests compare the packings and the check bits with plain versions, the memory with a list of lines and a list of bytes, and the span calls with plain versions that make only whole-line calls. They also run the fast and the plain code side by side while flips pile up, and follow lines through many flips, bursts and scrubs. Four scripts run at a larger size. `stet test --scripts` doesn't optimize them, so to try the real vector code, build one with `stet build` and run that. One fills 256 MiB, and flips a bit in every line that isn't raw. One uses every packing, damages lines in several blocks, and checks each count and each line. Those two use all the cores. The third tries every short burst and every garbled byte, and the fourth writes and reads a span of 256 MiB.
+The tests compare the packings and the check bits with plain versions, the memory with a list of lines and a list of bytes, and the span calls with plain versions that make only whole-line calls. They also run the fast and the plain code side by side while flips pile up, and follow lines through many flips, bursts and scrubs. Five scripts run at a larger size. `stet test --scripts` doesn't optimize them, so to try the real vector code, build one with `stet build` and run that. One fills 256 MiB, and flips a bit in every line that isn't raw. One uses every packing, damages lines in several blocks, and checks each count and each line. Those two use all the cores. The third tries every short burst and every garbled byte, the fourth writes and reads a span of 256 MiB, and the fifth erases one.

@@ -138,7 +138,9 @@ The rest of `read_span`'s time goes on getting 256 MiB from the system for its r
 - The side table keeps one byte for every 128 lines, so that most writes needn't search it.
 
 ## What's proved
-These hold for every line and address. proved.stet states most of them with the real calls, and src/rules.stet defines the packings, a valid word, a burst and a misleading line for them, apart from the code.
+These hold for every line and address. A rule that names a fault, such as two flips or a short burst, holds if that's all that has hit the line since it was last stored, read or scrubbed. A report doesn't count as a read, and nor does a write or an erase that fails, even with `Damaged`.
+
+proved.stet states most of the rules with the real calls. src/rules.stet defines their terms, such as a packing and a burst, apart from the code.
 
 **Reading and repairing**
 - A new memory reads as zeros, and all its lines are protected.
@@ -148,8 +150,9 @@ These hold for every line and address. proved.stet states most of them with the 
 - Any short burst in a protected line is repaired, in the memory too.
 - A garbled byte in a protected line never gives wrong data. It's repaired if it hits no word twice, and otherwise the read fails.
 - A diverted line survives any one or two flips, short burst or garbled byte in its marker, and a read puts the marker right.
-- A line whose read has failed can't be read until it's written or erased, if all that hits it between reads is up to two flips, one short burst or one garbled byte. On the same terms, a line that isn't raw never gives wrong data, however many bits flip in all.
-- `repaired_bits` starts at zero. It goes up by one for a single flip, by two for flips in two words, and by the number of flips in a short burst, when a read or a scrub repairs them. It isn't changed by a whole-line write, by a line that has no flips, or by two flips in one word.
+- A line that isn't raw never gives wrong data, however many bits flip in all, if it gets at most two flips, one short burst or one garbled byte between reads.
+- On the same terms, once a line's read has failed, its reads keep failing until all of it is written or erased.
+- `repaired_bits` starts at zero. When a read or a scrub repairs one flip, two flips in different words or a short burst in a protected or diverted line, it goes up by the number of flips. A whole-line write doesn't change it, and nor does reading a line that has no flips, or two in one word.
 
 **Writing whole lines**
 - A line is protected exactly when one of the packings fits it, as every line in their table does. The first that fits is used.
@@ -161,9 +164,9 @@ These hold for every line and address. proved.stet states most of them with the 
 
 **Spans**
 - A span's write that fails changes nothing at all. One that succeeds stores each touched line as a whole-line write of its new bytes would, leaves every other line alone, and returns the right counts.
-- Whatever has flipped, a byte outside the span reads after the write as it would have before, or still can't be read. So after up to two flips, a short burst or a garbled byte in a line that isn't raw, writing part of it never gives the rest wrong data.
+- Whatever has flipped, a byte outside the span reads after the write as it would have before, or still can't be read. So if a line that isn't raw has had up to two flips, a short burst or a garbled byte, writing part of it never makes the rest wrong.
 - If its line has no flips, a byte reads back as it was last written or erased, however spans and whole lines are mixed.
-- A span's write fails exactly as the list of three failures above says, and names that line. If it insisted and succeeded, the span's report has every line as protected.
+- A span's write fails exactly as the list under "Records of any size" says, and names that line. If it succeeds with `must_protect`, the span's report has every line as protected.
 - A span's write adds to `repaired_bits` just what reads of its partly covered lines would, if it succeeds.
 - A span's read gives exactly its bytes, or fails for its lowest damaged line. Either way it leaves the memory as a read of each touched line would.
 - A span's report counts each touched line once, as the whole memory's does.
@@ -177,13 +180,19 @@ These hold for every line and address. proved.stet states most of them with the 
 
 **Scrubs and reports**
 - A scrub repairs each line as a read would, and returns exactly the addresses that can't be read, in order.
-- The report counts each line once. A line is counted as its write placed it, under the packing that was used, and one or two flips, a short burst or a garbled byte in a protected line or a marker don't change that, unless they make it unreadable and so damaged. Whatever has flipped, the lines counted as damaged are those that can't be read.
+- The report counts each line once. Whatever has flipped, the lines that it counts as damaged are just those that can't be read.
+- A line with no flips is counted as it was written: as raw, as diverted, or as protected by the packing that was used.
+- After one or two flips, a short burst or a garbled byte, a protected or diverted line is still counted that way, unless it's now damaged.
 
 **The code**
 - The vector code in src/fast/ writes, reads and counts a line exactly as the plain code in src/hamming.stet and src/packing.stet does.
 - A whole-line read never allocates. `Memory(…)` and its methods never panic, apart from the checks below.
 
-**Where the proofs stop.** They take the side table to have no flips. After a flip in a raw line, or a fault in any other that isn't listed as covered, they say that reads, scrubs and reports agree with each other, and not that the data is right. They're about the source, and so they trust the compiler, and that a loop on all the cores gives what it would on one. They don't cover running out of memory.
+**Where the proofs stop**
+- After a flip in a raw line, or a fault that isn't listed as covered, the data may be wrong. All that's proved then is that reads, scrubs and reports agree with each other.
+- Writing or erasing part of a line keeps its other bytes, but not always their protection. An erase, or a write without `must_protect`, can leave a protected line raw. And a raw line can become protected with an unnoticed flip still in it.
+- The proofs take the side table to have no flips, and don't cover running out of memory.
+- They're about the source, so they trust the compiler, and that a loop on all the cores gives what it would on one.
 
 ## What's checked at run time
 A call panics if its address, its span, its bit or a size is out of range, if a line isn't 64 bytes, or if `repaired_bits` would reach 2^63.

@@ -1,5 +1,55 @@
 # Reviews
 
+## 2027-01-09, a second review, of commit 47a7221
+**One bug found: a program that calls `write_span` or `erase_span` can't be released.** No call gave a wrong answer.
+
+### The bug
+**Input.** With Stet 20270105-b000e3838, run `stet new app tool`, and in that folder `stet add PATH/TO/freebits local/freebits`. Save README.md's example from "Records of any size" as src/rec/main.stet, and run `stet release src/rec/main.stet`.
+
+    import local/freebits { Memory }
+
+    fn main() {
+      var memory = Memory(1024)
+      memory.write_span(120, "Payroll is due on Friday.")
+      memory.write_span(138, "Monday", must_protect: true)
+      Console.print(memory.read_span(120, 25).utf8_lossy())
+      Console.print("{memory.span_coverage(120, 25)}")
+      memory.erase_span(120, 25)
+    }
+
+**The right answer.** The release is built. SPEC.md asks for "a package that other programs import", README.md says to add and use it this way, and a release is how a Stet program is shipped.
+
+**What happened.** Nothing is built, and both places that it names are in the package:
+
+    release: FAILED: 2 claims aren't proved (deps/local.freebits/src/fast/decode.stet:19, deps/local.freebits/src/proofs/span_calls.stet:103).
+
+For each it says "no proof was found. The search reached its limit". It doesn't say that either is false.
+
+- One call of `erase_span` is enough for both. One of `write_span` is enough for the first, and was at ea2bb15 too, before there was an erase.
+- Programs that use only `write`, `read`, `read_span`, `scrub`, `flip` and the reports are released.
+- The caller's `stet prove --thorough` fails the same way. It doesn't help to run the release again, to add `--fresh` or `--thorough`, or to copy the package's proofs/found/ into the caller.
+- These all pass, so none of them shows it: the caller's `stet build` and `stet prove deps`, the package's own `stet release`, and a release of the same example from a subfolder of the package.
+
+### What else was tried
+All of it went through separate programs that add the package, apart from the benchmarks.
+
+- 300,000 random calls, half of them with faults beyond the covered ones, and then 60,000 flips in 200,001 lines. Results, failures and stored bytes were the same in builds for JavaScript and Wasm, with `--dev`, `--min` and `--no-avx512`, and with `STET_CORES` at 1, 3 and 64. With only covered faults, span reads matched a list of bytes.
+- 16 tasks that share one memory, and write, flip, scrub and erase neighboring records. Erasing a copy of a memory leaves the original alone.
+- README.md's examples print what it says, and the failures' texts are right. So is the report's percentage, in 2 million reports on 1 to 2,000 lines.
+- Two executables, a gzip file, and Russian text in UTF-8 and UTF-16 read back from an odd offset. Up to 256 MiB each of counters, floats and multiples of the address fit the default side table. Only lines built to hold their own address's salt filled it.
+- One flip in 21,000 made a raw line look protected, which is about what README.md says.
+- The older calls are as fast as before the erase was added, by bench/spans.stet and bench/office.stet.
+
+Builds for ARM, macOS and Windows weren't tried, since their runtimes aren't installed here.
+
+### Gaps for the owner to decide
+These add to the seven in the review below. README.md allows each.
+
+- **Erased bytes of diverted lines stay in the process, in the clear.** This is gap 7, now seen. Write 200 diverted lines that each hold a password, and erase the whole memory. The report says 0 diverted, but a search of the process's memory finds all 200 lines, in 452 copies.
+- **A full side table can refuse an erase of healthy, protected data.** In `Memory(16, 1)`, write the ticket's X to line 7, and the floats 6.48, 19.99, 0.3, 7.7, 1234.56, 0.07, 3.3 and 99.9 at 576, with `must_protect`. `erase_span(636, 4)` fails with `SideTableFull`, and the bytes are still there.
+- **Text in another alphabet gets almost no protection.** Of 88,891 lines of Russian in UTF-8, 2 were protected. README.md says only that such text is "often" left raw.
+- **README.md's first example panics if its text gets an accent.** `"Café is due on Friday.".pad_end(64)` is 65 bytes, since `pad_end` counts characters.
+
 ## 2027-01-09, of commit 7ff75d8
 **No bug found.**
 

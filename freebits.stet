@@ -155,11 +155,17 @@ pub inline fn Memory.write(edit self, address: Size, bytes: [u8]) -> ignorable P
     line = limbs.from_bytes(bytes)
     salt = hamming.salt_for(address)
     if encode.protected_line(line, salt) is some(sealed) {
+      // The steps here and in `plain_write` keep this proof short enough for a user's release.
+      prove placement_for(wanted, address) is :protected
+        and slot_for(wanted, address) == Slot { stored: sealed, diverted: none }
       @lines[address] = sealed
       return :protected
     }
 
     if not hamming.looks_protected(checks.parities(line) ^ salt) {
+      // No packing fits, and it can't mislead a read.
+      prove placement_for(wanted, address) is :raw
+        and slot_for(wanted, address) == Slot { stored: line, diverted: none }
       @lines[address] = line
       return :raw
     }
@@ -175,12 +181,18 @@ simd fn Memory.plain_write(edit self, address: Size, bytes: [u8]) -> Placement f
   line = limbs.from_bytes(bytes)
   salt = hamming.salt_for(address)
   if packing.pack(line) is some(packed) {
+    // A packing fits.
+    prove placement_for(line, address) is :protected
     @store(address, hamming.seal(packed, salt))
     :protected
   } else if hamming.looks_protected(hamming.syndrome(line, salt)) {
+    // None fits, and it could mislead a read.
+    prove placement_for(line, address) is :diverted
     @divert(address, line)
     :diverted
   } else {
+    // None fits, and it couldn't.
+    prove placement_for(line, address) is :raw
     @store(address, line)
     :raw
   }

@@ -18,15 +18,17 @@ import ./layout { QuadShift, Squeeze, check_places, check_shifts, front_pairs }
 pub inline fn intact_line(stored: Limbs, salt: Parities) -> Limbs? {
   claim result == plain_intact_line(stored, salt)
 
-  proof tag_is_found(stored)
   parities = checks.parities(stored)
   prove (parities == salt) == (parities ^ salt == 0) by bits
   if parities != salt {
     if hamming.looks_protected(parities ^ salt) { none } else { stored }
   } else if stored[0] & layout.zero_pairs_bit == 0 {
-    proof unsqueezing_is_plain(stored, u64(squeeze_of(stored)))
+    // With a lemma for each path, the proof is short enough for a user's release to find.
+    proof squeezed_line_is_unpacked(stored)
     unsqueeze(stored, recipes[squeeze_of(stored)])
   } else {
+    // The tag for zero pairs is also a marker's.
+    proof zero_pairs_are_unpacked(stored)
     if is_marker(places_of(stored)) { none } else { restore_front_pairs(stored) }
   }
 }

@@ -394,3 +394,13 @@ pub proof fn unpacking_goes_by_pairs(packed: Limbs, place: PairIndex) {
   )
   joined_pairs_come_apart(first, second, third)
 }
+
+pub proof fn tag_chooses_unpacking(packed: Limbs) {
+  spec tag = (packed[0] >> 32) & 7
+  spec places = places_in(packed[0])
+  claim if tag & 1 == 0 { unpack(packed) == unsqueezed(packed, tag >> 1) }
+  claim if tag & 1 != 0 and places.first == places.second { unpack(packed) is none }
+  claim if tag & 1 != 0 and places.first != places.second {
+    unpack(packed) == unpack_zero_pairs(packed)
+  }
+}

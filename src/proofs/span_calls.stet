@@ -102,4 +102,18 @@ proof fn erasure_is_counted(memory: Memory, start: Int, planned: [Placement]) {
   claim planned.count(placement => placement is :protected) == size - raw - diverted
   claim memory.places_after(start, planned)
     == memory.places_used() - memory.places_held(start, start + size) + diverted
+
+  // Without this step, the search is too long for a user's release.
+  places_are_exchanged(memory, start, planned, size)
+}
+
+// Lines that are stored end up with one place for each that's diverted, whatever they had before.
+proof fn places_are_exchanged(memory: Memory, start: Int, planned: [Placement], count: Int) {
+  require 0 <= count <= planned.size
+
+  claim memory.taken(start, planned, count) - memory.given_up(start, planned, count)
+    == planned[..count].count(placement => placement is :diverted)
+      - memory.places_held(start, start + count)
+
+  if count > 0 { places_are_exchanged(memory, start, planned, count - 1) }
 }

@@ -93,3 +93,24 @@ proof fn tag_is_found(stored: Limbs) {
   claim is_marker(places_of(stored))
     == (packing.places_in(first).first == packing.places_in(first).second) by bits
 }
+
+proof fn squeezed_line_is_unpacked(stored: Limbs) {
+  require stored[0] & layout.zero_pairs_bit == 0
+
+  claim packing.unpack(hamming.unseal(stored)) == unsqueeze(stored, recipes[squeeze_of(stored)])
+
+  tag_is_found(stored)
+  unsqueezing_is_plain(stored, u64(squeeze_of(stored)))
+  packing.tag_chooses_unpacking(hamming.unseal(stored))
+}
+
+proof fn zero_pairs_are_unpacked(stored: Limbs) {
+  require stored[0] & layout.zero_pairs_bit != 0
+
+  spec packed = hamming.unseal(stored)
+  claim packing.unpack(packed)
+    == if is_marker(places_of(stored)) { none } else { some(packing.unpack_zero_pairs(packed)) }
+
+  tag_is_found(stored)
+  packing.tag_chooses_unpacking(packed)
+}

@@ -254,6 +254,68 @@ test "erasing everything leaves a new memory" {
   expect memory.write(6, diverted_at_6()) == :diverted
 }
 
+// The same record, with two flips in one word of line 2 that no call has found yet.
+fn damaged_record_memory() -> Memory {
+  var memory = record_memory()
+  memory.flip_all(2, [8, 12])
+  memory
+}
+
+test "a line that refused a write or an erase stays damaged after another flip" {
+  var refused = damaged_record_memory()
+  if each(true, false) {
+    expect refused.erase_span(120, 25) fails Damaged { address: 2 }
+  } else {
+    expect refused.write_span(138, "Monday") fails Damaged { address: 2 }
+  }
+
+  for bit in 0..512 {
+    var memory = copy refused
+    memory.flip(2, bit)
+    expect "{memory.span_coverage(120, 25)}"
+      == "1 of 2 lines protected (50.0%), 0 raw, 0 diverted, 1 damaged"
+    expect memory.read_span(120, 25) fails Damaged { address: 2 }
+    expect memory.read_span(120, 8) == "Payroll ".bytes
+  }
+}
+
+test "a write that finds damage reads that line, and doesn't repair its other end" {
+  var memory = damaged_record_memory()
+  memory.flip(1, 300)
+  var after_read = copy memory
+  expect after_read.read(2) fails Damaged { address: 2 }
+
+  expect memory.write_span(120, spaces(25)) fails Damaged { address: 2 }
+  expect memory == after_read and memory.repaired_bits == 0
+  expect memory.stored_bytes(1) != record_memory().stored_bytes(1)
+
+  memory.flip(2, 5)
+  expect memory.write_span(120, spaces(25)) fails Damaged { address: 2 }
+  expect memory.lines == after_read.lines and memory.repaired_bits == 1
+}
+
+test "an erase with two damaged ends marks only the one that it names" {
+  var memory = damaged_record_memory()
+  memory.flip_all(1, [8, 12])
+  stored = memory.stored_bytes(2)
+  expect memory.erase_span(120, 25) fails Damaged { address: 1 }
+  expect memory.stored_bytes(1) == limbs.to_bytes(marker(1)) and memory.stored_bytes(2) == stored
+
+  expect memory.erase_span(64, 64) == Placements { protected: 1 }
+  expect memory.erase_span(120, 25) fails Damaged { address: 2 }
+  expect memory.erase_span(128, 64) == Placements { protected: 1 }
+  expect memory.read_span(120, 25) == zeros(25)
+}
+
+test "a write that's refused for lack of protection doesn't repair a flip" {
+  var memory = Memory(16)
+  memory.write_span(256, "The invoice for February has been paid, and the statement is due")
+  memory.flip(4, 33)
+  before = copy memory
+  expect memory.write_span(273, [0xc3, 0xa9], must_protect: true) fails Unprotected { address: 4 }
+  expect memory == before and memory.repaired_bits == 0
+}
+
 // The rest compares the calls with plain versions, which make only whole-line calls on a copy.
 
 const model_lines = 4

@@ -3,7 +3,7 @@
 
 part src/proofs/proved
 
-import ./freebits { BitIndex, Memory, Placement, line_size }
+import ./freebits { BitIndex, Damaged, Memory, Placement, line_size }
 import ./src/coverage { Coverage, Finding, reported }
 import ./src/hamming
 import ./src/limbs
@@ -17,6 +17,7 @@ pub type Step =
   | read(Size)
   | write_span(Size, List<u8>, Bool)
   | read_span(Size, Size)
+  | read_span_into(Size, List<u8>)
   | erase_span(Size, Size)
   | flip(Size, BitIndex)
   | scrub
@@ -47,6 +48,10 @@ fn carry_on(edit memory: Memory, watched: Size, steps: [Step]) {
       }
       :read_span(offset, length) if is_inside(memory, offset, length) => {
         _ = memory.read_span(offset, length) catch _ { continue }
+      }
+      :read_span_into(offset, bytes) if is_inside(memory, offset, bytes.size) => {
+        var found = copy bytes
+        memory.read_span_into(offset, edit found) catch _ { continue }
       }
       :erase_span(offset, length)
           if is_inside(memory, offset, length) and misses(offset, length, watched) => {
@@ -243,29 +248,94 @@ fn strike(edit memory: Memory, address: Size, hit: Hit) {
   }
 }
 
-// Once a read of a line has failed, for whatever cause, so does every read until it's written.
+// Makes a call. If that fails with `Damaged`, it returns the address that the failure names.
+fn damage_found_by(edit memory: Memory, call: Step) -> Size? {
+  claim memory.line_count() == (old memory).line_count()
+  claim if result is some(address) {
+    address < memory.line_count() and memory.slot(address) == freebits.lost_slot(address)
+  }
+
+  {
+    match call {
+      :read(address) if address < memory.line_count() => _ = memory.read(address)
+      :read_span(offset, length) if is_inside(memory, offset, length) => {
+        _ = memory.read_span(offset, length)
+      }
+      :read_span_into(offset, bytes) if is_inside(memory, offset, bytes.size) => {
+        var found = copy bytes
+        memory.read_span_into(offset, edit found)
+      }
+      :write_span(offset, bytes, must_protect) if is_inside(memory, offset, bytes.size) => {
+        memory.write_span(offset, bytes, must_protect)
+      }
+      :erase_span(offset, length) if is_inside(memory, offset, length) => {
+        memory.erase_span(offset, length)
+      }
+      else => {}
+    }
+  } catch failure {
+    if failure is Damaged(damaged) { return damaged.address }
+  }
+
+  none
+}
+
+// The same as `carry_on`, but it also tries to write and erase parts of the line, which is damaged.
+fn carry_on_after_damage(edit memory: Memory, address: Size, steps: [Step]) {
+  require address < memory.line_count()
+
+  proved require memory.slot(address) == freebits.lost_slot(address)
+  claim memory.line_count() == (old memory).line_count()
+  claim memory.slot(address) == freebits.lost_slot(address)
+
+  proof freebits.lost_line_is_unreadable(address)
+  for i, step in steps {
+    invariant memory.slot(address) == freebits.lost_slot(address)
+
+    match step {
+      :write_span(offset, bytes, must_protect)
+          if is_inside(memory, offset, bytes.size) and not covers(offset, bytes.size, address) => {
+        prove misses(offset, bytes.size, address)
+          or memory.is_kept_damage(Span { offset, length: bytes.size }, address)
+        _ = memory.write_span(offset, bytes, must_protect) catch _ { continue }
+      }
+      :erase_span(offset, length)
+          if is_inside(memory, offset, length) and not covers(offset, length, address) => {
+        prove misses(offset, length, address)
+          or memory.is_kept_damage(Span { offset, length }, address)
+        _ = memory.erase_span(offset, length) catch _ { continue }
+      }
+      else => carry_on(edit memory, address, steps[i..=i])
+    }
+  }
+}
+
+fn covers(offset: Size, length: Size, address: Size) -> Bool {
+  offset <= line_size * address and line_size * (address + 1) <= offset + length
+}
+
+// Once any call has failed with `Damaged` for a line, whatever the cause, so does every read of it
+// until all of it is written or erased.
 pub fn damaged_line_stays_damaged(
   edit memory: Memory,
-  address: Size,
+  call: Step,
   hits: [Hit],
   steps: [Step],
 ) -> Bool {
-  require address < memory.line_count()
-
   claim result
 
+  address = damage_found_by(edit memory, call) else return true
   proof freebits.lost_line_is_unreadable(address)
-  if read_or_none(edit memory, address) is not none { return true }
   for hit in hits {
     invariant memory.slot(address) == freebits.lost_slot(address)
 
-    carry_on(edit memory, address, steps)
+    carry_on_after_damage(edit memory, address, steps)
     strike(edit memory, address, hit)
     proof hit_leaves_line_lost(address, hit)
     if read_or_none(edit memory, address) is not none { return false }
   }
 
-  carry_on(edit memory, address, steps)
+  carry_on_after_damage(edit memory, address, steps)
   read_or_none(edit memory, address) is none
 }
 

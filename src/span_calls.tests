@@ -377,7 +377,11 @@ fn Memory.plain_write_span(edit self, offset: Size, bytes: [u8], must_protect: B
       .filter(at => 0 <= at < bytes.size)
     var line = [u8(0); line_size]
     if covered.size < line_size {
-      line = after.read(address) catch _ { return :damaged(address) }
+      line = after.read(address) catch _ {
+        // The memory keeps what this one read does, and nothing else.
+        expect @read(address) fails Damaged { address }
+        return :damaged(address)
+      }
     }
 
     for at in covered { line[(offset + at) % line_size] = bytes[at] }

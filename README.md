@@ -39,10 +39,10 @@ A *span* is an offset and a length, in bytes. Offset n is byte n mod 64 of line 
 
 | Call | What it does |
 |-|-|
-| `write_span(offset, bytes, must_protect)` | Replaces those bytes and keeps all others, or fails and changes nothing. It returns how many touched lines are now `protected`, `raw` and `diverted`. `must_protect` is false if you leave it out. |
+| `write_span(offset, bytes, must_protect)` | Replaces those bytes and keeps all others, or fails and writes none. It returns how many touched lines are now `protected`, `raw` and `diverted`. `must_protect` is false if you leave it out. |
 | `read_span(offset, length)` | Returns the bytes. It reads every touched line as `read` does, even beyond a damaged one, and then fails with `Damaged` for the lowest, if there is one. |
 | `read_span_into(offset, edit bytes)` | Does the same into bytes that you already have, which is faster for a long span. If it fails, the parts from damaged lines are left as they were. |
-| `erase_span(offset, length)` | Sets those bytes to zero and keeps all others, or fails and changes nothing. It returns the same counts as a write, and needs no run of zeros. |
+| `erase_span(offset, length)` | Sets those bytes to zero and keeps all others, or fails and erases none. It returns the same counts as a write, and needs no run of zeros. |
 | `span_coverage(offset, length)` | Reports on the touched lines as `coverage()` does on all, and changes nothing. |
 
 A span that passes the memory's end panics. An empty one touches no line.
@@ -53,7 +53,7 @@ A write doesn't read a line that it wholly covers, so that makes a damaged one u
 2. `Unprotected`, if `must_protect` is true and a touched line would be raw or diverted.
 3. `SideTableFull`, if the table would be over its capacity once the whole write is done. Lines that stay diverted keep their places, the others take what's left in order of address, and the failure names the first that gets none.
 
-A write that fails doesn't repair a flip or mark a line as damaged either, so it doesn't count as a read in the table of faults below.
+A write that fails with `Damaged` counts as a read of the line that it names, so that line stays damaged until all of it is written or erased. It changes nothing else, even if its other end has flips or is damaged too. `Unprotected` and `SideTableFull` change nothing at all, so they don't count as a read in the table of faults below.
 
 An erase does just what a write of zeros would, without `must_protect`. A line that it wholly covers is then as in a new memory, even if it was damaged, so an erase of whole lines never fails. But a line that it only partly covers can refuse it:
 
@@ -77,7 +77,7 @@ A write uses the first of these packings that fits. Values are little-endian.
 
 Some fit a little more than that. `text` looks only at the first five bytes of each eight, and `small_integers` and `moderate_floats` ignore the first value.
 
-A packed line is stored as four interleaved words of 128 bits, each a Hamming codeword with 8 check bits. Any other line is stored raw. A read takes a line to be protected if at least two of its words are valid, or if a short burst or a garbled byte would make all four so. One random line in 10,640 passes that test by chance, so a write diverts it to the side table, and leaves a protected marker in its place. A read or a scrub replaces a damaged line with that marker too, so that later flips can't make it pass for good data. What was left of the line isn't kept.
+A packed line is stored as four interleaved words of 128 bits, each a Hamming codeword with 8 check bits. Any other line is stored raw. A read takes a line to be protected if at least two of its words are valid, or if a short burst or a garbled byte would make all four so. One random line in 10,640 passes that test by chance, so a write diverts it to the side table, and leaves a protected marker in its place. A scrub, or a call that fails with `Damaged`, replaces a damaged line with that marker too, so that later flips can't make it pass for good data. What was left of the line isn't kept.
 
 These packings protected 98% of the lines of a Python process's heap, over 99% of a text file, 55 to 61% of two x86-64 executables, and 0.1% of a gzip file.
 
@@ -138,7 +138,7 @@ The rest of `read_span`'s time goes on getting 256 MiB from the system for its r
 - The side table keeps one byte for every 128 lines, so that most writes needn't search it.
 
 ## What's proved
-These hold for every line and address. A rule that names a fault, such as two flips or a short burst, holds if that's all that has hit the line since it was last stored, read or scrubbed. A report doesn't count as a read, and nor does a write or an erase that fails, even with `Damaged`.
+These hold for every line and address. A rule that names a fault, such as two flips or a short burst, holds if that's all that has hit the line since it was last stored, read or scrubbed. A write or an erase that fails with `Damaged` counts as a read of the line that it names, and of no other. Its other failures don't count as a read, and nor does a report.
 
 proved.stet states most of the rules with the real calls. src/rules.stet defines their terms, such as a packing and a burst, apart from the code.
 
@@ -151,7 +151,7 @@ proved.stet states most of the rules with the real calls. src/rules.stet defines
 - A garbled byte in a protected line never gives wrong data. It's repaired if it hits no word twice, and otherwise the read fails.
 - A diverted line survives any one or two flips, short burst or garbled byte in its marker, and a read puts the marker right.
 - A line that isn't raw never gives wrong data, however many bits flip in all, if it gets at most two flips, one short burst or one garbled byte between reads.
-- On the same terms, once a line's read has failed, its reads keep failing until all of it is written or erased.
+- On the same terms, once any call has failed with `Damaged` for a line, its reads keep failing until all of it is written or erased.
 - `repaired_bits` starts at zero. When a read or a scrub repairs one flip, two flips in different words or a short burst in a protected or diverted line, it goes up by the number of flips. A whole-line write doesn't change it, and nor does reading a line that has no flips, or two in one word.
 
 **Writing whole lines**
@@ -163,7 +163,8 @@ proved.stet states most of the rules with the real calls. src/rules.stet defines
 - Nothing outside a line's stored bytes records whether it's protected. Unless the old line or the new one is diverted, a write changes those bytes and nothing else in the memory.
 
 **Spans**
-- A span's write that fails changes nothing at all. One that succeeds stores each touched line as a whole-line write of its new bytes would, leaves every other line alone, and returns the right counts.
+- A span's write that fails with `Damaged` changes just what a read of the line that it names would, including `repaired_bits`. Any other failure changes nothing at all.
+- One that succeeds stores each touched line as a whole-line write of its new bytes would, leaves every other line alone, and returns the right counts.
 - Whatever has flipped, a byte outside the span reads after the write as it would have before, or still can't be read. So if a line that isn't raw has had up to two flips, a short burst or a garbled byte, writing part of it never makes the rest wrong.
 - If its line has no flips, a byte reads back as it was last written or erased, however spans and whole lines are mixed.
 - A span's write fails exactly as the list under "Records of any size" says, and names that line. If it succeeds with `must_protect`, the span's report has every line as protected.
@@ -176,7 +177,7 @@ proved.stet states most of the rules with the real calls. src/rules.stet defines
 - Every line that it wholly covers then has the stored bytes that it has in a new memory, and no entry in the side table.
 - Whatever has flipped, a byte outside the span reads after the erase as it would have before, or still can't be read.
 - An erase stores each touched line as a whole-line write of its new bytes would, leaves every other line alone, and returns the right counts. It adds to `repaired_bits` just what reads of its partly covered lines would.
-- It fails exactly when a write of zeros would, with the same failure, and then it changes nothing at all. An erase of whole lines never fails.
+- It fails exactly when a write of zeros would, with the same failure, and leaves the memory as that write would. An erase of whole lines never fails.
 
 **Scrubs and reports**
 - A scrub repairs each line as a read would, and returns exactly the addresses that can't be read, in order.

@@ -227,7 +227,12 @@ pub inline fn Memory.read(edit self, address: Size) -> [u8; line_size] fails Dam
   require address < @line_count()
 
   spec contents = contents_of((old self).slot(address), address)
-  claim if contents is some(line) { succeeds and result == limbs.to_bytes(line) } else { fails }
+  claim if contents is some(line) {
+    succeeds and result == limbs.to_bytes(line)
+  } else {
+    fails Damaged { address: failed } and failed == address
+  }
+
   claim @slot(address) == after_read((old self).slot(address), address)
   claim @repaired_bits == old @repaired_bits + repairs_in((old self).slot(address), address)
   claim @changes_only(address, old self)

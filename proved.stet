@@ -274,7 +274,13 @@ fn damage_found_by(edit memory: Memory, call: Step) -> Size? {
       else => {}
     }
   } catch failure {
-    if failure is Damaged(damaged) { return damaged.address }
+    if failure is Damaged(damaged) {
+      spec named = damaged.address
+      prove (old memory).is_unreadable(named)
+      prove memory.slot(named) == freebits.after_read((old memory).slot(named), named)
+      proof freebits.failed_read_leaves_line_lost((old memory).slot(named), named)
+      return damaged.address
+    }
   }
 
   none
@@ -626,6 +632,7 @@ pub fn span_write_is_all_or_nothing(
   claim result
 
   before = byte_or_none(memory, at)
+  proof freebits.failed_read_leaves_line_lost(memory.slot(at / line_size), at / line_size)
   _ = memory.write_span(offset, bytes, must_protect) catch _ {
     return byte_or_none(memory, at) == before
   }
@@ -702,6 +709,7 @@ pub fn partial_write_gives_no_wrong_data(
   proof limbs.bytes_round_trip(original)
   proof hit_never_misleads(limbs.from_bytes(original), address, hit)
   is_lost = byte_or_none(memory, at) is none
+  proof freebits.failed_read_leaves_line_lost(memory.slot(address), address)
   proof freebits.written_byte_is_found(memory, offset, bytes, at)
   _ = memory.write_span(offset, bytes, must_protect) catch _ {}
   byte_or_none(memory, at) == if is_lost { none } else { some(original[at % line_size]) }
@@ -756,6 +764,7 @@ pub fn erase_keeps_other_bytes(edit memory: Memory, offset: Size, length: Size, 
   claim result
 
   before = byte_or_none(memory, at)
+  proof freebits.failed_read_leaves_line_lost(memory.slot(at / line_size), at / line_size)
   proof freebits.written_byte_is_found(memory, offset, freebits.zero_run(length), at)
   _ = memory.erase_span(offset, length) catch _ {}
   byte_or_none(memory, at) == before

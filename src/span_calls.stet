@@ -109,8 +109,8 @@ pub fn Memory.span_coverage(self, offset: Size, length: Size) -> Coverage {
 // Stores bytes at an offset, and keeps all others. A line that's only partly covered has to be
 // readable, and with `must_protect`, every touched line has to get check bits.
 //
-// A write that fails changes nothing, so it doesn't even repair a flip, or mark a line as damaged.
-// If several failures apply, it's the first in the list below, for the lowest line.
+// If several failures apply, it's the first in the list below, for the lowest line. `Damaged`
+// leaves that line as a read would. Otherwise a write that fails doesn't even repair a flip.
 pub fn Memory.write_span(
   edit self,
   offset: Size,
@@ -123,7 +123,12 @@ pub fn Memory.write_span(
   spec start = asked.start()
   spec planned = (old self).placements_after(asked, bytes)
   claim never panics except [count_is_full]
-  claim if fails { identical(self, old self) }
+  claim if fails Damaged { address } {
+    @has_only_read(address, old self)
+  } else if fails {
+    identical(self, old self)
+  }
+
   claim if succeeds {
     every address in 0..@line_count() {
       @slot(address)
@@ -162,9 +167,9 @@ pub fn Memory.write_span(
 
   if bytes.is_empty() { return Placements {} }
 
-  // These steps only look at the memory, and between them they find every cause of failure.
+  // These steps find every cause of failure, before any new byte is stored.
   span = Span { offset, length: bytes.size }
-  draft = @draft(span, bytes)
+  draft = @draft(span, bytes) catch damaged { fail @marked(damaged) }
   placements = draft.placements()
   prove placements == planned
   if must_protect and placements.find_where(placement => placement is not :protected) is some(i) {
@@ -284,6 +289,17 @@ simd fn Memory.peek(self, address: Size) -> (Limbs, Int) fails Damaged {
   }
 
   (@side_table.lines.get(address) else fail Damaged { address }, flips)
+}
+
+// Reads a line that `peek` found damaged, which marks it. A caller who's told of damage can then
+// rely on later flips not making the line pass for good data.
+fn Memory.marked(edit self, damaged: Damaged) -> Damaged {
+  require damaged.address < @lines.size
+
+  claim result == damaged and @has_only_read(damaged.address, old self)
+
+  _ = @read(damaged.address) catch _ {}
+  damaged
 }
 
 // How each of a draft's lines would be kept, in order.
@@ -410,7 +426,7 @@ simd fn Memory.store_all(edit self, draft: Draft, placements: [Placement]) {
 //
 // Only a line that's partly covered can refuse. If it's damaged, its other bytes can't be kept, and
 // making it readable would pass made-up ones for good data. And what's left of it may have to be
-// diverted. An erase fails just as a write of zeros would, and then it changes nothing.
+// diverted. An erase fails just as a write of zeros would, and leaves the memory the same way.
 pub fn Memory.erase_span(edit self, offset: Size, length: Size) -> ignorable Placements
     fails Damaged | SideTableFull {
   require offset + length <= line_size * @line_count()
@@ -419,7 +435,12 @@ pub fn Memory.erase_span(edit self, offset: Size, length: Size) -> ignorable Pla
   spec lowest = asked.start()
   spec planned = (old self).placements_after(asked, zero_run(length))
   claim never panics except [count_is_full]
-  claim if fails { identical(self, old self) }
+  claim if fails Damaged { address } {
+    @has_only_read(address, old self)
+  } else if fails {
+    identical(self, old self)
+  }
+
   claim if succeeds {
     every address in 0..@line_count() {
       @slot(address)
@@ -455,11 +476,16 @@ pub fn Memory.erase_span(edit self, offset: Size, length: Size) -> ignorable Pla
 
   if length == 0 { return Placements {} }
 
-  // These steps only look at the memory, and between them they find every cause of failure.
+  // These steps find every cause of failure, before any byte is erased.
   span = Span { offset, length }
   (start, end) = (span.start(), span.end())
-  first = @remnant(span, start)
-  last = if end - start == 1 { first } else { @remnant(span, end - 1) }
+  first = @remnant(span, start) catch damaged { fail @marked(damaged) }
+  last = if end - start == 1 {
+    first
+  } else {
+    @remnant(span, end - 1) catch damaged { fail @marked(damaged) }
+  }
+
   proof only_the_ends_are_kept(self, span)
   proof erasure_is_planned(self, span, first, last)
   if @first_left_out(start, end - start, i => erased_placement(first, last, start + i))
@@ -581,6 +607,15 @@ internal spec fn Memory.has_read(self, span: Span, before: Memory) -> Bool {
           before.slot(address)
         }
     }
+}
+
+// Whether this is `before` after a read of one line, and nothing else.
+internal spec fn Memory.has_only_read(self, address: Size, before: Memory) -> Bool {
+  address < @lines.size
+    and @changes_only(address, before)
+    and @slot(address) == after_read(before.slot(address), address)
+    and @repaired_bits == before.repaired_bits + repairs_in(before.slot(address), address)
+    and identical(@side_table, before.side_table)
 }
 
 internal spec fn Memory.has_damage(self, start: Int, end: Int) -> Bool {

@@ -107,9 +107,10 @@ test "a damaged line refuses a write of part of it, and takes a write of all of 
   var memory = record_memory()
   memory.flip(1, 300)
   memory.flip_all(2, [8, 12])
-  before = copy memory
+  var marked = copy memory
+  marked.lines[2] = marker(2)
   expect memory.write_span(124, "0123456789") fails Damaged { address: 2 }
-  expect memory == before and memory.repaired_bits == 0
+  expect memory == marked and memory.repaired_bits == 0
 
   expect memory.read_span(120, 25) fails Damaged { address: 2 }
   expect memory.repaired_bits == 1
@@ -210,11 +211,12 @@ test "erasing part of a damaged line is refused, so that the rest of it isn't ma
   memory.flip(1, 300)
   memory.flip_all(2, [8, 12])
   if each(false, true) { expect memory.read(2) fails Damaged { address: 2 } }
-  before = copy memory
+  var marked = copy memory
+  marked.lines[2] = marker(2)
   (offset, length) = each((120, 10), (130, 2), (129, 200))
   expect memory.erase_span(offset, length) fails Damaged { address: 2 }
   expect memory.erase_span(130, 0) == Placements {}
-  expect memory == before
+  expect memory == marked
   expect memory.read_span(138, 6) fails Damaged { address: 2 }
 
   expect memory.erase_span(128, 64) == Placements { protected: 1 }

@@ -77,6 +77,13 @@ internal proof fn lost_line_is_unreadable(address: Size) {
   prove hamming.looks_protected(0)
 }
 
+internal proof fn failed_read_leaves_line_lost(slot: Slot, address: Size) {
+  claim if contents_of(slot, address) is none { after_read(slot, address) == lost_slot(address) }
+  claim contents_of(lost_slot(address), address) is none
+
+  lost_line_is_unreadable(address)
+}
+
 internal proof fn lost_line_stays_lost(address: Size, first: BitIndex, second: BitIndex?) {
   require second != first
 

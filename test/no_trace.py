@@ -85,3 +85,6 @@ with tempfile.TemporaryDirectory() as folder:
     run("stet", "build", "test/support/secrets.stet", "-o", program, folder=PACKAGE)
     for way in ["erase", "overwrite"]:
         expect_equal(search(program, way), 200 * 8)
+    for seed in range(4):
+        if search(program, str(seed)) < 2000 * 8:
+            sys.exit(f"{seed}: too few lines were diverted")

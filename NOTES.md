@@ -20,6 +20,7 @@ A *short burst* is any set of flips within four neighboring stored bits. A *garb
 12. Every line that an erase wholly covers is then stored exactly as in a new memory, with no trace of the old bytes, even if it was diverted or damaged.
 13. An erase fails only if a line that it partly covers is damaged, or if the side table would be over its capacity once the whole erase is done.
 14. A program in a project of its own can be released, whichever of the package's calls it makes, with nothing to do but add the package.
+15. Once I've erased or overwritten a diverted line, no copy of its old bytes is left in space that the side table uses, or has ever used. The stack, the registers, my own bytes and a copy of the whole memory are beyond this.
 
 ## Other rules that a user would notice
 - Whether a raw line is misleading depends on its address too, so the same bytes may be diverted at one address and raw at another.

@@ -60,7 +60,7 @@ An erase does just what a write of zeros would, without `must_protect`. A line t
 - With `Damaged`, if that line is damaged. Its other bytes are lost, and if it became readable, a neighboring record would read as made-up bytes with no failure. To give those up too, erase all of the line that the failure names, with `erase_span(64 * address, 64)`, and try again.
 - With `SideTableFull`, in the rare case that what's left of the line has to be diverted, and the table has no place for it even after the erase has freed some.
 
-An erase isn't a secure wipe of the process. No call can get the old bytes back, but a copy of a line that was once diverted may stay in space that the side table no longer uses.
+Once a diverted line has been erased or overwritten, no copy of its old bytes is left in space that the side table uses, or has ever used. **But that isn't a secure wipe of the process.** Copies may stay on the stack, in registers, in your own bytes, such as those that you wrote or read, and in any copy of the whole memory. Dropping a memory doesn't erase it, so erase it first.
 
 **Text that isn't ASCII is often left raw.** One accented letter in a full line of text makes it raw about three times in four, and that exposes any other record in the same line too. Use `must_protect` to be refused instead, or `span_coverage` to find out afterward.
 
@@ -135,7 +135,7 @@ The rest of `read_span`'s time goes on getting 256 MiB from the system for its r
 - An erase puts together only its first line and its last, and keeps nothing for the others. On an Intel Xeon, erasing 256 MiB takes about half as long as whole-line writes of text there, and erasing a record of 100 bytes about 1.3 times as long as writing it.
 - `read` and `write` are inlined, and the function that calls them gets a version for AVX-512.
 - `Memory(…)`, `scrub()` and `coverage()` use all the cores if the memory is over 2 MiB. On four, each takes about 6 to 10 ms for 256 MiB. `STET_CORES` limits the cores.
-- The side table keeps one byte for every 128 lines, so that most writes needn't search it.
+- The side table keeps one byte for every 128 lines, so that most writes needn't search it. Each of its lines has an allocation of its own, so that it never moves and can be wiped.
 
 ## What's proved
 These hold for every line and address. A rule that names a fault, such as two flips or a short burst, holds if that's all that has hit the line since it was last stored, read or scrubbed. A write or an erase that fails with `Damaged` counts as a read of the line that it names, and of no other. Its other failures don't count as a read, and nor does a report.
@@ -202,6 +202,8 @@ A call panics if its address, its span, its bit or a size is out of range, if a 
 - That a line takes 64 bytes. A test runs 65,536 lines under a limit on memory that has room for the side table's byte for every 128, and none for another bit a line.
 - That a span's write needs no second copy. A script writes 256 MiB under a limit on memory that has room for one more byte a line, and 1 MiB.
 - That an erase's extra memory doesn't grow with its span. Another script erases 256 MiB under a limit that has room for 384 KiB more, which is less than a bit a line.
+- That the side table keeps no trace of a line that's been erased or overwritten. A script searches the process of an optimized native build, after every kind of write and erase, for any of that line's 8-byte values. Builds for JavaScript and Wasm aren't searched.
+- That a program in a project of its own can be released. Two scripts release the example under "Records of any size" and a program that makes every call. slow/release_each_call.py, which is run by hand, releases one for each call alone.
 - That a span's call doesn't take longer in a larger memory. Those scripts make 100,000 short ones of each kind. Their speed is only measured by hand.
 - That a garbled byte that's repaired adds its flips to `repaired_bits`.
 - How rare a misleading line is, and that one which is misleading at one address seldom is at another.

@@ -262,7 +262,7 @@ simd fn Memory.plain_read(edit self, address: Size) -> [u8; line_size] fails Dam
   }
 
   @lines[address] = marker(address)
-  limbs.to_bytes(@side_table.lines.get(address) else fail Damaged { address })
+  limbs.to_bytes(@side_table.get(address) else fail Damaged { address })
 }
 
 // Returns false if the check bits can't say where the flips are.
@@ -481,7 +481,7 @@ internal data Slot { stored: Limbs, diverted: Limbs? }
 internal spec fn Memory.slot(self, address: Size) -> Slot {
   require address < @lines.size
 
-  Slot { stored: @lines[address], diverted: @side_table.lines.get(address) }
+  Slot { stored: @lines[address], diverted: @side_table.get(address) }
 }
 
 internal spec fn Memory.changes_only(self, address: Size, before: Memory) -> Bool {

@@ -2,13 +2,16 @@
 //
 // Every write has to ask whether it replaces a diverted line, and almost none does. So the table
 // counts its lines in each group of neighboring addresses, and a count of zero saves a lookup.
+//
+// A line that's gone must leave no trace. A Map leaves copies of its values behind when it grows or
+// closes a gap, so each line is in a box, which never moves, and is wiped before it's freed.
 
 import ./limbs { Limbs }
 
 // A count has to fit in a byte.
 const group_size = 128
 
-pub type SideTable { pub readonly lines: Map<Size, Limbs>, counts: List<u8> }
+pub type SideTable { pub readonly lines: Map<Size, Box<Limbs>>, counts: List<u8> }
   claim every group in 0..@counts.size {
     @counts[group] == @lines.count((address, _) => address / group_size == group)
   }
@@ -38,25 +41,33 @@ pub inline fn SideTable.has(self, address: Size) -> Bool {
   @may_have(address) and @lines.has(address)
 }
 
+pub inline fn SideTable.get(self, address: Size) -> Limbs? { (try @lines.get(address)).value }
+
 pub fn SideTable.put(edit self, address: Size, line: Limbs) {
   require @covers(address + 1)
 
-  proof group_is_small(@lines, address / group_size)
-  if not @lines.has(address) {
-    @counts[address / group_size] =
-      @counts[address / group_size].checked_add(1) else panic("a group has only 128 addresses")
+  // A new box would leave the old line in the one that it replaced.
+  if edit @lines.get(address) is some(box) {
+    box.value = line
+    return
   }
 
-  @lines[address] = line
+  proof group_is_small(@lines, address / group_size)
+  @counts[address / group_size] =
+    @counts[address / group_size].checked_add(1) else panic("a group has only 128 addresses")
+  @lines[address] = Box.of(line)
 }
 
 pub fn SideTable.remove(edit self, address: Size) {
   require @covers(address + 1)
 
-  if @lines.swap_remove(address) is not none { @counts[address / group_size] -= 1 }
+  edit box = @lines.get(address) else return
+  box.value = [0; 8]
+  @lines.swap_remove(address)
+  @counts[address / group_size] -= 1
 }
 
-proof fn group_is_small(lines: Map<Size, Limbs>, group: Int) {
+proof fn group_is_small(lines: Map<Size, Box<Limbs>>, group: Int) {
   require group >= 0
 
   claim lines.count((address, _) => address / group_size == group) <= group_size

@@ -5,6 +5,7 @@ test "only a group with a line in the table may have one" (steps: List<(Bool, Ad
   for (is_put, address) in steps {
     if is_put { table.put(address, [1; 8]) } else { table.remove(address) }
     expect table.lines.has(address) == is_put and table.has(address) == is_put
+    expect table.get(address) == if is_put { some([u64(1); 8]) } else { none }
     for other in [0, 127, 128, 255, 256, 299] {
       expect table.may_have(other) == table.lines.any((kept, _) => kept / 128 == other / 128)
     }

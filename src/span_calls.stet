@@ -288,7 +288,7 @@ simd fn Memory.peek(self, address: Size) -> (Limbs, Int) fails Damaged {
     if packing.unpack(hamming.unseal(done.line)) is some(line) { return (line, flips) }
   }
 
-  (@side_table.lines.get(address) else fail Damaged { address }, flips)
+  (@side_table.get(address) else fail Damaged { address }, flips)
 }
 
 // Reads a line that `peek` found damaged, which marks it. A caller who's told of damage can then
@@ -387,11 +387,11 @@ simd fn Memory.store_all(edit self, draft: Draft, placements: [Placement]) {
   for i, placement in placements {
     invariant @places_used() == (old self).places_used() - (old self).given_up(start, placements, i)
     invariant every address in 0..@lines.size {
-      @side_table.lines.get(address)
+      @side_table.get(address)
         == if start <= address < start + i and placements[address - start] is not :diverted {
           none
         } else {
-          (old @side_table).lines.get(address)
+          (old @side_table).get(address)
         }
     }
 
@@ -549,8 +549,8 @@ fn Memory.clear(edit self, start: Size, end: Size) {
   for address in start..end {
     invariant @places_used() == (old self).places_used() - (old self).places_held(start, address)
     invariant every other in 0..@lines.size {
-      @side_table.lines.get(other)
-        == if start <= other < address { none } else { (old @side_table).lines.get(other) }
+      @side_table.get(other)
+        == if start <= other < address { none } else { (old @side_table).get(other) }
     }
 
     if @side_table.has(address) { @side_table.remove(address) }

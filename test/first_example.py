@@ -1,0 +1,14 @@
+#!/usr/bin/env python3
+"""Runs README.md's first example from a project of its own, with other text in place of its own."""
+
+from support.own_project import example_under, expect_equal, project, run
+
+OWN_TEXT = "Payroll is due on Friday."
+REPORT = "1024 of 1024 lines protected (100.0%), 0 raw, 0 diverted, 0 damaged"
+
+example = example_under("freebits")
+with project(example) as folder:
+    for text in [OWN_TEXT, "Café is due on Friday.", "Зарплата в пятницу.", "給料日は金曜日です。"]:
+        (folder / "src/main.stet").write_text(example.replace(OWN_TEXT, text), encoding="utf-8")
+        printed = run("stet", "run", folder=folder).splitlines()
+        expect_equal([line.rstrip(" ") for line in printed], [text, REPORT])

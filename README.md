@@ -6,10 +6,12 @@ Add it to a Stet program with `stet add PATH/TO/freebits local/freebits`, and th
     import local/freebits { Memory }
 
     fn main() {
-      var memory = Memory(1024)                   // 1,024 lines of zeros
-      memory.write(7, "Payroll is due on Friday.".pad_end(64))
-      memory.flip(7, bit: 300)                    // a fault in the hardware
-      Console.print(memory.read(7).utf8_lossy())  // Payroll is due on Friday.
+      var memory = Memory(1024)  // 1,024 lines of zeros
+      var line = copy "Payroll is due on Friday.".bytes
+      line.grow_to(64, 0)        // pads it with zeros to 64 bytes, in any alphabet
+      memory.write(7, line)
+      memory.flip(7, bit: 300)   // a fault in the hardware
+      Console.print(memory.read(7).trim_chars("\0").utf8_lossy())  // Payroll is due on Friday.
       Console.print("{memory.coverage()}")
     }
 

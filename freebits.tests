@@ -31,6 +31,15 @@ test "each kind of line reads back" (kind: Kind, seed: u64) {
   expect memory.read(1) == sample(kind, seed)
 }
 
+test "a line that isn't 64 bytes panics, even if it's 64 characters" {
+  text = each("", " ".repeat(63), "Café is due on Friday.".pad_end(64))
+  sim.allow_panics(1)
+  expect tasks.isolated(() => {
+    var memory = Memory(1)
+    memory.write(0, text)
+  }) fails tasks.StopReport { reason: :panic, .. }
+}
+
 test "noise is stored as it is" {
   var memory = Memory(1)
   expect memory.write(0, sample(:noise, 1)) == :raw

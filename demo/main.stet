@@ -7,7 +7,8 @@ fn main() {
   var memory = Memory(4, side_capacity: 1)
 
   // Text has slack, so it gets check bits. Random bytes don't.
-  memo = "Payroll is due on Friday.".pad_end(line_size, '.')
+  var memo = copy "Payroll is due on Friday.".bytes
+  memo.grow_to(line_size, '.')
   var rng = random.new(1)
   Console.print("A memo is {memory.write(0, memo).name}.")
   Console.print("Random bytes are {memory.write(1, rng.bytes(line_size)).name}.")

@@ -10,5 +10,4 @@ example = example_under("freebits")
 with project(example) as folder:
     for text in [OWN_TEXT, "Café is due on Friday.", "Зарплата в пятницу.", "給料日は金曜日です。"]:
         (folder / "src/main.stet").write_text(example.replace(OWN_TEXT, text), encoding="utf-8")
-        printed = run("stet", "run", folder=folder).splitlines()
-        expect_equal([line.rstrip(" ") for line in printed], [text, REPORT])
+        expect_equal(run("stet", "run", folder=folder).splitlines(), [text, REPORT])

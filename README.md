@@ -64,7 +64,9 @@ An erase does just what a write of zeros would, without `must_protect`. A line t
 
 Once a diverted line has been erased or overwritten, no copy of its old bytes is left in space that the side table uses, or has ever used. **But that isn't a secure wipe of the process.** Copies may stay on the stack, in registers, in your own bytes, such as those that you wrote or read, and in any copy of the whole memory. Dropping a memory doesn't erase it, so erase it first.
 
-**Text that isn't ASCII is often left raw.** One accented letter in a full line of text makes it raw about three times in four, and that exposes any other record in the same line too. Use `must_protect` to be refused instead, or `span_coverage` to find out afterward.
+**Text in an alphabet other than Latin gets almost no protection.** Of 5,065 lines of Russian in UTF-8, 1 was protected. Of programs' messages written wholly in Greek, Hebrew, Arabic, Hindi, Chinese or Japanese, under 1% of the lines were.
+
+Accents cost protection too. One accented letter in a full line of text makes it raw about three times in four, and programs' messages came to 50% protected in German, 27% in French and 1% in Vietnamese. A raw line exposes any other record in it too. Use `must_protect` to be refused instead, or `span_coverage` to find out afterward.
 
 ## How it works
 A write uses the first of these packings that fits. Values are little-endian.
@@ -81,7 +83,7 @@ Some fit a little more than that. `text` looks only at the first five bytes of e
 
 A packed line is stored as four interleaved words of 128 bits, each a Hamming codeword with 8 check bits. Any other line is stored raw. A read takes a line to be protected if at least two of its words are valid, or if a short burst or a garbled byte would make all four so. One random line in 10,640 passes that test by chance, so a write diverts it to the side table, and leaves a protected marker in its place. A scrub, or a call that fails with `Damaged`, replaces a damaged line with that marker too, so that later flips can't make it pass for good data. What was left of the line isn't kept.
 
-These packings protected 98% of the lines of a Python process's heap, over 99% of a text file, 55 to 61% of two x86-64 executables, and 0.1% of a gzip file.
+These packings protected 98% of the lines of a Python process's heap, over 99% of a text file, 55 to 61% of two x86-64 executables, and 0.1% of a gzip file. Text only does that well if it's nearly all ASCII.
 
 ## Which faults are covered
 A *short burst* is any set of flips within four neighboring stored bits, wherever they start. A *garbled byte* is any set of flips within one stored byte. Bits share a word if they're a multiple of four apart.
@@ -208,7 +210,8 @@ A call panics if its address, its span, its bit or a size is out of range, if a 
 - That a program in a project of its own can be released. Two scripts release the example under "Records of any size" and a program that makes every call. slow/release_each_call.py, which is run by hand, releases one for each call alone.
 - That a span's call doesn't take longer in a larger memory. Those scripts make 100,000 short ones of each kind. Their speed is only measured by hand.
 - That a garbled byte that's repaired adds its flips to `repaired_bits`.
+- That full lines of text in other alphabets are left unprotected, for a few sentences. The figures above were measured by hand.
 - How rare a misleading line is, and that one which is misleading at one address seldom is at another.
 - `percent_protected()`, and the text of the report and of the failures.
 
-The tests compare the packings and the check bits with plain versions, the memory with a list of lines and a list of bytes, and the span calls with plain versions that make only whole-line calls. They also run the fast and the plain code side by side while flips pile up, and follow lines through many flips, bursts and scrubs. Five scripts run at a larger size. `stet test --scripts` doesn't optimize them, so to try the real vector code, build one with `stet build` and run that. One fills 256 MiB, and flips a bit in every line that isn't raw. One uses every packing, damages lines in several blocks, and checks each count and each line. Those two use all the cores. The third tries every short burst and every garbled byte, the fourth writes and reads a span of 256 MiB, and the fifth erases one.
+The tests compare the packings and the check bits with plain versions, the memory with a list of lines and a list of bytes, and the span calls with plain versions that make only whole-line calls. They also run the fast and the plain code side by side while flips pile up, and follow lines through many flips, bursts and scrubs. One script runs this page's first example with text in several alphabets. Five others run at a larger size. `stet test --scripts` doesn't optimize them, so to try the real vector code, build one with `stet build` and run that. One fills 256 MiB, and flips a bit in every line that isn't raw. One uses every packing, damages lines in several blocks, and checks each count and each line. Those two use all the cores. The third tries every short burst and every garbled byte, the fourth writes and reads a span of 256 MiB, and the fifth erases one.

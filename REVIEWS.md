@@ -1,4 +1,5 @@
 # Reviews
+Each is a record of the commit that it names. README.md and NOTES.md say what holds today.
 
 ## 2027-01-09, a second review, of commit 47a7221
 **One bug found: a program that calls `write_span` or `erase_span` can't be released.** No call gave a wrong answer.

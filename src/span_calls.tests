@@ -156,6 +156,19 @@ test "insisting on protection refuses a letter that would make its line raw" {
   expect report.line_count() == 1 and report.raw == 1
 }
 
+test "lines that are full of text in another alphabet get no protection, wherever they start" {
+  sentence = each(
+    "Счёт за февраль оплачен, а зарплату выдадут в пятницу. ",
+    "Το τιμολόγιο του Φεβρουαρίου έχει πληρωθεί. ",
+    "二月の請求書は支払い済みで、給料日は金曜日です。",
+  )
+  text = sentence.repeat(10)
+  for start in 0..line_size {
+    var memory = Memory(8)
+    expect memory.write_span(0, text.bytes[start..start + 512]).protected == 0
+  }
+}
+
 test "damage is reported first, then a lack of protection, and then a full side table" {
   var memory = record_memory(side_capacity: 0)
   memory.flip_all(8, [8, 12])

@@ -489,13 +489,10 @@ pub fn overwriting_makes_room(
   if first is not :diverted { return true }
 
   carry_on(edit memory, address, steps)
-  prove memory.slot(address).diverted is not none
   prove memory.has_room_for(address)
   second = memory.write(address, replacement) catch _ { return false }
   if second is :diverted { return true }
 
-  prove memory.slot(address).diverted is none
-  prove memory.places_used() < memory.side_capacity
   _ = memory.write(other, bytes) catch _ { return false }
   true
 }

@@ -479,13 +479,7 @@ pub fn Memory.erase_span(edit self, offset: Size, length: Size) -> ignorable Pla
   // These steps find every cause of failure, before any byte is erased.
   span = Span { offset, length }
   (start, end) = (span.start(), span.end())
-  first = @remnant(span, start) catch damaged { fail @marked(damaged) }
-  last = if end - start == 1 {
-    first
-  } else {
-    @remnant(span, end - 1) catch damaged { fail @marked(damaged) }
-  }
-
+  (first, last) = @remnants(span) catch damaged { fail @marked(damaged) }
   proof only_the_ends_are_kept(self, span)
   proof erasure_is_planned(self, span, first, last)
   if @first_left_out(start, end - start, i => erased_placement(first, last, start + i))
@@ -510,6 +504,20 @@ data Remnant {
   placement: Placement,
   // The flips that were undone to get the bytes that are kept.
   repairs: Int,
+}
+
+// Those of the first line and the last, which are the same if the span touches only one.
+inline fn Memory.remnants(self, span: Span) -> (Remnant, Remnant) fails Damaged {
+  require span.start() < span.end() <= @lines.size
+
+  claim fails == @keeps_damage(span, span.end())
+  claim if fails Damaged { address } { @is_first_kept_damage(span, address) }
+  claim if succeeds {
+    @leaves(span, span.start(), result.0) and @leaves(span, span.end() - 1, result.1)
+  }
+
+  first = @remnant(span, span.start())
+  (first, if span.end() - span.start() == 1 { first } else { @remnant(span, span.end() - 1) })
 }
 
 fn Memory.remnant(self, span: Span, address: Size) -> Remnant fails Damaged {

@@ -10,35 +10,34 @@ import pathlib
 import subprocess
 import sys
 import tempfile
-import time
 
 from support.own_project import PACKAGE, expect_equal, run
 
 # Most of the process is address space that has never been touched.
 UNUSED = bytes(1 << 16)
 
+# The runtime gives `main` and itself a stack each, of 64 MiB and one to spare, just above a guard.
+# The heap can follow in the same mapping.
+STACK_SIZE = 65 << 20
 
-def stack_pointer(process):
-    """Waits for the process to block in a system call, and returns its stack pointer then."""
-    while True:
-        fields = (process / "syscall").read_text().split()
-        if fields != ["running"]:
-            return int(fields[-2], 16)
-        time.sleep(0.01)
+
+def outside_stacks(pid):
+    """Gives the start and the end of each part of the process that's writable, and isn't a stack."""
+    guard_end = None
+    for mapping in pathlib.Path(f"/proc/{pid}/maps").read_text().splitlines():
+        bounds, permissions = mapping.split()[:2]
+        start, end = (int(bound, 16) for bound in bounds.split("-"))
+        if permissions == "---p":
+            guard_end = end
+        elif permissions.startswith("rw"):
+            yield (start + STACK_SIZE if start == guard_end else start), end
 
 
 def found_in(pid, values):
-    """Returns those of the 8-byte values that are in the process, outside its stack."""
-    process = pathlib.Path(f"/proc/{pid}")
-    stack = stack_pointer(process)
+    """Returns those of the 8-byte values that are in the process, outside its stacks."""
     found = set()
-    with open(process / "mem", "rb", buffering=0) as memory:
-        for mapping in (process / "maps").read_text().splitlines():
-            bounds, permissions = mapping.split()[:2]
-            start, end = (int(bound, 16) for bound in bounds.split("-"))
-            if not permissions.startswith("rw") or start <= stack < end:
-                continue
-
+    with open(f"/proc/{pid}/mem", "rb", buffering=0) as memory:
+        for start, end in outside_stacks(pid):
             for at in range(start, end, len(UNUSED)):
                 # A piece overlaps the next, in case a value lies across them.
                 memory.seek(at)

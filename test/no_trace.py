@@ -81,7 +81,7 @@ if sys.platform != "linux":
 
 with tempfile.TemporaryDirectory() as folder:
     program = pathlib.Path(folder) / "secrets"
-    run("stet", "build", "test/support/secrets.stet", "-o", program, folder=PACKAGE)
+    run("stet", "build", "probe/secrets.stet", "-o", program, folder=PACKAGE)
     for way in ["erase", "overwrite"]:
         expect_equal(search(program, way), 200 * 8)
     for seed in range(4):

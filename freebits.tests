@@ -1,21 +1,11 @@
-import codec
 import sim
 import tasks
 
+import ./src/fixtures {
+  Address, bits_of, damage, diverted_at_7, flip_all, impostor, mixed_memory, record,
+}
 import ./src/rules { Burst }
 import ./src/samples { Kind, sample }
-
-// Returns a line that can't be packed, and looks protected at this address. It's what a memory
-// stores there for some other line, which is the worst that raw data could resemble.
-fn impostor(address: Size, seed: u64) -> [u8; 64] {
-  var memory = Memory(address + 1), attempt = seed
-  loop {
-    memory.write(address, sample(:pointers, attempt))
-    stored = memory.stored_bytes(address)
-    if packing.pack(limbs.from_bytes(stored)) is none { return stored }
-    attempt +%= 1
-  }
-}
 
 test "a new memory is all zeros" {
   var memory = Memory(3)
@@ -139,8 +129,8 @@ test "two flips in a protected line never give wrong data" (
 
 test "a line that a scrub found damaged stays so after another flip" {
   var memory = Memory(1)
-  memory.write(0, "Payroll is due on Friday.".pad_end(64))
-  for bit in [8, 12] { memory.flip(0, bit) }
+  memory.write(0, payroll())
+  damage(edit memory, 0)
   expect memory.scrub() == [0]
 
   memory.flip(0, 200)
@@ -203,14 +193,6 @@ test "failures say which line they're about" {
     == "line 3 needs a place in the side table, but its capacity of 2 is used up"
 }
 
-// Lines 0 to 4 have one packing each, 5 is raw, 6 is diverted, and 7 is still zeros.
-fn mixed_memory() -> Memory {
-  var memory = Memory(8)
-  for address, kind in Kind.all { memory.write(address, sample(kind, 1)) }
-  memory.write(6, impostor(6, 1))
-  memory
-}
-
 test "coverage counts each line once" {
   report = mixed_memory().coverage()
   expect Packing.all.map(used => report.protected_by(used)) == [2, 1, 1, 1, 1]
@@ -242,8 +224,6 @@ test "a scrub repairs what it can, and lists the rest" {
   for address in [1, 3] { memory.write(address, sample(Kind.all[address], 1)) }
   expect memory.lines == mixed_memory().lines and memory.scrub() == []
 }
-
-type Address = Int where 0 <= it < 4
 
 type Step =
   | write(Address, Kind, u8)
@@ -422,7 +402,7 @@ test "a line's stored bytes are all that another memory needs to read and count 
   expect target.read(0) == sample(kind, seed)
 }
 
-fn payroll() -> Text { "Payroll is due on Friday.".pad_end(line_size) }
+fn payroll() -> Text { record.pad_end(line_size) }
 
 fn payroll_memory() -> Memory {
   var memory = Memory(16)
@@ -430,15 +410,11 @@ fn payroll_memory() -> Memory {
   memory
 }
 
-fn Memory.flip_all(edit self, address: Size, bits: [BitIndex]) {
-  for bit in bits { @flip(address, bit) }
-}
-
 const whole_byte: [BitIndex; 8] = [80, 81, 82, 83, 84, 85, 86, 87]
 
 test "a read repairs three neighboring flips" {
   var memory = payroll_memory()
-  memory.flip_all(7, [8, 9, 10])
+  flip_all(edit memory, 7, [8, 9, 10])
   expect memory.coverage().protected() == 16 and memory.coverage().raw == 0
   expect memory.read(7) == payroll().bytes and memory.repaired_bits == 3
   expect memory.stored_bytes(7) == payroll_memory().stored_bytes(7)
@@ -446,11 +422,11 @@ test "a read repairs three neighboring flips" {
 
 test "a scrub repairs a burst across two limbs, one with a gap, and one at the end" {
   var memory = payroll_memory()
-  memory.flip_all(7, [62, 63, 64, 65])
+  flip_all(edit memory, 7, [62, 63, 64, 65])
   expect memory.scrub() == []
-  memory.flip_all(7, [300, 302, 303])
+  flip_all(edit memory, 7, [300, 302, 303])
   expect memory.scrub() == []
-  memory.flip_all(7, [508, 509, 510, 511])
+  flip_all(edit memory, 7, [508, 509, 510, 511])
   expect memory.scrub() == []
   expect memory.repaired_bits == 11 and memory.read(7) == payroll().bytes
 }
@@ -458,9 +434,9 @@ test "a scrub repairs a burst across two limbs, one with a gap, and one at the e
 test "a garbled byte with two flips in one word is reported as damage" {
   var memory = payroll_memory()
   if each(true, false) {
-    memory.flip_all(7, whole_byte)
+    flip_all(edit memory, 7, whole_byte)
   } else {
-    memory.flip_all(7, [80, 81, 82, 84])
+    flip_all(edit memory, 7, [80, 81, 82, 84])
   }
 
   expect memory.coverage().raw == 0 and memory.coverage().damaged == 1
@@ -468,26 +444,23 @@ test "a garbled byte with two flips in one word is reported as damage" {
 }
 
 test "a diverted line survives a burst, and then a garbled byte" {
-  line = codec.from_hex(
-    "217e769f39d864419bc0e5bdbcfbc85b33ce91cbde1fc1b0ea6b44f130436dd7"
-      + "29fe69bd9e8ceba6a07d1dec25b1b087efe26c07ff0d21d7db0b33777738a5c6"
-  ) else panic("it's hex")
+  line = diverted_at_7()
   var memory = payroll_memory()
   expect memory.write(7, line) == :diverted
-  memory.flip_all(7, [8, 9, 10])
+  flip_all(edit memory, 7, [8, 9, 10])
   expect memory.read(7) == line
-  memory.flip_all(7, whole_byte)
+  flip_all(edit memory, 7, whole_byte)
   expect memory.read(7) == line
   expect memory.coverage().protected() == 15 and memory.coverage().diverted == 1
 }
 
 test "a damaged line stays so through a burst and a garbled byte, until it's written" {
   var memory = payroll_memory()
-  memory.flip_all(7, [8, 12])
+  damage(edit memory, 7)
   expect memory.scrub() == [7]
-  memory.flip_all(7, [200, 201, 202, 203])
+  flip_all(edit memory, 7, [200, 201, 202, 203])
   expect memory.read(7) fails Damaged { address: 7 }
-  memory.flip_all(7, whole_byte)
+  flip_all(edit memory, 7, whole_byte)
   expect memory.read(7) fails Damaged { address: 7 }
   memory.write(7, payroll())
   expect memory.read(7) == payroll().bytes
@@ -495,7 +468,7 @@ test "a damaged line stays so through a burst and a garbled byte, until it's wri
 
 test "data that resembles a protected line after a burst is diverted" {
   var memory = payroll_memory(), full = Memory(16, side_capacity: 0)
-  memory.flip_all(7, [8, 9, 10])
+  flip_all(edit memory, 7, [8, 9, 10])
   line = memory.stored_bytes(7)
   expect memory.write(7, line) == :diverted
   expect memory.read(7) == line
@@ -504,28 +477,19 @@ test "data that resembles a protected line after a burst is diverted" {
   expect full.read(7) == [u8(0); line_size]
 }
 
-fn bits_of(burst: Burst) -> List<BitIndex> {
-  var bits = List<BitIndex>()
-  for i in 0..8 {
-    if (burst.flips >> i) & 1 == 1 { bits.push(burst.start + i) }
-  }
-
-  bits
-}
-
 test "every line that isn't raw is right after a burst, or else reported as damaged" (
   bursts: List<Burst>,
 ) {
   // Line 7 is damaged from the start.
   var memory = mixed_memory(), lost: List<Size> = [7]
   written = List.filled_by(7, address => memory.read(address))
-  memory.flip_all(7, [8, 12])
+  damage(edit memory, 7)
   expect memory.scrub() == lost
 
   for burst in bursts {
     bits = bits_of(burst)
     is_repairable = not bits.any(bit => bits.any(other => other == bit + 4))
-    for address in [0, 1, 2, 3, 4, 6, 7] { memory.flip_all(address, bits) }
+    for address in [0, 1, 2, 3, 4, 6, 7] { flip_all(edit memory, address, bits) }
     if not is_repairable { lost = [0, 1, 2, 3, 4, 7] }
 
     report = memory.coverage()
@@ -546,7 +510,7 @@ test "data that resembles a protected line after any burst reads back" (
 ) {
   var memory = Memory(1)
   memory.write(0, sample(kind, seed))
-  memory.flip_all(0, bits_of(burst))
+  flip_all(edit memory, 0, bits_of(burst))
   line = memory.stored_bytes(0)
   memory.write(0, line)
   expect memory.read(0) == line and memory.repaired_bits == 0

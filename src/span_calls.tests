@@ -1,33 +1,11 @@
-import codec
 import sim
 import tasks
 
+import ./fixtures {
+  Address, bits_of, damage, damaged_record_memory, diverted_at_6, diverted_at_7, flip_all, impostor,
+  invoice, mixed_memory, model_lines, record, record_memory, spaces, zeros,
+}
 import ./samples { sample }
-
-// A memory of 16 lines, with a record that lies across lines 1 and 2.
-fn record_memory(side_capacity: Size? = none) -> Memory {
-  var memory = Memory(16, side_capacity)
-  expect memory.write_span(120, "Payroll is due on Friday.") == Placements { protected: 2 }
-  memory
-}
-
-fn diverted_at_7() -> List<u8> {
-  codec.from_hex(
-    "217e769f39d864419bc0e5bdbcfbc85b33ce91cbde1fc1b0ea6b44f130436dd7"
-      + "29fe69bd9e8ceba6a07d1dec25b1b087efe26c07ff0d21d7db0b33777738a5c6"
-  ) else panic("it's hex")
-}
-
-fn diverted_at_6() -> List<u8> {
-  codec.from_hex(
-    "ba5118cbe8dfe59290946bd26935a014ba3a2b7c73a420c339a0f94237376d09"
-      + "8c9a1d00c7994425347aaea9cfd7239622956278262c2cf7ecb47dc2c13a1ebc"
-  ) else panic("it's hex")
-}
-
-fn spaces(count: Size) -> List<u8> { List.filled(count, ' ') }
-
-fn zeros(count: Size) -> List<u8> { List.filled(count, 0) }
 
 test "a span's report counts each line that it touches once" {
   memory = mixed_memory()
@@ -40,7 +18,7 @@ test "a span's report counts each line that it touches once" {
 
 test "a span's report repairs nothing, and its read repairs lines beyond a damaged one" {
   var memory = record_memory()
-  for address in [3, 5] { memory.flip_all(address, [8, 12]) }
+  for address in [3, 5] { damage(edit memory, address) }
   memory.flip(6, 0)
   report = memory.span_coverage(255, 130)
   expect report.line_count() == 4 and report.protected() == 2 and report.damaged == 2
@@ -63,14 +41,13 @@ test "a read into the caller's bytes fills in each line that can be read" {
   memory.read_span_into(120, edit bytes[1..11])
   expect bytes == " Payroll is ".bytes
 
-  memory.flip_all(1, [8, 12])
+  damage(edit memory, 1)
   expect memory.read_span_into(122, edit bytes) fails Damaged { address: 1 }
   expect bytes == " Payrois due".bytes
 }
 
 test "an empty span touches no line, even a damaged one that it starts in" {
-  var memory = record_memory()
-  memory.flip_all(2, [8, 12])
+  var memory = damaged_record_memory()
   before = copy memory
   expect memory.read_span(each(0, 128, 130, 1024), 0) == []
   expect memory.write_span(each(0, 128, 130, 1024), "") == Placements {}
@@ -96,7 +73,7 @@ test "a span that passes the end panics" {
 
 test "writing part of a line repairs the rest, and counts its flips once" {
   var memory = record_memory()
-  memory.flip_all(2, [8, 9, 10])
+  flip_all(edit memory, 2, [8, 9, 10])
   expect memory.write_span(138, "Monday") == Placements { protected: 1 }
   expect memory.repaired_bits == 3
   expect memory.read_span(120, 25) == "Payroll is due on Monday.".bytes
@@ -104,9 +81,8 @@ test "writing part of a line repairs the rest, and counts its flips once" {
 }
 
 test "a damaged line refuses a write of part of it, and takes a write of all of it" {
-  var memory = record_memory()
+  var memory = damaged_record_memory()
   memory.flip(1, 300)
-  memory.flip_all(2, [8, 12])
   var marked = copy memory
   marked.lines[2] = marker(2)
   expect memory.write_span(124, "0123456789") fails Damaged { address: 2 }
@@ -146,10 +122,9 @@ test "a line that stays diverted keeps its place, even from an earlier one" {
 
 test "insisting on protection refuses a letter that would make its line raw" {
   var memory = record_memory()
-  sentence = "The invoice for February has been paid, and the statement is due"
-  expect memory.write_span(256, sentence, must_protect: true) == Placements { protected: 1 }
+  expect memory.write_span(256, invoice, must_protect: true) == Placements { protected: 1 }
   expect memory.write_span(273, [0xc3, 0xa9], must_protect: true) fails Unprotected { address: 4 }
-  expect memory.read_span(256, 64) == sentence.bytes
+  expect memory.read_span(256, 64) == invoice.bytes
 
   expect memory.write_span(273, [0xc3, 0xa9]) == Placements { raw: 1 }
   report = memory.span_coverage(256, 1)
@@ -171,7 +146,7 @@ test "lines that are full of text in another alphabet get no protection, whereve
 
 test "damage is reported first, then a lack of protection, and then a full side table" {
   var memory = record_memory(side_capacity: 0)
-  memory.flip_all(8, [8, 12])
+  damage(edit memory, 8)
   bytes = concat(["a", diverted_at_7()])
   expect memory.write_span(447, concat([bytes, "b"]), must_protect: true) fails Damaged {
     address: 8,
@@ -202,7 +177,7 @@ test "an erase that passes the end panics" {
 test "an erase counts the flips in a line that it partly covers, and no others" {
   var memory = record_memory()
   memory.flip(1, 300)
-  memory.flip_all(2, [8, 9, 10])
+  flip_all(edit memory, 2, [8, 9, 10])
   expect memory.erase_span(64, 74) == Placements { protected: 2 }
   expect memory.repaired_bits == 3
   expect memory.read_span(120, 25) == concat([zeros(18), "Friday."])
@@ -211,18 +186,17 @@ test "an erase counts the flips in a line that it partly covers, and no others" 
 
 test "erasing a damaged line makes it usable, whether or not a read had found the damage" {
   var memory = record_memory()
-  for address in [3, 4] { memory.flip_all(address, [8, 12]) }
+  for address in [3, 4] { damage(edit memory, address) }
   expect memory.read(3) fails Damaged { address: 3 }
   expect memory.erase_span(150, 200) == Placements { protected: 4 }
   expect memory.read_span(150, 200) == zeros(200)
-  expect memory.read_span(120, 25) == "Payroll is due on Friday.".bytes
+  expect memory.read_span(120, 25) == record.bytes
   expect memory.scrub() == [] and memory.repaired_bits == 0
 }
 
 test "erasing part of a damaged line is refused, so that the rest of it isn't made up" {
-  var memory = record_memory()
+  var memory = damaged_record_memory()
   memory.flip(1, 300)
-  memory.flip_all(2, [8, 12])
   if each(false, true) { expect memory.read(2) fails Damaged { address: 2 } }
   var marked = copy memory
   marked.lines[2] = marker(2)
@@ -247,7 +221,7 @@ test "a line that an erase leaves protected gives up its place in the side table
 
 test "a raw line stays so until an erase gives it slack" {
   var memory = record_memory()
-  memory.write_span(256, "The invoice for February has been paid, and the statement is due")
+  memory.write_span(256, invoice)
   expect memory.write_span(273, [0xc3, 0xa9]) == Placements { raw: 1 }
   expect memory.erase_span(256, 1) == Placements { raw: 1 }
   expect memory.erase_span(273, 2) == Placements { protected: 1 }
@@ -259,7 +233,7 @@ test "erasing everything leaves a new memory" {
   var memory = record_memory(side_capacity: 1)
   memory.write(7, diverted_at_7())
   expect memory.write(9, diverted_at_6()) == :raw
-  memory.flip_all(3, [8, 12])
+  damage(edit memory, 3)
   expect memory.erase_span(0, 1024) == Placements { protected: 16 }
   for address in 0..16 {
     expect memory.stored_bytes(address) == Memory(16).stored_bytes(address)
@@ -267,13 +241,6 @@ test "erasing everything leaves a new memory" {
 
   expect memory == Memory(16, side_capacity: 1)
   expect memory.write(6, diverted_at_6()) == :diverted
-}
-
-// The same record, with two flips in one word of line 2 that no call has found yet.
-fn damaged_record_memory() -> Memory {
-  var memory = record_memory()
-  memory.flip_all(2, [8, 12])
-  memory
 }
 
 test "a line that refused a write or an erase stays damaged after another flip" {
@@ -311,7 +278,7 @@ test "a write that finds damage reads that line, and doesn't repair its other en
 
 test "an erase with two damaged ends marks only the one that it names" {
   var memory = damaged_record_memory()
-  memory.flip_all(1, [8, 12])
+  damage(edit memory, 1)
   stored = memory.stored_bytes(2)
   expect memory.erase_span(120, 25) fails Damaged { address: 1 }
   expect memory.stored_bytes(1) == limbs.to_bytes(marker(1)) and memory.stored_bytes(2) == stored
@@ -324,7 +291,7 @@ test "an erase with two damaged ends marks only the one that it names" {
 
 test "a write that's refused for lack of protection doesn't repair a flip" {
   var memory = Memory(16)
-  memory.write_span(256, "The invoice for February has been paid, and the statement is due")
+  memory.write_span(256, invoice)
   memory.flip(4, 33)
   before = copy memory
   expect memory.write_span(273, [0xc3, 0xa9], must_protect: true) fails Unprotected { address: 4 }
@@ -332,8 +299,6 @@ test "a write that's refused for lack of protection doesn't repair a flip" {
 }
 
 // The rest compares the calls with plain versions, which make only whole-line calls on a copy.
-
-const model_lines = 4
 
 type Within = Size where it < line_size
 
@@ -475,7 +440,10 @@ test "span calls agree with their plain versions, whatever flips" (
       }
       :flip(address, bit) => flip_both(edit fast, edit plain, address, [bit])
       :burst(address, burst) => flip_both(edit fast, edit plain, address, bits_of(burst))
-      :damage(address) => flip_both(edit fast, edit plain, address, [8, 12])
+      :damage(address) => {
+        damage(edit fast, address)
+        damage(edit plain, address)
+      }
     }
 
     touched = touched_lines(offset, end - offset)
@@ -486,8 +454,8 @@ test "span calls agree with their plain versions, whatever flips" (
 }
 
 fn flip_both(edit one: Memory, edit other: Memory, address: Size, bits: [BitIndex]) {
-  one.flip_all(address, bits)
-  other.flip_all(address, bits)
+  flip_all(edit one, address, bits)
+  flip_all(edit other, address, bits)
 }
 
 // Line i is misleading if bit i of the set is set, and otherwise it's text.
@@ -604,11 +572,11 @@ test "writing part of a line after a burst keeps the rest right, or else is refu
   for address in [0, 1, 2, 3, 4, 6, 7] {
     var memory = mixed_memory(), wanted = memory.read(address)
     if address == 7 {
-      memory.flip_all(7, [8, 12])
+      damage(edit memory, 7)
       expect memory.scrub() == [7]
     }
 
-    memory.flip_all(address, bits_of(burst))
+    flip_all(edit memory, address, bits_of(burst))
     wanted[within] = '!'
     if address == 7 or (address != 6 and rules.hits_a_word_twice(burst)) {
       expect memory.write_span(line_size * address + within, "!") fails Damaged { address }
@@ -626,7 +594,7 @@ test "erasing part of a line after a burst keeps the rest right, or else is refu
 ) {
   for address in [0, 1, 2, 3, 4, 6] {
     var memory = mixed_memory(), wanted = memory.read(address)
-    memory.flip_all(address, bits_of(burst))
+    flip_all(edit memory, address, bits_of(burst))
     wanted[within] = 0
     if address != 6 and rules.hits_a_word_twice(burst) {
       expect memory.erase_span(line_size * address + within, 1) fails Damaged { address }

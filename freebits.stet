@@ -7,11 +7,12 @@
 //
 // hamming.stet and packing.stet are the plain code, which defines the format and handles the rare
 // cases. The code in src/fast/ handles the rest, and is proved to agree with it. The calls
-// here take whole lines, and src/span_calls.stet builds those for any span of bytes on them.
+// here take whole lines, and src/span_reads.stet and src/span_writes.stet build on them.
 
 pub module
 
-part src/span_calls, src/proofs/freebits, src/proofs/span_calls
+part src/span_reads, src/span_writes, src/span_definitions
+part src/proofs/freebits, src/proofs/span_writes
 
 must only panic explicitly
 

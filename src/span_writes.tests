@@ -1,3 +1,5 @@
+// The tests of writing and erasing spans, by subject, and of all the span calls together.
+
 import sim
 import tasks
 
@@ -7,44 +9,7 @@ import ./fixtures {
 }
 import ./samples { sample }
 
-test "a span's report counts each line that it touches once" {
-  memory = mixed_memory()
-  expect memory.span_coverage(0, 512) == memory.coverage()
-  expect "{memory.span_coverage(319, 66)}"
-    == "1 of 3 lines protected (33.3%), 1 raw, 1 diverted, 0 damaged"
-  expect memory.span_coverage(319, 66).protected_by(:zero_pairs) == 1
-  expect memory.span_coverage(each(0, 130, 512), 0).line_count() == 0
-}
-
-test "a span's report repairs nothing, and its read repairs lines beyond a damaged one" {
-  var memory = record_memory()
-  for address in [3, 5] { damage(edit memory, address) }
-  memory.flip(6, 0)
-  report = memory.span_coverage(255, 130)
-  expect report.line_count() == 4 and report.protected() == 2 and report.damaged == 2
-  expect memory.repaired_bits == 0
-
-  expect memory.read_span(255, 130) fails Damaged { address: 3 }
-  expect memory.repaired_bits == 1 and memory.lines[5] == marker(5)
-}
-
-test "a span's read gives exactly its bytes" {
-  var memory = record_memory()
-  expect memory.read_span(118, 29) == "\0\0Payroll is due on Friday.\0\0".bytes
-  expect memory.read(2) == concat(["is due on Friday.", [u8(0); 47]])
-  expect memory.read_span(135, 2) == "on".bytes
-  expect memory.read_span(1023, 1) == [0]
-}
-
-test "a read into the caller's bytes fills in each line that can be read" {
-  var memory = record_memory(), bytes = spaces(12)
-  memory.read_span_into(120, edit bytes[1..11])
-  expect bytes == " Payroll is ".bytes
-
-  damage(edit memory, 1)
-  expect memory.read_span_into(122, edit bytes) fails Damaged { address: 1 }
-  expect bytes == " Payrois due".bytes
-}
+// The bounds of a span
 
 test "an empty span touches no line, even a damaged one that it starts in" {
   var memory = damaged_record_memory()
@@ -71,6 +36,51 @@ test "a span that passes the end panics" {
   }) fails tasks.StopReport { reason: :panic, .. }
 }
 
+test "an erase that passes the end panics" {
+  (offset, length) = each((1024, 1), (1025, 0), (1000, 25), (0, 1025))
+  sim.allow_panics(1)
+  expect tasks.isolated(() => {
+    var memory = record_memory()
+    memory.erase_span(offset, length)
+  }) fails tasks.StopReport { reason: :panic, .. }
+}
+
+// What an erase leaves
+
+test "an erase zeroes its bytes, and keeps the others" {
+  var memory = record_memory()
+  expect memory.erase_span(120, 7) == Placements { protected: 1 }
+  expect memory.erase_span(130, 0) == Placements {}
+  expect memory.erase_span(1024, 0) == Placements {}
+  expect memory.read_span(120, 25) == concat([zeros(7), " is due on Friday."])
+}
+
+test "a raw line stays so until an erase gives it slack" {
+  var memory = record_memory()
+  memory.write_span(256, invoice)
+  expect memory.write_span(273, [0xc3, 0xa9]) == Placements { raw: 1 }
+  expect memory.erase_span(256, 1) == Placements { raw: 1 }
+  expect memory.erase_span(273, 2) == Placements { protected: 1 }
+  expect memory.read(4)
+    == "\0he invoice for F\0\0ruary has been paid, and the statement is due".bytes
+}
+
+test "erasing everything leaves a new memory" {
+  var memory = record_memory(side_capacity: 1)
+  memory.write(7, diverted_at_7())
+  expect memory.write(9, diverted_at_6()) == :raw
+  damage(edit memory, 3)
+  expect memory.erase_span(0, 1024) == Placements { protected: 16 }
+  for address in 0..16 {
+    expect memory.stored_bytes(address) == Memory(16).stored_bytes(address)
+  }
+
+  expect memory == Memory(16, side_capacity: 1)
+  expect memory.write(6, diverted_at_6()) == :diverted
+}
+
+// Flips in a line that is partly covered
+
 test "writing part of a line repairs the rest, and counts its flips once" {
   var memory = record_memory()
   flip_all(edit memory, 2, [8, 9, 10])
@@ -79,6 +89,61 @@ test "writing part of a line repairs the rest, and counts its flips once" {
   expect memory.read_span(120, 25) == "Payroll is due on Monday.".bytes
   expect memory.repaired_bits == 3
 }
+
+test "an erase counts the flips in a line that it partly covers, and no others" {
+  var memory = record_memory()
+  memory.flip(1, 300)
+  flip_all(edit memory, 2, [8, 9, 10])
+  expect memory.erase_span(64, 74) == Placements { protected: 2 }
+  expect memory.repaired_bits == 3
+  expect memory.read_span(120, 25) == concat([zeros(18), "Friday."])
+  expect memory.repaired_bits == 3
+}
+
+type Within = Size where it < line_size
+
+test "writing part of a line after a burst keeps the rest right, or else is refused" (
+  burst: rules.Burst,
+  within: Within,
+) {
+  for address in [0, 1, 2, 3, 4, 6, 7] {
+    var memory = mixed_memory(), wanted = memory.read(address)
+    if address == 7 {
+      damage(edit memory, 7)
+      expect memory.scrub() == [7]
+    }
+
+    flip_all(edit memory, address, bits_of(burst))
+    wanted[within] = '!'
+    if address == 7 or (address != 6 and rules.hits_a_word_twice(burst)) {
+      expect memory.write_span(line_size * address + within, "!") fails Damaged { address }
+      expect memory.read(address) fails Damaged { address }
+    } else {
+      memory.write_span(line_size * address + within, "!")
+      expect memory.read(address) == wanted
+    }
+  }
+}
+
+test "erasing part of a line after a burst keeps the rest right, or else is refused" (
+  burst: rules.Burst,
+  within: Within,
+) {
+  for address in [0, 1, 2, 3, 4, 6] {
+    var memory = mixed_memory(), wanted = memory.read(address)
+    flip_all(edit memory, address, bits_of(burst))
+    wanted[within] = 0
+    if address != 6 and rules.hits_a_word_twice(burst) {
+      expect memory.erase_span(line_size * address + within, 1) fails Damaged { address }
+      expect memory.read(address) fails Damaged { address }
+    } else {
+      memory.erase_span(line_size * address + within, 1)
+      expect memory.read(address) == wanted
+    }
+  }
+}
+
+// Damaged lines
 
 test "a damaged line refuses a write of part of it, and takes a write of all of it" {
   var memory = damaged_record_memory()
@@ -93,95 +158,6 @@ test "a damaged line refuses a write of part of it, and takes a write of all of 
   expect memory.write_span(127, spaces(65)) == Placements { protected: 2 }
   expect memory.read_span(120, 72) == concat(["Payroll", spaces(65)])
   expect memory.scrub() == []
-}
-
-test "a place that a later line gives up can serve an earlier one" {
-  var memory = record_memory(side_capacity: 1)
-  memory.write(7, diverted_at_7())
-  expect memory.write_span(384, diverted_at_6() + spaces(64))
-    == Placements { protected: 1, diverted: 1 }
-  expect memory.write_span(384, diverted_at_6() + diverted_at_7()) fails SideTableFull {
-    address: 7,
-    capacity: 1,
-  }
-
-  expect memory.read_span(384, 128) == diverted_at_6() + spaces(64)
-}
-
-test "a line that stays diverted keeps its place, even from an earlier one" {
-  var memory = record_memory(side_capacity: 1)
-  memory.write(7, diverted_at_7())
-  before = copy memory
-  expect memory.write_span(384, diverted_at_6() + diverted_at_7()) fails SideTableFull {
-    address: 6,
-    capacity: 1,
-  }
-
-  expect memory == before
-}
-
-test "insisting on protection refuses a letter that would make its line raw" {
-  var memory = record_memory()
-  expect memory.write_span(256, invoice, must_protect: true) == Placements { protected: 1 }
-  expect memory.write_span(273, [0xc3, 0xa9], must_protect: true) fails Unprotected { address: 4 }
-  expect memory.read_span(256, 64) == invoice.bytes
-
-  expect memory.write_span(273, [0xc3, 0xa9]) == Placements { raw: 1 }
-  report = memory.span_coverage(256, 1)
-  expect report.line_count() == 1 and report.raw == 1
-}
-
-test "lines that are full of text in another alphabet get no protection, wherever they start" {
-  sentence = each(
-    "Счёт за февраль оплачен, а зарплату выдадут в пятницу. ",
-    "Το τιμολόγιο του Φεβρουαρίου έχει πληρωθεί. ",
-    "二月の請求書は支払い済みで、給料日は金曜日です。",
-  )
-  text = sentence.repeat(10)
-  for start in 0..line_size {
-    var memory = Memory(8)
-    expect memory.write_span(0, text.bytes[start..start + 512]).protected == 0
-  }
-}
-
-test "damage is reported first, then a lack of protection, and then a full side table" {
-  var memory = record_memory(side_capacity: 0)
-  damage(edit memory, 8)
-  bytes = concat(["a", diverted_at_7()])
-  expect memory.write_span(447, concat([bytes, "b"]), must_protect: true) fails Damaged {
-    address: 8,
-  }
-
-  expect memory.write_span(447, bytes, must_protect: true) fails Unprotected { address: 7 }
-  expect memory.write_span(447, bytes) fails SideTableFull { address: 7, capacity: 0 }
-  expect memory.read_span(384, 128) == [u8(0); 128]
-}
-
-test "an erase zeroes its bytes, and keeps the others" {
-  var memory = record_memory()
-  expect memory.erase_span(120, 7) == Placements { protected: 1 }
-  expect memory.erase_span(130, 0) == Placements {}
-  expect memory.erase_span(1024, 0) == Placements {}
-  expect memory.read_span(120, 25) == concat([zeros(7), " is due on Friday."])
-}
-
-test "an erase that passes the end panics" {
-  (offset, length) = each((1024, 1), (1025, 0), (1000, 25), (0, 1025))
-  sim.allow_panics(1)
-  expect tasks.isolated(() => {
-    var memory = record_memory()
-    memory.erase_span(offset, length)
-  }) fails tasks.StopReport { reason: :panic, .. }
-}
-
-test "an erase counts the flips in a line that it partly covers, and no others" {
-  var memory = record_memory()
-  memory.flip(1, 300)
-  flip_all(edit memory, 2, [8, 9, 10])
-  expect memory.erase_span(64, 74) == Placements { protected: 2 }
-  expect memory.repaired_bits == 3
-  expect memory.read_span(120, 25) == concat([zeros(18), "Friday."])
-  expect memory.repaired_bits == 3
 }
 
 test "erasing a damaged line makes it usable, whether or not a read had found the damage" {
@@ -208,39 +184,6 @@ test "erasing part of a damaged line is refused, so that the rest of it isn't ma
 
   expect memory.erase_span(128, 64) == Placements { protected: 1 }
   expect memory.read_span(120, 25) == concat(["Payroll ", zeros(17)])
-}
-
-test "a line that an erase leaves protected gives up its place in the side table" {
-  var memory = record_memory(side_capacity: 1)
-  memory.write(7, diverted_at_7())
-  expect memory.write(6, diverted_at_6()) fails SideTableFull { address: 6, capacity: 1 }
-  expect memory.erase_span(504, 8) == Placements { protected: 1 }
-  expect memory.read(7) == concat([diverted_at_7()[..56], zeros(8)])
-  expect memory.write(6, diverted_at_6()) == :diverted
-}
-
-test "a raw line stays so until an erase gives it slack" {
-  var memory = record_memory()
-  memory.write_span(256, invoice)
-  expect memory.write_span(273, [0xc3, 0xa9]) == Placements { raw: 1 }
-  expect memory.erase_span(256, 1) == Placements { raw: 1 }
-  expect memory.erase_span(273, 2) == Placements { protected: 1 }
-  expect memory.read(4)
-    == "\0he invoice for F\0\0ruary has been paid, and the statement is due".bytes
-}
-
-test "erasing everything leaves a new memory" {
-  var memory = record_memory(side_capacity: 1)
-  memory.write(7, diverted_at_7())
-  expect memory.write(9, diverted_at_6()) == :raw
-  damage(edit memory, 3)
-  expect memory.erase_span(0, 1024) == Placements { protected: 16 }
-  for address in 0..16 {
-    expect memory.stored_bytes(address) == Memory(16).stored_bytes(address)
-  }
-
-  expect memory == Memory(16, side_capacity: 1)
-  expect memory.write(6, diverted_at_6()) == :diverted
 }
 
 test "a line that refused a write or an erase stays damaged after another flip" {
@@ -289,6 +232,19 @@ test "an erase with two damaged ends marks only the one that it names" {
   expect memory.read_span(120, 25) == zeros(25)
 }
 
+// Protection
+
+test "insisting on protection refuses a letter that would make its line raw" {
+  var memory = record_memory()
+  expect memory.write_span(256, invoice, must_protect: true) == Placements { protected: 1 }
+  expect memory.write_span(273, [0xc3, 0xa9], must_protect: true) fails Unprotected { address: 4 }
+  expect memory.read_span(256, 64) == invoice.bytes
+
+  expect memory.write_span(273, [0xc3, 0xa9]) == Placements { raw: 1 }
+  report = memory.span_coverage(256, 1)
+  expect report.line_count() == 1 and report.raw == 1
+}
+
 test "a write that's refused for lack of protection doesn't repair a flip" {
   var memory = Memory(16)
   memory.write_span(256, invoice)
@@ -298,39 +254,108 @@ test "a write that's refused for lack of protection doesn't repair a flip" {
   expect memory == before and memory.repaired_bits == 0
 }
 
-// The rest compares the calls with plain versions, which make only whole-line calls on a copy.
+test "lines that are full of text in another alphabet get no protection, wherever they start" {
+  sentence = each(
+    "Счёт за февраль оплачен, а зарплату выдадут в пятницу. ",
+    "Το τιμολόγιο του Φεβρουαρίου έχει πληρωθεί. ",
+    "二月の請求書は支払い済みで、給料日は金曜日です。",
+  )
+  text = sentence.repeat(10)
+  for start in 0..line_size {
+    var memory = Memory(8)
+    expect memory.write_span(0, text.bytes[start..start + 512]).protected == 0
+  }
+}
 
-type Within = Size where it < line_size
-
-// A place where a span starts or ends. Half of them are between two lines.
-data Boundary { address: Address, within: Within? }
-
-fn Boundary.offset(self) -> Size { line_size * @address + (@within else line_size) }
-
-type Fill = text | integers | noise | misleading
-
-// The bytes from `from` up to `to` of a memory that's filled in this way.
-fn bytes_for(fills: [Fill; model_lines], seed: u64, from: Size, to: Size) -> List<u8> {
-  var image = List<u8>()
-  for address, fill in fills {
-    image.extend(match fill {
-      :text => sample(:ascii, seed +% u64(address))
-      :integers => sample(:integers, seed +% u64(address))
-      :noise => sample(:noise, seed +% u64(address))
-      :misleading => impostor(address, 1)
-    })
+test "damage is reported first, then a lack of protection, and then a full side table" {
+  var memory = record_memory(side_capacity: 0)
+  damage(edit memory, 8)
+  bytes = concat(["a", diverted_at_7()])
+  expect memory.write_span(447, concat([bytes, "b"]), must_protect: true) fails Damaged {
+    address: 8,
   }
 
-  copy image[from..to]
+  expect memory.write_span(447, bytes, must_protect: true) fails Unprotected { address: 7 }
+  expect memory.write_span(447, bytes) fails SideTableFull { address: 7, capacity: 0 }
+  expect memory.read_span(384, 128) == [u8(0); 128]
 }
+
+// Places in the side table
+
+test "a place that a later line gives up can serve an earlier one" {
+  var memory = record_memory(side_capacity: 1)
+  memory.write(7, diverted_at_7())
+  expect memory.write_span(384, diverted_at_6() + spaces(64))
+    == Placements { protected: 1, diverted: 1 }
+  expect memory.write_span(384, diverted_at_6() + diverted_at_7()) fails SideTableFull {
+    address: 7,
+    capacity: 1,
+  }
+
+  expect memory.read_span(384, 128) == diverted_at_6() + spaces(64)
+}
+
+test "a line that stays diverted keeps its place, even from an earlier one" {
+  var memory = record_memory(side_capacity: 1)
+  memory.write(7, diverted_at_7())
+  before = copy memory
+  expect memory.write_span(384, diverted_at_6() + diverted_at_7()) fails SideTableFull {
+    address: 6,
+    capacity: 1,
+  }
+
+  expect memory == before
+}
+
+test "a line that an erase leaves protected gives up its place in the side table" {
+  var memory = record_memory(side_capacity: 1)
+  memory.write(7, diverted_at_7())
+  expect memory.write(6, diverted_at_6()) fails SideTableFull { address: 6, capacity: 1 }
+  expect memory.erase_span(504, 8) == Placements { protected: 1 }
+  expect memory.read(7) == concat([diverted_at_7()[..56], zeros(8)])
+  expect memory.write(6, diverted_at_6()) == :diverted
+}
+
+// What erasing one byte does to a line's place in the side table.
+type Change = keeps_place | needs_place | gives_up_place | stays_raw
+
+// Returns a line that changes in this way when the byte at `within` is erased. An impostor is still
+// misleading with the low half of one byte flipped, and is raw with that of two.
+fn line_that(change: Change, address: Size, within: Within) -> [u8; line_size] {
+  if change is :stays_raw { return sample(:noise, 1) }
+
+  original: u8 = if change is :gives_up_place { 0x0f } else { 0 }
+  var seed: u64 = 1
+  while impostor(address, seed)[within] != original { seed += 1 }
+
+  var line = impostor(address, seed)
+  line[within] = 0x0f
+  if change is not :keeps_place { line[30] ^= 0x0f }
+  line
+}
+
+test "an erase that needs a place in a full side table is refused, unless it frees one" {
+  var memory = record_memory(side_capacity: 1)
+  line = line_that(:needs_place, 6, 63)
+  expect memory.write(6, line) == :raw and memory.write(7, diverted_at_7()) == :diverted
+  memory.flip(7, 300)
+  before = copy memory
+  expect memory.erase_span(447, 1) fails SideTableFull { address: 6, capacity: 1 }
+  expect memory == before
+
+  expect memory.erase_span(447, each(9, 65)) == Placements { protected: 1, diverted: 1 }
+  expect memory.read(6) == concat([line[..63], zeros(1)])
+}
+
+// Against a model, which makes only whole-line calls on a copy
+
+type Outcome = bytes(List<u8>) | stored(Placements) | damaged(Size) | unprotected(Size) | full(Size)
 
 fn touched_lines(offset: Size, length: Size) -> List<Size> {
   var addresses = List<Size>()
   for at in offset..offset + length { addresses.push_unique(at / line_size) }
   addresses
 }
-
-type Outcome = bytes(List<u8>) | stored(Placements) | damaged(Size) | unprotected(Size) | full(Size)
 
 fn Memory.plain_read_span(edit self, offset: Size, length: Size) -> Outcome {
   var lines = Map<Size, [u8; line_size]>(), damaged = List<Size>()
@@ -403,6 +428,38 @@ fn Memory.try_erase_span(edit self, offset: Size, length: Size) -> Outcome {
   }
 }
 
+// A place where a span starts or ends. Half of them are between two lines.
+data Boundary { address: Address, within: Within? }
+
+fn Boundary.offset(self) -> Size { line_size * @address + (@within else line_size) }
+
+type Fill = text | integers | noise | misleading
+
+// The bytes from `from` up to `to` of a memory that's filled in this way.
+fn bytes_for(fills: [Fill; model_lines], seed: u64, from: Size, to: Size) -> List<u8> {
+  var image = List<u8>()
+  for address, fill in fills {
+    image.extend(match fill {
+      :text => sample(:ascii, seed +% u64(address))
+      :integers => sample(:integers, seed +% u64(address))
+      :noise => sample(:noise, seed +% u64(address))
+      :misleading => impostor(address, 1)
+    })
+  }
+
+  copy image[from..to]
+}
+
+// Line i is misleading if bit i of the set is set, and otherwise it's text.
+fn misleading_at(set: Int) -> [Fill; model_lines] {
+  var fills = [Fill.text; model_lines]
+  for i in 0..model_lines {
+    if (set >> i) & 1 == 1 { fills[i] = :misleading }
+  }
+
+  fills
+}
+
 type SpanStep =
   | write([Fill; model_lines], u8)
   | insist([Fill; model_lines], u8)
@@ -411,6 +468,11 @@ type SpanStep =
   | flip(Address, BitIndex)
   | burst(Address, rules.Burst)
   | damage(Address)
+
+fn flip_both(edit one: Memory, edit other: Memory, address: Size, bits: [BitIndex]) {
+  flip_all(edit one, address, bits)
+  flip_all(edit other, address, bits)
+}
 
 // Here flips pile up, and hit raw lines too.
 test "span calls agree with their plain versions, whatever flips" (
@@ -453,21 +515,6 @@ test "span calls agree with their plain versions, whatever flips" (
   }
 }
 
-fn flip_both(edit one: Memory, edit other: Memory, address: Size, bits: [BitIndex]) {
-  flip_all(edit one, address, bits)
-  flip_all(edit other, address, bits)
-}
-
-// Line i is misleading if bit i of the set is set, and otherwise it's text.
-fn misleading_at(set: Int) -> [Fill; model_lines] {
-  var fills = [Fill.text; model_lines]
-  for i in 0..model_lines {
-    if (set >> i) & 1 == 1 { fills[i] = :misleading }
-  }
-
-  fills
-}
-
 test "places are shared out as in the plain version, whichever lines have and need one" {
   (held, needed, side_capacity) = (each(0..16), each(0..16), each(0..=model_lines))
   var fast = Memory(model_lines, side_capacity)
@@ -478,37 +525,6 @@ test "places are shared out as in the plain version, whichever lines have and ne
   bytes = bytes_for(misleading_at(needed), 2, 64, 256)
   expect fast.try_write_span(64, bytes, false) == plain.plain_write_span(64, bytes, false)
   expect fast == plain
-}
-
-// What erasing one byte does to a line's place in the side table.
-type Change = keeps_place | needs_place | gives_up_place | stays_raw
-
-// Returns a line that changes in this way when the byte at `within` is erased. An impostor is still
-// misleading with the low half of one byte flipped, and is raw with that of two.
-fn line_that(change: Change, address: Size, within: Within) -> [u8; line_size] {
-  if change is :stays_raw { return sample(:noise, 1) }
-
-  original: u8 = if change is :gives_up_place { 0x0f } else { 0 }
-  var seed: u64 = 1
-  while impostor(address, seed)[within] != original { seed += 1 }
-
-  var line = impostor(address, seed)
-  line[within] = 0x0f
-  if change is not :keeps_place { line[30] ^= 0x0f }
-  line
-}
-
-test "an erase that needs a place in a full side table is refused, unless it frees one" {
-  var memory = record_memory(side_capacity: 1)
-  line = line_that(:needs_place, 6, 63)
-  expect memory.write(6, line) == :raw and memory.write(7, diverted_at_7()) == :diverted
-  memory.flip(7, 300)
-  before = copy memory
-  expect memory.erase_span(447, 1) fails SideTableFull { address: 6, capacity: 1 }
-  expect memory == before
-
-  expect memory.erase_span(447, each(9, 65)) == Placements { protected: 1, diverted: 1 }
-  expect memory.read(6) == concat([line[..63], zeros(1)])
 }
 
 test "an erase shares out places as the plain version does, whatever happens at its two ends" {
@@ -561,47 +577,6 @@ test "with no flips, it behaves like a plain list of bytes" (
     expect memory.read_span(0, model.size) == model
     for address in 0..model_lines {
       expect memory.read(address) == model[line_size * address..line_size * (address + 1)]
-    }
-  }
-}
-
-test "writing part of a line after a burst keeps the rest right, or else is refused" (
-  burst: rules.Burst,
-  within: Within,
-) {
-  for address in [0, 1, 2, 3, 4, 6, 7] {
-    var memory = mixed_memory(), wanted = memory.read(address)
-    if address == 7 {
-      damage(edit memory, 7)
-      expect memory.scrub() == [7]
-    }
-
-    flip_all(edit memory, address, bits_of(burst))
-    wanted[within] = '!'
-    if address == 7 or (address != 6 and rules.hits_a_word_twice(burst)) {
-      expect memory.write_span(line_size * address + within, "!") fails Damaged { address }
-      expect memory.read(address) fails Damaged { address }
-    } else {
-      memory.write_span(line_size * address + within, "!")
-      expect memory.read(address) == wanted
-    }
-  }
-}
-
-test "erasing part of a line after a burst keeps the rest right, or else is refused" (
-  burst: rules.Burst,
-  within: Within,
-) {
-  for address in [0, 1, 2, 3, 4, 6] {
-    var memory = mixed_memory(), wanted = memory.read(address)
-    flip_all(edit memory, address, bits_of(burst))
-    wanted[within] = 0
-    if address != 6 and rules.hits_a_word_twice(burst) {
-      expect memory.erase_span(line_size * address + within, 1) fails Damaged { address }
-      expect memory.read(address) fails Damaged { address }
-    } else {
-      memory.erase_span(line_size * address + within, 1)
-      expect memory.read(address) == wanted
     }
   }
 }

@@ -1,5 +1,7 @@
 import random
 
+import /test/support/bursts { every_burst, hits_a_word_twice }
+
 // The plain version of parities, which looks at one bit at a time.
 fn plain_parities(line: Limbs) -> Parities {
   var sums: u32 = 0
@@ -73,23 +75,6 @@ test "any two flips are undone if they're in different words, and otherwise refu
   }
 }
 
-// The bits that flip in each short burst, and in each garbled byte.
-fn every_burst() -> List<List<BitIndex>> {
-  var bursts = List<List<BitIndex>>()
-  for start in 0..=508 {
-    for flips in 1..if start % 8 == 0 { 256 } else { 16 } {
-      var bits = List<BitIndex>()
-      for i in 0..8 {
-        if (flips >> i) & 1 == 1 { bits.push(start + i) }
-      }
-
-      bursts.push(bits)
-    }
-  }
-
-  bursts
-}
-
 fn with_flips(line: Limbs, bits: [BitIndex]) -> Limbs {
   var hit = line
   for bit in bits { hit = flipped(hit, bit) }
@@ -103,7 +88,7 @@ test "any burst is noticed, and is undone unless it hits a word twice" {
     hit = with_flips(line, bits)
     failed = syndrome(hit, salt)
     expect failed != 0 and looks_protected(failed)
-    if Set.of(bits.map(bit => bit % 4)).size < bits.size {
+    if hits_a_word_twice(bits) {
       expect repair(hit, failed) is none
     } else {
       expect repair(hit, failed) == Repair { line, flips: bits.size }

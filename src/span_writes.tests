@@ -7,6 +7,7 @@ import ./fixtures {
   Address, bits_of, damage, damaged_record_memory, diverted_at_6, diverted_at_7, flip_all, impostor,
   invoice, mixed_memory, model_lines, record, record_memory, spaces, zeros,
 }
+import ./rules { Burst }
 import ./samples { sample }
 
 // The bounds of a span
@@ -102,43 +103,34 @@ test "an erase counts the flips in a line that it partly covers, and no others" 
 
 type Within = Size where it < line_size
 
-test "writing part of a line after a burst keeps the rest right, or else is refused" (
-  burst: rules.Burst,
-  within: Within,
-) {
-  for address in [0, 1, 2, 3, 4, 6, 7] {
-    var memory = mixed_memory(), wanted = memory.read(address)
-    if address == 7 {
-      damage(edit memory, 7)
-      expect memory.scrub() == [7]
-    }
-
-    flip_all(edit memory, address, bits_of(burst))
-    wanted[within] = '!'
-    if address == 7 or (address != 6 and rules.hits_a_word_twice(burst)) {
-      expect memory.write_span(line_size * address + within, "!") fails Damaged { address }
-      expect memory.read(address) fails Damaged { address }
-    } else {
-      memory.write_span(line_size * address + within, "!")
-      expect memory.read(address) == wanted
-    }
-  }
+// Writes "!" at an offset, or else erases the byte there.
+fn change_byte(edit memory: Memory, offset: Size, is_erase: Bool) {
+  if is_erase { memory.erase_span(offset, 1) } else { memory.write_span(offset, "!") }
 }
 
-test "erasing part of a line after a burst keeps the rest right, or else is refused" (
-  burst: rules.Burst,
+test "writing or erasing part of a line after a burst keeps the rest right, or else is refused" (
+  burst: Burst,
   within: Within,
 ) {
-  for address in [0, 1, 2, 3, 4, 6] {
-    var memory = mixed_memory(), wanted = memory.read(address)
-    flip_all(edit memory, address, bits_of(burst))
-    wanted[within] = 0
-    if address != 6 and rules.hits_a_word_twice(burst) {
-      expect memory.erase_span(line_size * address + within, 1) fails Damaged { address }
-      expect memory.read(address) fails Damaged { address }
-    } else {
-      memory.erase_span(line_size * address + within, 1)
-      expect memory.read(address) == wanted
+  for is_erase in [false, true] {
+    // Line 6 is diverted, and line 7 is damaged from the start.
+    for address in [0, 1, 2, 3, 4, 6, 7] {
+      var memory = mixed_memory(), wanted = memory.read(address)
+      if address == 7 {
+        damage(edit memory, 7)
+        expect memory.scrub() == [7]
+      }
+
+      flip_all(edit memory, address, bits_of(burst))
+      offset = line_size * address + within
+      wanted[within] = if is_erase { 0 } else { '!' }
+      if address == 7 or (address != 6 and rules.hits_a_word_twice(burst)) {
+        expect change_byte(edit memory, offset, is_erase) fails Damaged { address }
+        expect memory.read(address) fails Damaged { address }
+      } else {
+        change_byte(edit memory, offset, is_erase)
+        expect memory.read(address) == wanted
+      }
     }
   }
 }
@@ -466,7 +458,7 @@ type SpanStep =
   | erase
   | read
   | flip(Address, BitIndex)
-  | burst(Address, rules.Burst)
+  | burst(Address, Burst)
   | damage(Address)
 
 fn flip_both(edit one: Memory, edit other: Memory, address: Size, bits: [BitIndex]) {

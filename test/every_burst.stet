@@ -4,24 +4,7 @@
 import freebits { BitIndex, Memory, line_size }
 import random
 
-// The bits that flip in each.
-fn every_burst() -> List<List<BitIndex>> {
-  var bursts = List<List<BitIndex>>()
-  for start in 0..=508 {
-    for flips in 1..if start % 8 == 0 { 256 } else { 16 } {
-      var bits = List<BitIndex>()
-      for i in 0..8 {
-        if (flips >> i) & 1 == 1 { bits.push(start + i) }
-      }
-
-      bursts.push(bits)
-    }
-  }
-
-  bursts
-}
-
-fn hits_a_word_twice(bits: [BitIndex]) -> Bool { Set.of(bits.map(bit => bit % 4)).size < bits.size }
+import ./support/bursts { every_burst, hits_a_word_twice }
 
 fn strike_every_line(edit memory: Memory, bursts: [List<BitIndex>]) {
   for address, bits in bursts {

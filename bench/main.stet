@@ -4,10 +4,9 @@
 import freebits { Memory, line_size }
 import random
 
-type Kind = pointers | text | integers | floats | padded | noise | mixed
+import ./harness { Timer, note, refuse, sample_line, sample_lines, size_argument }
 
-// The data repeats after this many lines, so that making it doesn't count toward the time.
-const sample_lines = 1 << 14
+type Kind = pointers | text | integers | floats | padded | noise | mixed
 
 // Small memories are gone over several times, so that each timing covers this many lines.
 const min_lines_timed = 1 << 23
@@ -37,54 +36,36 @@ fn sample_data(kind: Kind) -> List<u8> {
   bytes
 }
 
-inline fn line_for(data: [u8], address: Size) -> [u8] {
-  start = address % sample_lines * line_size
-  data[start..start + line_size]
-}
-
-// Returns the nanoseconds that a pass takes for each line.
-fn time<E>(line_count: Size, pass: fn() fails E) -> Text fails E {
-  passes = min_lines_timed.ceil_div(line_count)
-  start = Clock.monotonic()
-  for _ in 0..passes { pass() }
-  seconds = (Clock.monotonic() - start).float_seconds()
-  (1e9 * seconds / F64(passes * line_count)).to_fixed(1).pad_start(10)
-}
-
-// A read whose bytes aren't used doesn't unpack them, so the timings use every one.
-inline fn note(edit seen: [u8; line_size], bytes: [u8; line_size]) {
-  for i in 0..line_size { seen[i] |= bytes[i] }
-}
-
 fn check_every_line(edit memory: Memory, data: [u8]) {
   for address in 0..memory.line_count() {
-    if memory.read(address) != line_for(data, address) { panic("line {address} changed") }
+    if memory.read(address) != sample_line(data, address) { panic("line {address} changed") }
   }
 }
 
 fn time_memory(line_count: Size, kind: Kind) {
   data = sample_data(kind)
+  timer = Timer { passes: min_lines_timed.ceil_div(line_count), width: 10 }
   var memory = Memory(line_count)
 
-  write = time(line_count, () => {
-    for address in 0..line_count { memory.write(address, line_for(data, address)) }
+  write = timer.time(line_count, () => {
+    for address in 0..line_count { memory.write(address, sample_line(data, address)) }
   })
 
   // Comparing a line takes longer than reading it, so that's done outside the timings.
   var seen = [u8(0); line_size]
-  reading = time(line_count, () => {
+  reading = timer.time(line_count, () => {
     for address in 0..line_count { note(edit seen, memory.read(address)) }
   })
 
   check_every_line(edit memory, data)
 
   var report = memory.coverage()
-  counting = time(line_count, () => { report = memory.coverage() })
+  counting = timer.time(line_count, () => { report = memory.coverage() })
 
   repair = if report.raw > 0 {
-    "-".pad_start(10)
+    "-".pad_start(timer.width)
   } else {
-    time(line_count, () => {
+    timer.time(line_count, () => {
       for address in 0..line_count {
         memory.flip(address, address * 37 % 512)
         note(edit seen, memory.read(address))
@@ -99,16 +80,9 @@ fn time_memory(line_count: Size, kind: Kind) {
 }
 
 fn main() -> u8 {
-  [argument] = Env.args() else return usage()
-  mebibytes = argument.to_int() else return usage()
-  if not (1 <= mebibytes <= 1 << 20) { return usage() }
+  size = size_argument() else return refuse("usage: bench MEBIBYTES")
 
   Console.print("ns/line      write      read    repair  coverage")
-  for kind in Kind.all { time_memory((mebibytes << 20) / line_size, kind) }
+  for kind in Kind.all { time_memory(size / line_size, kind) }
   0
-}
-
-fn usage() -> u8 {
-  Log.line("usage: bench MEBIBYTES")
-  2
 }

@@ -5,6 +5,8 @@
 import freebits { Memory, line_size }
 import random
 
+import ./harness { refuse, sample_line, sample_lines }
+
 table Kind   | percent: Int {
   pointers   | 25
   text       | 20
@@ -18,9 +20,6 @@ table Kind   | percent: Int {
 const longest_run = 64
 const calls_per_flip = 1000
 const calls_per_scrub = 10_000_000
-
-// The data repeats after this many lines, so that making it doesn't count toward the time.
-const sample_lines = 1 << 14
 
 fn sample_value(kind: Kind, edit rng: random.Rng) -> u64 {
   bits = rng.next()
@@ -54,11 +53,6 @@ fn sample_data(edit rng: random.Rng) -> List<u8> {
   }
 
   bytes
-}
-
-inline fn sample_line(data: [u8], index: Size) -> [u8] {
-  start = index % sample_lines * line_size
-  data[start..start + line_size]
 }
 
 // The program that's using the memory. Its checksum covers every byte that it has read.
@@ -151,17 +145,16 @@ fn run(line_count: Size, call_count: Size) {
   Log.line("scrubs {scrubbing.ms()} ms, reports {counting.ms()} ms")
 }
 
-fn main() -> u8 {
-  [lines, calls] = Env.args() else return usage()
-  line_count = lines.to_int() else return usage()
-  call_count = calls.to_int() else return usage()
-  if not (1 <= line_count <= 1 << 34 and 0 <= call_count <= 1 << 50) { return usage() }
-
-  run(line_count, call_count)
-  0
+// The numbers of lines and of calls, if the program's arguments give them.
+fn count_arguments() -> (Size, Size)? {
+  [lines, calls] = Env.args() else return none
+  (line_count, call_count) = (try lines.to_int(), try calls.to_int())
+  if not (1 <= line_count <= 1 << 34 and 0 <= call_count <= 1 << 50) { return none }
+  (line_count, call_count)
 }
 
-fn usage() -> u8 {
-  Log.line("usage: office LINES CALLS")
-  2
+fn main() -> u8 {
+  (line_count, call_count) = count_arguments() else return refuse("usage: office LINES CALLS")
+  run(line_count, call_count)
+  0
 }

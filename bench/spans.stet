@@ -4,6 +4,8 @@
 import freebits { Memory, line_size }
 import random
 
+import ./harness { Timer, note, refuse, size_argument }
+
 type Kind = text | noise
 
 const record_size = 100
@@ -20,51 +22,38 @@ fn sample_data(kind: Kind, size: Size) -> List<u8> {
   bytes
 }
 
-// Returns the nanoseconds that a pass takes for each of `count` things.
-fn time<E>(size: Size, count: Size, pass: fn() fails E) -> Text fails E {
-  passes = min_bytes_timed.ceil_div(size)
-  start = Clock.monotonic()
-  for _ in 0..passes { pass() }
-  seconds = (Clock.monotonic() - start).float_seconds()
-  (1e9 * seconds / F64(passes * count)).to_fixed(1).pad_start(9)
-}
-
-// A read whose bytes aren't used doesn't unpack them, so this uses every one.
-inline fn note(edit seen: [u8; line_size], bytes: [u8; line_size]) {
-  for i in 0..line_size { seen[i] |= bytes[i] }
-}
-
 fn time_memory(size: Size, kind: Kind) {
   data = sample_data(kind, size)
   line_count = size / line_size
+  timer = Timer { passes: min_bytes_timed.ceil_div(size), width: 9 }
   var memory = Memory(line_count), seen = [u8(0); line_size], last: u8 = 0
 
-  line_write = time(size, line_count, () => {
+  line_write = timer.time(line_count, () => {
     for address in 0..line_count {
       memory.write(address, data[line_size * address..line_size * (address + 1)])
     }
   })
 
-  span_write = time(size, line_count, () => { memory.write_span(1, data[1..size - 1]) })
-  line_read = time(size, line_count, () => {
+  span_write = timer.time(line_count, () => { memory.write_span(1, data[1..size - 1]) })
+  line_read = timer.time(line_count, () => {
     for address in 0..line_count { note(edit seen, memory.read(address)) }
   })
 
   var buffer = copy data[2..]
-  span_into = time(size, line_count, () => memory.read_span_into(1, edit buffer))
-  span_read = time(size, line_count, () => { last |= memory.read_span(1, size - 2)[size - 3] })
-  report = time(size, line_count, () => {
+  span_into = timer.time(line_count, () => memory.read_span_into(1, edit buffer))
+  span_read = timer.time(line_count, () => { last |= memory.read_span(1, size - 2)[size - 3] })
+  report = timer.time(line_count, () => {
     if memory.span_coverage(1, size - 2).damaged > 0 { panic("a line is damaged") }
   })
 
   records = size / record_size
-  record_write = time(size, records, () => {
+  record_write = timer.time(records, () => {
     for at in 0..=size - record_size by record_size {
       memory.write_span(at, data[at..at + record_size])
     }
   })
 
-  record_read = time(size, records, () => {
+  record_read = timer.time(records, () => {
     for at in 0..=size - record_size by record_size { last |= memory.read_span(at, record_size)[0] }
   })
 
@@ -72,8 +61,8 @@ fn time_memory(size: Size, kind: Kind) {
   if last == 0 or seen.all(byte => byte == 0) { panic("only zeros were read") }
 
   // Only the first pass finds old data, which makes no difference unless a line is diverted.
-  span_erase = time(size, line_count, () => { memory.erase_span(1, size - 2) })
-  record_erase = time(size, records, () => {
+  span_erase = timer.time(line_count, () => { memory.erase_span(1, size - 2) })
+  record_erase = timer.time(records, () => {
     for at in 0..=size - record_size by record_size { memory.erase_span(at, record_size) }
   })
 
@@ -84,9 +73,7 @@ fn time_memory(size: Size, kind: Kind) {
 }
 
 fn main() -> u8 {
-  [argument] = Env.args() else return usage()
-  mebibytes = argument.to_int() else return usage()
-  if not (1 <= mebibytes <= 1 << 20) { return usage() }
+  size = size_argument() else return refuse("usage: spans MEBIBYTES")
 
   Console.print(
     "       write, ns a line            read, ns a line   report    erase                ns a record"
@@ -94,11 +81,6 @@ fn main() -> u8 {
   Console.print(
     "         lines     span    lines     into     span     span     span    write     read    erase"
   )
-  for kind in Kind.all { time_memory(mebibytes << 20, kind) }
+  for kind in Kind.all { time_memory(size, kind) }
   0
-}
-
-fn usage() -> u8 {
-  Log.line("usage: spans MEBIBYTES")
-  2
 }

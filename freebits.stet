@@ -254,26 +254,55 @@ pub inline fn Memory.read(edit self, address: Size) -> [u8; line_size] fails Dam
 simd fn Memory.plain_read(edit self, address: Size) -> [u8; line_size] fails Damaged {
   require address < @line_count()
 
-  failed = hamming.syndrome(@lines[address], hamming.salt_for(address))
-  if not hamming.looks_protected(failed) { return limbs.to_bytes(@lines[address]) }
-
-  is_valid = failed == 0 or @repair(address, failed)
-  if is_valid and packing.unpack(hamming.unseal(@lines[address])) is some(line) {
-    return limbs.to_bytes(line)
-  }
-
-  @lines[address] = marker(address)
-  limbs.to_bytes(@side_table.get(address) else fail Damaged { address })
+  found = @examine(address)
+  @lines[address] = found.mended
+  @count_repairs(found.repairs)
+  if found.finding is :damaged { fail Damaged { address } }
+  limbs.to_bytes(found.contents)
 }
 
-// Returns false if the check bits can't say where the flips are.
-inline fn Memory.repair(edit self, address: Size, failed: hamming.Parities) -> Bool {
+// All that a close look at one stored line can tell.
+data Examination {
+  finding: Finding,
+  // The line's data, which is zeros if it's damaged. An optional wouldn't stay in registers.
+  contents: Limbs,
+  // What a read stores in its place, and the number of flips that the check bits undid.
+  mended: Limbs,
+  repairs: Int,
+}
+
+// Works out what any line holds, whatever has flipped, and changes nothing. It's inlined, so that
+// each caller pays only for the fields that it uses.
+inline fn Memory.examine(self, address: Size) -> Examination {
   require address < @lines.size
 
-  done = hamming.repair(@lines[address], failed) else return false
-  @lines[address] = done.line
-  @count_repairs(done.flips)
-  true
+  spec slot = @slot(address)
+  claim result.finding == finding_for(slot, address)
+  claim contents_of(slot, address)
+    == if result.finding is :damaged { none } else { some(result.contents) }
+  claim result.mended == after_read(slot, address).stored
+  claim result.repairs == repairs_in(slot, address)
+
+  stored = @lines[address]
+  failed = hamming.syndrome(stored, hamming.salt_for(address))
+  if not hamming.looks_protected(failed) {
+    return Examination { finding: :raw, contents: stored, mended: stored, repairs: 0 }
+  }
+
+  var repairs = 0
+  if hamming.repair(stored, failed) is some(done) {
+    repairs = done.flips
+    packed = hamming.unseal(done.line)
+    if packing.packing_of(packed) is some(used) {
+      contents = packing.unpack_as(used, packed)
+      return Examination { finding: :protected(used), contents, mended: done.line, repairs }
+    }
+  }
+
+  // It's a marker, or it's beyond repair. Either way, only the side table can have its data.
+  aside = @side_table.get(address)
+  finding: Finding = if aside is none { :damaged } else { :diverted }
+  Examination { finding, contents: aside else [0; 8], mended: marker(address), repairs }
 }
 
 inline fn Memory.count_repairs(edit self, flips: Int) {
@@ -441,16 +470,7 @@ simd fn Memory.plain_finding(self, address: Size) -> Finding {
 
   claim result == finding_for(@slot(address), address)
 
-  stored = @lines[address]
-  failed = hamming.syndrome(stored, hamming.salt_for(address))
-  if not hamming.looks_protected(failed) { return :raw }
-
-  sealed = if failed == 0 { some(stored) } else { hamming.repair(stored, failed)?.line }
-  if sealed is some(line) and packing.packing_of(hamming.unseal(line)) is some(used) {
-    return :protected(used)
-  }
-
-  if @side_table.lines.has(address) { :diverted } else { :damaged }
+  @examine(address).finding
 }
 
 // Flips one stored bit, as a fault in the hardware would. Bit b is bit b % 8 of byte b / 8.

@@ -70,8 +70,10 @@ pub inline fn pack(line: Limbs) -> Limbs? {
 }
 
 // Returns the line that was packed, or none if `pack` never writes such a tag.
-pub inline fn unpack(packed: Limbs) -> Limbs? {
-  match try packing_of(packed) {
+pub inline fn unpack(packed: Limbs) -> Limbs? { unpack_as(try packing_of(packed), packed) }
+
+pub inline fn unpack_as(used: Packing, packed: Limbs) -> Limbs {
+  match used {
     :shared_high_bits => unpack_numbers(packed, shared_high_bits_tag)
     :text => empty_holes(packed, text_holes, text_shifts)
     :small_integers => unpack_numbers(packed, small_integers_tag)

@@ -184,17 +184,13 @@ simd fn Memory.peek(self, address: Size) -> (Limbs, Int) fails Damaged {
     fails Damaged { address: failed } and failed == address
   }
 
-  stored = @lines[address]
-  salt = hamming.salt_for(address)
-  if decode.intact_line(stored, salt) is some(line) { return (line, 0) }
-
-  var flips = 0
-  if hamming.repair(stored, hamming.syndrome(stored, salt)) is some(done) {
-    flips = done.flips
-    if packing.unpack(hamming.unseal(done.line)) is some(line) { return (line, flips) }
+  if decode.intact_line(@lines[address], hamming.salt_for(address)) is some(line) {
+    return (line, 0)
   }
 
-  (@side_table.get(address) else fail Damaged { address }, flips)
+  found = @examine(address)
+  if found.finding is :damaged { fail Damaged { address } }
+  (found.contents, found.repairs)
 }
 
 // Reads a line that `peek` found damaged, which marks it. A caller who's told of damage can then

@@ -156,7 +156,7 @@ pub inline fn Memory.write(edit self, address: Size, bytes: [u8]) -> ignorable P
     line = limbs.from_bytes(bytes)
     salt = hamming.salt_for(address)
     if encode.protected_line(line, salt) is some(sealed) {
-      // The steps here and in `plain_write` keep this proof short enough for a user's release.
+      // The steps here and in `fallback_write` keep this proof short enough for a user's release.
       prove placement_for(wanted, address) is :protected
         and slot_for(wanted, address) == Slot { stored: sealed, diverted: none }
       @lines[address] = sealed
@@ -172,11 +172,12 @@ pub inline fn Memory.write(edit self, address: Size, bytes: [u8]) -> ignorable P
     }
   }
 
-  @plain_write(address, bytes)
+  @fallback_write(address, bytes)
 }
 
 // Writes any line. `write` only needs it where the side table may have to change.
-simd fn Memory.plain_write(edit self, address: Size, bytes: [u8]) -> Placement fails SideTableFull {
+simd fn Memory.fallback_write(edit self, address: Size, bytes: [u8]) -> Placement
+    fails SideTableFull {
   require address < @line_count(), bytes.size == line_size
 
   line = limbs.from_bytes(bytes)
@@ -247,11 +248,11 @@ pub inline fn Memory.read(edit self, address: Size) -> [u8; line_size] fails Dam
     return limbs.to_bytes(line)
   }
 
-  @plain_read(address)
+  @fallback_read(address)
 }
 
 // Reads any line. `read` only needs it for one that has flips, or for a marker.
-simd fn Memory.plain_read(edit self, address: Size) -> [u8; line_size] fails Damaged {
+simd fn Memory.fallback_read(edit self, address: Size) -> [u8; line_size] fails Damaged {
   require address < @line_count()
 
   found = @examine(address)
@@ -461,11 +462,11 @@ inline fn Memory.look_at(self, address: Size) -> Finding {
 
   claim result == finding_for(@slot(address), address)
 
-  decode.intact_finding(@lines[address], hamming.salt_for(address)) else @plain_finding(address)
+  decode.intact_finding(@lines[address], hamming.salt_for(address)) else @fallback_finding(address)
 }
 
 // Looks at any line. `coverage` only needs it for one that has flips, or for a marker.
-simd fn Memory.plain_finding(self, address: Size) -> Finding {
+simd fn Memory.fallback_finding(self, address: Size) -> Finding {
   require address < @lines.size
 
   claim result == finding_for(@slot(address), address)

@@ -462,7 +462,7 @@ fn write_both(edit memory: Memory, edit model: Model, address: Address, line: [u
   model.lines[address] = line
 }
 
-test "it behaves like a plain list of lines" (side_capacity: Address, steps: List<Step>) {
+test "it behaves like a list of lines" (side_capacity: Address, steps: List<Step>) {
   var memory = Memory(model_lines, side_capacity)
   var model = Model {
     lines: List.filled(model_lines, [0; 64]),
@@ -490,30 +490,30 @@ test "it behaves like a plain list of lines" (side_capacity: Address, steps: Lis
   }
 }
 
-// The same steps, against the plain code
+// The same steps, against the fallbacks, which use only the plain code
 
-// The plain versions of scrub and coverage, which go through the lines in order on one core.
-fn Memory.plain_scrub(edit self) -> List<Size> {
+// Models of a scrub and a report, which give each line to its fallback, in order and on one core.
+fn Memory.model_scrub(edit self) -> List<Size> {
   var damaged = List<Size>()
   for address in 0..@line_count() {
-    _ = @plain_read(address) catch _ { damaged.push(address) }
+    _ = @fallback_read(address) catch _ { damaged.push(address) }
   }
 
   damaged
 }
 
-fn Memory.plain_coverage(self) -> Coverage {
-  coverage.of_lines(0, @line_count(), address => @plain_finding(address))
+fn Memory.model_coverage(self) -> Coverage {
+  coverage.of_lines(0, @line_count(), address => @fallback_finding(address))
 }
 
 fn check_write(edit fast: Memory, edit plain: Memory, address: Size, line: [u8; 64]) {
   expect (some(fast.write(address, line)) catch _ { none })
-    == (some(plain.plain_write(address, line)) catch _ { none })
+    == (some(plain.fallback_write(address, line)) catch _ { none })
 }
 
 fn check_read(edit fast: Memory, edit plain: Memory, address: Size) {
   expect (some(fast.read(address)) catch _ { none })
-    == (some(plain.plain_read(address)) catch _ { none })
+    == (some(plain.fallback_read(address)) catch _ { none })
 }
 
 // Here flips pile up, and hit raw lines too.
@@ -533,10 +533,10 @@ test "the fast code agrees with the plain code, whatever flips" (
         fast.flip(address, bit)
         plain.flip(address, bit)
       }
-      :scrub => expect fast.scrub() == plain.plain_scrub()
+      :scrub => expect fast.scrub() == plain.model_scrub()
     }
 
     if then_read is some(address) { check_read(edit fast, edit plain, address) }
-    expect fast == plain and fast.coverage() == plain.plain_coverage()
+    expect fast == plain and fast.coverage() == plain.model_coverage()
   }
 }

@@ -2,8 +2,8 @@ import random
 
 import /test/support/bursts { every_burst, hits_a_word_twice }
 
-// The plain version of parities, which looks at one bit at a time.
-fn plain_parities(line: Limbs) -> Parities {
+// A model of `parities`, which looks at one bit at a time.
+fn model_parities(line: Limbs) -> Parities {
   var sums: u32 = 0
   for bit in 0..512 {
     if (line[bit / 64] >> (bit % 64)) & 1 == 0 { continue }
@@ -25,18 +25,18 @@ fn random_packed_line(seed: u64) -> Limbs {
 test "each bit is covered by the checks that its position names" {
   for bit in 0..512 {
     line = flipped([0; 8], bit)
-    expect parities(line) == plain_parities(line)
+    expect parities(line) == model_parities(line)
   }
 }
 
-test "the parities of a whole line are the plain version's" (line: Limbs) {
-  expect parities(line) == plain_parities(line)
+test "the parities of a whole line are the model's" (line: Limbs) {
+  expect parities(line) == model_parities(line)
 }
 
 test "a sealed line passes every check, and unseals to what it was" (seed: u64, salt: u32) {
   packed = random_packed_line(seed)
   line = seal(packed, salt)
-  expect plain_parities(line) == salt
+  expect model_parities(line) == salt
   expect unseal(line) == packed
 }
 

@@ -1,8 +1,8 @@
 import ./limbs { flipped, from_bytes, to_bytes }
 import ./samples { Kind, sample }
 
-// The plain version of the choice of a packing, written from their descriptions.
-fn plain_packing(line: Limbs) -> Packing? {
+// A model of the choice of a packing, written from their descriptions.
+fn model_packing(line: Limbs) -> Packing? {
   later = line[1..]
   if later.all(limb => (limb >> 58) % 32 == (line[0] >> 58) % 32) { return :shared_high_bits }
   if line.all(limb => limb.le_bytes()[..5].is_ascii()) { return :text }
@@ -18,7 +18,7 @@ fn plain_packing(line: Limbs) -> Packing? {
 fn packing_for(line: Limbs) -> Packing? { packing_of(try pack(line)) }
 
 fn check_round_trip(line: Limbs) {
-  expect packing_for(line) == plain_packing(line)
+  expect packing_for(line) == model_packing(line)
   if pack(line) is some(packed) {
     expect u32.wrap(packed[0]) == 0
     expect unpack(packed) == line

@@ -349,7 +349,7 @@ fn touched_lines(offset: Size, length: Size) -> List<Size> {
   addresses
 }
 
-fn Memory.plain_read_span(edit self, offset: Size, length: Size) -> Outcome {
+fn Memory.model_read_span(edit self, offset: Size, length: Size) -> Outcome {
   var lines = Map<Size, [u8; line_size]>(), damaged = List<Size>()
   for address in touched_lines(offset, length) {
     lines[address] = @read(address) catch _ {
@@ -362,7 +362,7 @@ fn Memory.plain_read_span(edit self, offset: Size, length: Size) -> Outcome {
   :bytes(List.filled_by(length, i => lines[(offset + i) / line_size][(offset + i) % line_size]))
 }
 
-fn Memory.plain_write_span(edit self, offset: Size, bytes: [u8], must_protect: Bool) -> Outcome {
+fn Memory.model_write_span(edit self, offset: Size, bytes: [u8], must_protect: Bool) -> Outcome {
   require offset + bytes.size <= line_size * @line_count()
 
   touched = touched_lines(offset, bytes.size)
@@ -467,59 +467,59 @@ fn flip_both(edit one: Memory, edit other: Memory, address: Size, bits: [BitInde
 }
 
 // Here flips pile up, and hit raw lines too.
-test "span calls agree with their plain versions, whatever flips" (
+test "span calls agree with their models, whatever flips" (
   side_capacity: Address,
   steps: List<(SpanStep, Boundary?, Boundary)>,
 ) {
-  var fast = Memory(model_lines, side_capacity), plain = Memory(model_lines, side_capacity)
+  var real = Memory(model_lines, side_capacity), model = Memory(model_lines, side_capacity)
   for (step, one, other) in steps {
     offset = min(one?.offset() else 0, other.offset())
     end = max(one?.offset() else 0, other.offset())
     match step {
       :write(fills, seed) | :insist(fills, seed) => {
         bytes = bytes_for(fills, seed, offset, end)
-        expect fast.try_write_span(offset, bytes, step is :insist(_, _))
-          == plain.plain_write_span(offset, bytes, step is :insist(_, _))
+        expect real.try_write_span(offset, bytes, step is :insist(_, _))
+          == model.model_write_span(offset, bytes, step is :insist(_, _))
       }
       :erase => {
-        expect fast.try_erase_span(offset, end - offset)
-          == plain.plain_write_span(offset, zeros(end - offset), false)
+        expect real.try_erase_span(offset, end - offset)
+          == model.model_write_span(offset, zeros(end - offset), false)
       }
       :read => {
-        found = Outcome.bytes(fast.read_span(offset, end - offset)) catch failure {
+        found = Outcome.bytes(real.read_span(offset, end - offset)) catch failure {
           :damaged(failure.address)
         }
 
-        expect found == plain.plain_read_span(offset, end - offset)
+        expect found == model.model_read_span(offset, end - offset)
       }
-      :flip(address, bit) => flip_both(edit fast, edit plain, address, [bit])
-      :burst(address, burst) => flip_both(edit fast, edit plain, address, bits_of(burst))
+      :flip(address, bit) => flip_both(edit real, edit model, address, [bit])
+      :burst(address, burst) => flip_both(edit real, edit model, address, bits_of(burst))
       :damage(address) => {
-        damage(edit fast, address)
-        damage(edit plain, address)
+        damage(edit real, address)
+        damage(edit model, address)
       }
     }
 
     touched = touched_lines(offset, end - offset)
-    expect fast == plain
-    expect fast.span_coverage(offset, end - offset)
-      == coverage.of_lines(0, touched.size, i => plain.plain_finding(touched[i]))
+    expect real == model
+    expect real.span_coverage(offset, end - offset)
+      == coverage.of_lines(0, touched.size, i => model.fallback_finding(touched[i]))
   }
 }
 
-test "places are shared out as in the plain version, whichever lines have and need one" {
+test "places are shared out as in the model, whichever lines have and need one" {
   (held, needed, side_capacity) = (each(0..16), each(0..16), each(0..=model_lines))
-  var fast = Memory(model_lines, side_capacity)
-  fast.write_span(0, bytes_for(misleading_at(held), 1, 0, 256)) catch _ { return }
+  var real = Memory(model_lines, side_capacity)
+  real.write_span(0, bytes_for(misleading_at(held), 1, 0, 256)) catch _ { return }
 
   // Line 0 is outside the span, so it keeps any place that it has.
-  var plain = copy fast
+  var model = copy real
   bytes = bytes_for(misleading_at(needed), 2, 64, 256)
-  expect fast.try_write_span(64, bytes, false) == plain.plain_write_span(64, bytes, false)
-  expect fast == plain
+  expect real.try_write_span(64, bytes, false) == model.model_write_span(64, bytes, false)
+  expect real == model
 }
 
-test "an erase shares out places as the plain version does, whatever happens at its two ends" {
+test "an erase shares out places as the model does, whatever happens at its two ends" {
   (first, last) = (each(Change.all), each(Change.all))
   ends = [line_that(first, 1, 63), line_that(last, 3, 0)]
   var roomy = Memory(model_lines)
@@ -532,12 +532,12 @@ test "an erase shares out places as the plain version does, whatever happens at 
     image[64..128].copy_from(ends[0])
     image[192..256].copy_from(ends[1])
     for side_capacity in 0..=model_lines {
-      var fast = Memory(model_lines, side_capacity)
-      fast.write_span(0, image) catch _ { continue }
-      var plain = copy fast
-      outcome = fast.try_erase_span(127, 66)
-      expect outcome == plain.plain_write_span(127, zeros(66), false)
-      expect fast == plain
+      var real = Memory(model_lines, side_capacity)
+      real.write_span(0, image) catch _ { continue }
+      var model = copy real
+      outcome = real.try_erase_span(127, 66)
+      expect outcome == model.model_write_span(127, zeros(66), false)
+      expect real == model
       if outcome is :stored(placed) {
         expect placed.diverted
           == [first, last].count(change => change is :keeps_place | :needs_place)
@@ -546,7 +546,7 @@ test "an erase shares out places as the plain version does, whatever happens at 
   }
 }
 
-test "with no flips, it behaves like a plain list of bytes" (
+test "with no flips, it behaves like a list of bytes" (
   side_capacity: Address,
   writes: List<([Fill; model_lines], Boundary, Boundary?)>,
 ) {

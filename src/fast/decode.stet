@@ -16,7 +16,7 @@ import ./layout { QuadShift, Squeeze, check_places, check_shifts, front_pairs }
 
 // Returns a stored line's data. It's none if the line has flips, or if it's a marker.
 pub inline fn intact_line(stored: Limbs, salt: Parities) -> Limbs? {
-  claim result == plain_intact_line(stored, salt)
+  claim result == intact_line_for(stored, salt)
 
   parities = checks.parities(stored)
   prove (parities == salt) == (parities ^ salt == 0) by bits
@@ -33,7 +33,8 @@ pub inline fn intact_line(stored: Limbs, salt: Parities) -> Limbs? {
   }
 }
 
-spec fn plain_intact_line(stored: Limbs, salt: Parities) -> Limbs? {
+// What the plain code makes of the same line.
+spec fn intact_line_for(stored: Limbs, salt: Parities) -> Limbs? {
   failed = hamming.syndrome(stored, salt)
   if failed == 0 { return packing.unpack(hamming.unseal(stored)) }
   if hamming.looks_protected(failed) { none } else { stored }
@@ -41,8 +42,8 @@ spec fn plain_intact_line(stored: Limbs, salt: Parities) -> Limbs? {
 
 // Says how a line is stored, without unpacking it. It's none wherever `intact_line` is.
 pub inline fn intact_finding(stored: Limbs, salt: Parities) -> Finding? {
-  claim result == plain_intact_finding(stored, salt)
-  claim (result is none) == (plain_intact_line(stored, salt) is none)
+  claim result == intact_finding_for(stored, salt)
+  claim (result is none) == (intact_line_for(stored, salt) is none)
 
   proof tag_is_found(stored)
   parities = checks.parities(stored)
@@ -56,7 +57,7 @@ pub inline fn intact_finding(stored: Limbs, salt: Parities) -> Finding? {
   }
 }
 
-spec fn plain_intact_finding(stored: Limbs, salt: Parities) -> Finding? {
+spec fn intact_finding_for(stored: Limbs, salt: Parities) -> Finding? {
   failed = hamming.syndrome(stored, salt)
   if failed == 0 {
     return :protected(try packing.packing_of(hamming.unseal(stored)))

@@ -69,7 +69,7 @@ pub type Memory {
   // How many flips the check bits have undone so far.
   pub readonly repaired_bits: Int = 0,
 }
-  claim @side_table.lines.size <= @side_capacity
+  claim @side_table.size() <= @side_capacity
   claim @side_table.covers(@lines.size)
   claim every pub method {
     @lines.size == old @lines.size and @side_capacity == old @side_capacity
@@ -210,7 +210,7 @@ inline fn Memory.store(edit self, address: Size, stored: Limbs) {
 fn Memory.divert(edit self, address: Size, line: Limbs) fails SideTableFull {
   require address < @lines.size
 
-  if @side_table.lines.size == @side_capacity and not @side_table.lines.has(address) {
+  if @side_table.size() == @side_capacity and not @side_table.has(address) {
     fail SideTableFull { address, capacity: @side_capacity }
   }
 
@@ -375,7 +375,7 @@ simd fn Memory.is_intact(self, block: Size) -> Bool {
 
     proof marker_is_sound(address)
     if decode.intact_finding(@lines[address], hamming.salt_for(address)) is none {
-      if @lines[address] != marker(address) or not @side_table.lines.has(address) { return false }
+      if @lines[address] != marker(address) or not @side_table.has(address) { return false }
     }
   }
 
@@ -553,9 +553,9 @@ internal spec fn Memory.has_room_for(self, address: Size) -> Bool {
   @places_used() - @places_used_by(address) < @side_capacity
 }
 
-internal spec fn Memory.places_used(self) -> Int { @side_table.lines.size }
+internal spec fn Memory.places_used(self) -> Int { @side_table.size() }
 
-spec fn Memory.places_used_by(self, address: Size) -> Int { Int(@side_table.lines.has(address)) }
+spec fn Memory.places_used_by(self, address: Size) -> Int { Int(@side_table.holds(address)) }
 
 internal spec fn placement_for(line: Limbs, address: Size) -> Placement {
   if packing.pack(line) is not none { return :protected }

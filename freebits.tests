@@ -157,7 +157,7 @@ test "filling a memory with one misleading line doesn't fill the side table" {
   var memory = Memory(20_000)
   line = impostor(0, 1)
   for address in 0..20_000 { memory.write(address, line) }
-  expect 1 <= memory.side_table.lines.size <= 6
+  expect 1 <= memory.side_table.size() <= 6
 }
 
 // Flips and bursts

@@ -11,7 +11,7 @@ import ./limbs { Limbs }
 // A count has to fit in a byte.
 const group_size = 128
 
-pub type SideTable { pub readonly lines: Map<Size, Box<Limbs>>, counts: List<u8> }
+pub type SideTable { lines: Map<Size, Box<Limbs>>, counts: List<u8> }
   claim every group in 0..@counts.size {
     @counts[group] == @lines.count((address, _) => address / group_size == group)
   }
@@ -25,10 +25,16 @@ pub fn SideTable.covers(self, address_count: Int) -> Bool {
   address_count <= group_size * @counts.size
 }
 
+pub inline fn SideTable.size(self) -> Size { @lines.size }
+
+// What `has` answers, in a form that a claim can ask of any number.
+pub spec fn SideTable.holds(self, address: Int) -> Bool { @lines.has(address) }
+
+// A quick test with no lookup. It's true of every address in the table, and of its neighbors.
 pub inline fn SideTable.may_have(self, address: Size) -> Bool {
   require @covers(address + 1)
 
-  claim result or not @lines.has(address)
+  claim result or not @holds(address)
 
   @counts[address / group_size] != 0
 }
@@ -36,7 +42,7 @@ pub inline fn SideTable.may_have(self, address: Size) -> Bool {
 pub inline fn SideTable.has(self, address: Size) -> Bool {
   require @covers(address + 1)
 
-  claim result == @lines.has(address)
+  claim result == @holds(address)
 
   @may_have(address) and @lines.has(address)
 }
@@ -62,10 +68,14 @@ pub fn SideTable.remove(edit self, address: Size) {
   require @covers(address + 1)
 
   edit box = @lines.get(address) else return
-  box.value = [0; 8]
+  wipe(edit box)
   @lines.swap_remove(address)
   @counts[address / group_size] -= 1
 }
+
+// Nothing reads these zeros, but freeing a box doesn't clear it, so without them the line would
+// stay in the heap. test/no_trace.py checks that an optimized build still stores them.
+inline fn wipe(edit box: Box<Limbs>) { box.value = [0; 8] }
 
 proof fn group_is_small(lines: Map<Size, Box<Limbs>>, group: Int) {
   require group >= 0

@@ -90,8 +90,7 @@ spec fn Memory.kept_repairs_at(self, span: Span, address: Int) -> Int {
 // Suppose that the lines from `start` on are to be kept in these ways. This is how many of the
 // first `count` give up a place in the side table.
 spec fn Memory.given_up(self, start: Int, placements: [Placement], count: Int) -> Int {
-  range_list(0, count)
-    .count(i => placements.get(i) != :diverted and @side_table.lines.has(start + i))
+  range_list(0, count).count(i => placements.get(i) != :diverted and @side_table.holds(start + i))
 }
 
 // And this is how many of them need a place that they don't have.
@@ -100,7 +99,7 @@ spec fn Memory.taken(self, start: Int, placements: [Placement], count: Int) -> I
 }
 
 spec fn Memory.needs_place(self, start: Int, placements: [Placement], i: Int) -> Bool {
-  placements.get(i) == :diverted and not @side_table.lines.has(start + i)
+  placements.get(i) == :diverted and not @side_table.holds(start + i)
 }
 
 spec fn Memory.spare_places(self, start: Int, placements: [Placement]) -> Int {
@@ -137,5 +136,5 @@ spec fn Memory.leaves(self, span: Span, address: Size, remnant: Remnant) -> Bool
 
 // How many of the lines from `start` up to `end` have a place in the side table.
 spec fn Memory.places_held(self, start: Int, end: Int) -> Int {
-  range_list(0, end - start).count(i => @side_table.lines.has(start + i))
+  range_list(0, end - start).count(i => @side_table.holds(start + i))
 }

@@ -242,7 +242,7 @@ fn Memory.first_left_out(
   claim (result is none) == (@places_after(start, placements) <= @side_capacity)
   claim if result is some(address) { @is_first_left_out(start, placements, address) }
 
-  var spare = @side_capacity - @side_table.lines.size
+  var spare = @side_capacity - @side_table.size()
   for i in 0..count {
     invariant spare == @side_capacity - @places_used() + @given_up(start, placements, i)
 

@@ -389,8 +389,8 @@ fn Memory.model_write_span(edit self, offset: Size, bytes: [u8], must_protect: B
     if must_protect and placed[address] != :protected { return :unprotected(address) }
   }
 
-  newcomers = touched.filter(at => placed[at] == :diverted and not @side_table.lines.has(at))
-  staying = after.side_table.lines.size - newcomers.size
+  newcomers = touched.filter(at => placed[at] == :diverted and @side_table.get(at) is none)
+  staying = after.side_table.size() - newcomers.size
   if newcomers.get(@side_capacity - staying) is some(address) { return :full(address) }
 
   self = Memory { ..after, side_capacity: @side_capacity }

@@ -11,7 +11,7 @@
 
 pub module
 
-part src/span_reads, src/span_writes, src/span_definitions
+part src/span_reads, src/span_writes, src/span_drafts, src/span_definitions
 part src/proofs/freebits, src/proofs/span_writes
 
 must only panic explicitly

@@ -25,6 +25,15 @@ pub inline fn Span.covers(self, address: Size) -> Bool {
   @offset <= line_size * address and line_size * (address + 1) <= @offset + @length
 }
 
+// The bytes of a line that the span covers, given all of the span's own.
+pub inline fn Span.line_in(self, bytes: [u8], address: Size) -> [u8] {
+  from bytes
+  require bytes.size == @length, @covers(address)
+
+  at = line_size * address - @offset
+  bytes[at..at + line_size]
+}
+
 // The claims about spans use the functions above, so this ties them to the bytes themselves.
 pub proof fn lines_hold_the_bytes(span: Span, address: Size) {
   spec first = 64 * address

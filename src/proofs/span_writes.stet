@@ -38,6 +38,91 @@ proof fn only_the_ends_are_kept(memory: Memory, span: Span) {
   }
 }
 
+proof fn lines_between_are_replaced(memory: Memory, draft: Draft) {
+  spec span = draft.span
+  spec bytes = new_bytes(span, draft.bytes)
+  claim every address in span.start() + 1..span.end() - 1 {
+    draft.limbs_at(address) == memory.line_after(span.offset, bytes, address)
+  } by {
+    if draft.bytes is some(given) {
+      covered_line_is_replaced(memory, span.offset, given, address)
+    } else {
+      covered_line_is_zeros(memory, span, address)
+    }
+  }
+}
+
+proof fn draft_is_planned(memory: Memory, draft: Draft) {
+  require memory.is_drafted(draft), draft.has_right_placements()
+
+  claim draft.planned() == memory.placements_after(draft.span, new_bytes(draft.span, draft.bytes))
+}
+
+proof fn plan_has_three_parts(draft: Draft) {
+  spec planned = draft.planned()
+  spec size = draft.span.end() - draft.span.start()
+  claim planned.size == size
+  claim planned[0] == draft.first.placement and planned[size - 1] == draft.last.placement
+  claim every i in 1..size - 1 {
+    planned[i] == if draft.bytes is none { :protected } else { draft.between[i - 1] }
+  }
+
+  claim every i, placement in draft.between { planned[i + 1] == placement }
+}
+
+proof fn plan_is_counted(draft: Draft) {
+  spec planned = draft.planned()
+  spec size = draft.span.end() - draft.span.start()
+  spec raw = planned.count(placement => placement is :raw)
+  spec diverted = planned.count(placement => placement is :diverted)
+  claim planned.count(placement => placement is :protected) == size - raw - diverted
+  claim raw
+    == Int(draft.first.placement is :raw)
+      + draft.between.count(placement => placement is :raw)
+      + Int(size > 1 and draft.last.placement is :raw)
+  claim diverted
+    == Int(draft.first.placement is :diverted)
+      + draft.between.count(placement => placement is :diverted)
+      + Int(size > 1 and draft.last.placement is :diverted)
+
+  plan_has_three_parts(draft)
+  placements_add_up(planned)
+  if size == 1 {
+    prove planned == [draft.first.placement]
+  } else {
+    spec middle = planned[1..size - 1]
+    prove planned == [draft.first.placement] + middle + [draft.last.placement]
+    if draft.bytes is none {
+      prove middle.count(placement => placement is :raw) == 0
+      prove middle.count(placement => placement is :diverted) == 0
+    } else {
+      prove middle == draft.between
+    }
+  }
+}
+
+proof fn placements_add_up(planned: [Placement]) {
+  claim planned.count(placement => placement is :protected)
+      + planned.count(placement => placement is :raw)
+      + planned.count(placement => placement is :diverted)
+    == planned.size
+}
+
+// Only lines that won't be diverted give up places, so that doesn't change which ones need one.
+proof fn needs_are_the_same(before: Memory, after: Memory, draft: Draft) {
+  require draft.span.end() <= after.lines.size, after.has_given_up(draft, draft.span.end(), before)
+
+  spec start = draft.span.start()
+  spec planned = draft.planned()
+  claim after.taken(start, planned, planned.size) == before.taken(start, planned, planned.size)
+
+  count_same(
+    range_list(0, planned.size),
+    i => after.needs_place(start, planned, i),
+    i => before.needs_place(start, planned, i),
+  )
+}
+
 proof fn taken_only_grows(memory: Memory, start: Int, placements: [Placement], count: Int) {
   require 0 <= count <= placements.size
 
@@ -68,52 +153,4 @@ internal proof fn covered_line_is_zeros(memory: Memory, span: Span, address: Siz
   claim placement_for([0; 8], address) is :protected
 
   line_has_these_bytes(memory, span.offset, zero_run(span.length), address, [u8(0); line_size])
-}
-
-// The two remnants are all that an erase has to work out, since it covers every line between them.
-proof fn erasure_is_planned(memory: Memory, span: Span, first: Remnant, last: Remnant) {
-  spec start = span.start()
-  spec end = span.end()
-
-  require start < end, memory.leaves(span, start, first), memory.leaves(span, end - 1, last)
-
-  spec planned = memory.placements_after(span, zero_run(span.length))
-  claim every address in start + 1..end - 1 {
-    memory.line_after(span.offset, zero_run(span.length), address) == [0; 8]
-  } by {
-    covered_line_is_zeros(memory, span, address)
-  }
-
-  claim planned.size == end - start
-  claim every i in 0..end - start { planned[i] == erased_placement(first, last, start + i) } by {
-    if 0 < i < end - start - 1 { covered_line_is_zeros(memory, span, start + i) }
-  }
-}
-
-// If the lines between the ends are protected, the ends decide each count.
-proof fn erasure_is_counted(memory: Memory, start: Int, planned: [Placement]) {
-  require planned.size > 0, every i in 1..planned.size - 1 { planned[i] is :protected }
-
-  spec size = planned.size
-  spec raw = Int(planned[0] is :raw) + Int(size > 1 and planned[size - 1] is :raw)
-  spec diverted = Int(planned[0] is :diverted) + Int(size > 1 and planned[size - 1] is :diverted)
-  claim planned.count(placement => placement is :raw) == raw
-  claim planned.count(placement => placement is :diverted) == diverted
-  claim planned.count(placement => placement is :protected) == size - raw - diverted
-  claim memory.places_after(start, planned)
-    == memory.places_used() - memory.places_held(start, start + size) + diverted
-
-  // Without this step, the search is too long for a user's release.
-  places_are_exchanged(memory, start, planned, size)
-}
-
-// Lines that are stored end up with one place for each that's diverted, whatever they had before.
-proof fn places_are_exchanged(memory: Memory, start: Int, planned: [Placement], count: Int) {
-  require 0 <= count <= planned.size
-
-  claim memory.taken(start, planned, count) - memory.given_up(start, planned, count)
-    == planned[..count].count(placement => placement is :diverted)
-      - memory.places_held(start, start + count)
-
-  if count > 0 { places_are_exchanged(memory, start, planned, count - 1) }
 }

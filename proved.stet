@@ -1,7 +1,10 @@
-// The package's promises, as functions that make the real calls. This file is only here for its
-// proofs, and has no "pub module" line, so the package's users can't import it.
+// The package's promises, as functions that make the real calls. They're in the order of
+// README.md's "What's proved", which names each. A promise about just one call is a claim on that
+// call instead.
+//
+// This file is only here for its proofs, and has no "pub module" line, so users can't import it.
 
-part src/proofs/proved
+part src/proved_helpers, src/proofs/proved
 
 import ./freebits { BitIndex, Damaged, Memory, Placement, line_size }
 import ./src/coverage { Coverage, Finding, reported }
@@ -11,65 +14,7 @@ import ./src/packing
 import ./src/rules { Burst, hits_a_word_twice }
 import ./src/span { Span }
 
-// Whatever else may happen to a memory between a write and a read.
-pub type Step =
-  | write(Size, [u8; line_size])
-  | read(Size)
-  | write_span(Size, List<u8>, Bool)
-  | read_span(Size, Size)
-  | read_span_into(Size, List<u8>)
-  | erase_span(Size, Size)
-  | flip(Size, BitIndex)
-  | scrub
-
-// Takes each step, apart from those that would overwrite or flip the watched line.
-fn carry_on(edit memory: Memory, watched: Size, steps: [Step]) {
-  require watched < memory.line_count()
-
-  proved require freebits.after_read(memory.slot(watched), watched) == memory.slot(watched)
-  claim memory.line_count() == (old memory).line_count()
-  claim memory.slot(watched) == (old memory).slot(watched)
-
-  for step in steps {
-    invariant memory.slot(watched) == (old memory).slot(watched)
-
-    match step {
-      :write(other, bytes) if other < memory.line_count() and other != watched => {
-        _ = memory.write(other, bytes) catch _ { continue }
-      }
-      :flip(other, bit) if other < memory.line_count() and other != watched =>
-        memory.flip(other, bit)
-      :read(address) if address < memory.line_count() => _ = memory.read(address) catch _ {
-        continue
-      }
-      :write_span(offset, bytes, must_protect)
-          if is_inside(memory, offset, bytes.size) and misses(offset, bytes.size, watched) => {
-        _ = memory.write_span(offset, bytes, must_protect) catch _ { continue }
-      }
-      :read_span(offset, length) if is_inside(memory, offset, length) => {
-        _ = memory.read_span(offset, length) catch _ { continue }
-      }
-      :read_span_into(offset, bytes) if is_inside(memory, offset, bytes.size) => {
-        var found = copy bytes
-        memory.read_span_into(offset, edit found) catch _ { continue }
-      }
-      :erase_span(offset, length)
-          if is_inside(memory, offset, length) and misses(offset, length, watched) => {
-        _ = memory.erase_span(offset, length) catch _ { continue }
-      }
-      :scrub => _ = memory.scrub()
-      else => {}
-    }
-  }
-}
-
-fn is_inside(memory: Memory, offset: Size, length: Size) -> Bool {
-  offset + length <= line_size * memory.line_count()
-}
-
-fn misses(offset: Size, length: Size, address: Size) -> Bool {
-  length == 0 or offset + length <= line_size * address or offset >= line_size * (address + 1)
-}
+// Reading back
 
 // A line that was never written reads as zeros, and is protected from the start.
 pub fn new_line_is_zeros(line_count: Size, address: Size, bit: BitIndex?, steps: [Step]) -> Bool {
@@ -108,6 +53,121 @@ pub fn line_reads_back(
   found == bytes
 }
 
+// With no flips in its line, a byte reads back as it was last written or erased, by any call.
+pub fn byte_reads_as_last_written(
+  line_count: Size,
+  side_capacity: Size?,
+  steps: [Step],
+  at: Size,
+) -> Bool {
+  require at < line_size * line_count
+
+  claim result
+
+  watched = at / line_size
+  proof freebits.written_line_is_found([0; 8], watched)
+  var memory = Memory(line_count, side_capacity), last_written: u8 = 0
+  for i, step in steps {
+    invariant freebits.after_read(memory.slot(watched), watched) == memory.slot(watched)
+    invariant memory.byte_at(at) == last_written
+
+    match step {
+      :write(address, bytes) if address == watched => {
+        _ = memory.write(address, bytes) catch _ { continue }
+        proof limbs.bytes_round_trip(bytes)
+        proof freebits.written_line_is_found(limbs.from_bytes(bytes), watched)
+        last_written = bytes[at % line_size]
+      }
+      :write_span(offset, bytes, must_protect) if is_inside(memory, offset, bytes.size) => {
+        proof freebits.written_byte_is_found(memory, offset, bytes, at)
+        _ = memory.write_span(offset, bytes, must_protect) catch _ { continue }
+        if offset <= at < offset + bytes.size { last_written = bytes[at - offset] }
+      }
+      :erase_span(offset, length) if is_inside(memory, offset, length) => {
+        proof freebits.written_byte_is_found(memory, offset, freebits.zero_run(length), at)
+        _ = memory.erase_span(offset, length) catch _ { continue }
+        if offset <= at < offset + length { last_written = 0 }
+      }
+      else => carry_on(edit memory, watched, steps[i..=i])
+    }
+  }
+
+  line = read_or_none(edit memory, watched) else return false
+  line[at % line_size] == last_written and byte_or_none(memory, at) == last_written
+}
+
+// Flips
+
+// Two flips in a protected line are repaired if they're in different words, and otherwise reported.
+pub fn two_flips_give_no_wrong_data(
+  edit memory: Memory,
+  address: Size,
+  bytes: [u8; line_size],
+  first: BitIndex,
+  second: BitIndex,
+) -> Bool {
+  require address < memory.line_count(), first != second
+
+  claim result
+
+  proof limbs.bytes_round_trip(bytes)
+  placement = memory.write(address, bytes) catch _ { return true }
+  if placement is not :protected { return true }
+
+  memory.flip(address, first)
+  memory.flip(address, second)
+  proof freebits.two_flips_never_mislead(limbs.from_bytes(bytes), address, first, second)
+  found = memory.read(address) catch _ { return first % 4 == second % 4 }
+  found == bytes and first % 4 != second % 4
+}
+
+// A diverted line survives any two flips in its marker, and a read puts the marker right.
+pub fn diverted_line_survives_two_flips(
+  edit memory: Memory,
+  address: Size,
+  bytes: [u8; line_size],
+  first: BitIndex,
+  second: BitIndex,
+) -> Bool {
+  require address < memory.line_count(), first != second
+
+  claim result
+
+  proof limbs.bytes_round_trip(bytes)
+  placement = memory.write(address, bytes) catch _ { return true }
+  if placement is not :diverted { return true }
+
+  marker = memory.stored_bytes(address)
+  memory.flip(address, first)
+  memory.flip(address, second)
+  proof freebits.two_flips_never_mislead(limbs.from_bytes(bytes), address, first, second)
+  found = memory.read(address) catch _ { return false }
+  found == bytes and memory.stored_bytes(address) == marker
+}
+
+// No burst gives wrong data. The read fails only if the line is protected and a word has two flips.
+pub fn burst_gives_no_wrong_data(
+  edit memory: Memory,
+  address: Size,
+  bytes: [u8; line_size],
+  burst: Burst,
+) -> Bool {
+  require address < memory.line_count()
+
+  claim result
+
+  placement = memory.write(address, bytes) catch _ { return true }
+  if placement is :raw { return true }
+
+  stored = memory.stored_bytes(address)
+  is_lost = placement is :protected and hits_a_word_twice(burst)
+  flip_burst(edit memory, address, burst)
+  proof limbs.bytes_round_trip(bytes)
+  proof freebits.burst_never_misleads(limbs.from_bytes(bytes), address, burst)
+  found = memory.read(address) catch _ { return is_lost }
+  found == bytes and memory.stored_bytes(address) == stored and not is_lost
+}
+
 // A line that isn't raw survives any number of flips, if it's read after each.
 pub fn each_flip_is_repaired(
   edit memory: Memory,
@@ -140,45 +200,6 @@ pub fn each_flip_is_repaired(
   true
 }
 
-// Two flips in a protected line are repaired if they're in different words, and otherwise reported.
-pub fn two_flips_give_no_wrong_data(
-  edit memory: Memory,
-  address: Size,
-  bytes: [u8; line_size],
-  first: BitIndex,
-  second: BitIndex,
-) -> Bool {
-  require address < memory.line_count(), first != second
-
-  claim result
-
-  proof limbs.bytes_round_trip(bytes)
-  placement = memory.write(address, bytes) catch _ { return true }
-  if placement is not :protected { return true }
-
-  memory.flip(address, first)
-  memory.flip(address, second)
-  proof freebits.two_flips_never_mislead(limbs.from_bytes(bytes), address, first, second)
-  found = memory.read(address) catch _ { return first % 4 == second % 4 }
-  found == bytes and first % 4 != second % 4
-}
-
-fn flip_burst(edit memory: Memory, address: Size, burst: Burst) {
-  require address < memory.line_count()
-
-  claim memory.slot(address) == freebits.with_burst((old memory).slot(address), burst)
-  claim memory.changes_only(address, old memory)
-  claim memory.repaired_bits == (old memory).repaired_bits
-
-  spec before = memory.slot(address)
-  for i in 0..8 {
-    invariant memory.slot(address) == freebits.with_burst(before, first_flips(burst, i))
-
-    proof burst_grows_by_a_flip(before.stored, burst, i)
-    if (burst.flips >> i) & 1 == 1 { memory.flip(address, burst.start + i) }
-  }
-}
-
 // A short burst in a line that isn't raw is repaired, in the memory too, and its flips are counted.
 pub fn short_burst_is_repaired(
   edit memory: Memory,
@@ -202,147 +223,6 @@ pub fn short_burst_is_repaired(
   found == bytes
     and memory.stored_bytes(address) == stored
     and memory.repaired_bits - burst.flips.count_ones() == before
-}
-
-// No burst gives wrong data. The read fails only if the line is protected and a word has two flips.
-pub fn burst_gives_no_wrong_data(
-  edit memory: Memory,
-  address: Size,
-  bytes: [u8; line_size],
-  burst: Burst,
-) -> Bool {
-  require address < memory.line_count()
-
-  claim result
-
-  placement = memory.write(address, bytes) catch _ { return true }
-  if placement is :raw { return true }
-
-  stored = memory.stored_bytes(address)
-  is_lost = placement is :protected and hits_a_word_twice(burst)
-  flip_burst(edit memory, address, burst)
-  proof limbs.bytes_round_trip(bytes)
-  proof freebits.burst_never_misleads(limbs.from_bytes(bytes), address, burst)
-  found = memory.read(address) catch _ { return is_lost }
-  found == bytes and memory.stored_bytes(address) == stored and not is_lost
-}
-
-// One or two flips, anywhere in a line.
-pub data Scatter { first: BitIndex, second: BitIndex? } where second != first
-
-// What hits a line between two reads of it.
-pub type Hit = scatter(Scatter) | burst(Burst)
-
-fn strike(edit memory: Memory, address: Size, hit: Hit) {
-  require address < memory.line_count()
-
-  claim memory.slot(address) == with_hit((old memory).slot(address), hit)
-  claim memory.line_count() == (old memory).line_count()
-
-  match hit {
-    :scatter(flips) => {
-      memory.flip(address, flips.first)
-      if flips.second is some(bit) { memory.flip(address, bit) }
-    }
-    :burst(burst) => flip_burst(edit memory, address, burst)
-  }
-}
-
-// Makes a call. If that fails with `Damaged`, it returns the address that the failure names.
-fn damage_found_by(edit memory: Memory, call: Step) -> Size? {
-  claim memory.line_count() == (old memory).line_count()
-  claim if result is some(address) {
-    address < memory.line_count() and memory.slot(address) == freebits.lost_slot(address)
-  }
-
-  {
-    match call {
-      :read(address) if address < memory.line_count() => _ = memory.read(address)
-      :read_span(offset, length) if is_inside(memory, offset, length) => {
-        _ = memory.read_span(offset, length)
-      }
-      :read_span_into(offset, bytes) if is_inside(memory, offset, bytes.size) => {
-        var found = copy bytes
-        memory.read_span_into(offset, edit found)
-      }
-      :write_span(offset, bytes, must_protect) if is_inside(memory, offset, bytes.size) => {
-        memory.write_span(offset, bytes, must_protect)
-      }
-      :erase_span(offset, length) if is_inside(memory, offset, length) => {
-        memory.erase_span(offset, length)
-      }
-      else => {}
-    }
-  } catch failure {
-    if failure is Damaged(damaged) {
-      spec named = damaged.address
-      prove (old memory).is_unreadable(named)
-      prove memory.slot(named) == freebits.after_read((old memory).slot(named), named)
-      proof freebits.failed_read_leaves_line_lost((old memory).slot(named), named)
-      return damaged.address
-    }
-  }
-
-  none
-}
-
-// The same as `carry_on`, but it also tries to write and erase parts of the line, which is damaged.
-fn carry_on_after_damage(edit memory: Memory, address: Size, steps: [Step]) {
-  require address < memory.line_count()
-
-  proved require memory.slot(address) == freebits.lost_slot(address)
-  claim memory.line_count() == (old memory).line_count()
-  claim memory.slot(address) == freebits.lost_slot(address)
-
-  proof freebits.lost_line_is_unreadable(address)
-  for i, step in steps {
-    invariant memory.slot(address) == freebits.lost_slot(address)
-
-    match step {
-      :write_span(offset, bytes, must_protect)
-          if is_inside(memory, offset, bytes.size) and not covers(offset, bytes.size, address) => {
-        prove misses(offset, bytes.size, address)
-          or memory.is_kept_damage(Span { offset, length: bytes.size }, address)
-        _ = memory.write_span(offset, bytes, must_protect) catch _ { continue }
-      }
-      :erase_span(offset, length)
-          if is_inside(memory, offset, length) and not covers(offset, length, address) => {
-        prove misses(offset, length, address)
-          or memory.is_kept_damage(Span { offset, length }, address)
-        _ = memory.erase_span(offset, length) catch _ { continue }
-      }
-      else => carry_on(edit memory, address, steps[i..=i])
-    }
-  }
-}
-
-fn covers(offset: Size, length: Size, address: Size) -> Bool {
-  offset <= line_size * address and line_size * (address + 1) <= offset + length
-}
-
-// Once any call has failed with `Damaged` for a line, whatever the cause, so does every read of it
-// until all of it is written or erased.
-pub fn damaged_line_stays_damaged(
-  edit memory: Memory,
-  call: Step,
-  hits: [Hit],
-  steps: [Step],
-) -> Bool {
-  claim result
-
-  address = damage_found_by(edit memory, call) else return true
-  proof freebits.lost_line_is_unreadable(address)
-  for hit in hits {
-    invariant memory.slot(address) == freebits.lost_slot(address)
-
-    carry_on_after_damage(edit memory, address, steps)
-    strike(edit memory, address, hit)
-    proof hit_leaves_line_lost(address, hit)
-    if read_or_none(edit memory, address) is not none { return false }
-  }
-
-  carry_on_after_damage(edit memory, address, steps)
-  read_or_none(edit memory, address) is none
 }
 
 // A line that isn't raw never gives wrong data, if it's read after each hit.
@@ -378,34 +258,29 @@ pub fn watched_line_gives_no_wrong_data(
   true
 }
 
-fn read_or_none(edit memory: Memory, address: Size) -> [u8; line_size]? {
-  require address < memory.line_count()
-
-  some(memory.read(address)) catch _ { none }
-}
-
-// A diverted line survives any two flips in its marker, and a read puts the marker right.
-pub fn diverted_line_survives_two_flips(
+// Once any call has failed with `Damaged` for a line, whatever the cause, so does every read of it
+// until all of it is written or erased.
+pub fn damaged_line_stays_damaged(
   edit memory: Memory,
-  address: Size,
-  bytes: [u8; line_size],
-  first: BitIndex,
-  second: BitIndex,
+  call: Step,
+  hits: [Hit],
+  steps: [Step],
 ) -> Bool {
-  require address < memory.line_count(), first != second
-
   claim result
 
-  proof limbs.bytes_round_trip(bytes)
-  placement = memory.write(address, bytes) catch _ { return true }
-  if placement is not :diverted { return true }
+  address = damage_found_by(edit memory, call) else return true
+  proof freebits.lost_line_is_unreadable(address)
+  for hit in hits {
+    invariant memory.slot(address) == freebits.lost_slot(address)
 
-  marker = memory.stored_bytes(address)
-  memory.flip(address, first)
-  memory.flip(address, second)
-  proof freebits.two_flips_never_mislead(limbs.from_bytes(bytes), address, first, second)
-  found = memory.read(address) catch _ { return false }
-  found == bytes and memory.stored_bytes(address) == marker
+    carry_on_after_damage(edit memory, address, steps)
+    strike(edit memory, address, hit)
+    proof hit_leaves_line_lost(address, hit)
+    if read_or_none(edit memory, address) is not none { return false }
+  }
+
+  carry_on_after_damage(edit memory, address, steps)
+  read_or_none(edit memory, address) is none
 }
 
 // `repaired_bits` goes up by one for each flip that the check bits undo, and only once.
@@ -441,6 +316,20 @@ pub fn repairs_are_counted(
   _ = memory.read(address) catch _ {}
   _ = memory.read(address) catch _ {}
   memory.repaired_bits - undone == before
+}
+
+// Where a line is kept
+
+// A line in any row of README.md's table of packings is protected, so its write can't fail.
+pub fn slack_is_protected(edit memory: Memory, address: Size, bytes: [u8; line_size]) -> Bool {
+  require address < memory.line_count()
+
+  claim if has_slack(bytes) { result }
+
+  proof slack_has_a_packing(bytes)
+  proof packing.first_fit_is_used(limbs.from_bytes(bytes))
+  placement = memory.write(address, bytes) catch _ { return false }
+  placement is :protected
 }
 
 // A line is diverted only if no packing fits it and it could mislead a read, and only such a line's
@@ -497,127 +386,7 @@ pub fn overwriting_makes_room(
   true
 }
 
-// Returns the report after a write and up to two flips, or none if the write fails. The line has
-// moved from its old count to the right one, and no other count has changed.
-pub fn written_line_is_reported(
-  edit memory: Memory,
-  address: Size,
-  bytes: [u8; line_size],
-  flips: [BitIndex],
-) -> Coverage? {
-  require address < memory.line_count(),
-    flips.size < 2 or (flips.size == 2 and flips[0] != flips[1])
-
-  spec line = limbs.from_bytes(bytes)
-  claim if result is some(report) {
-    every finding: Finding {
-      reported(report, finding) - Int(finding == expected_finding(line, address, flips))
-        == (old memory).count(finding, 0, (old memory).line_count())
-          - Int((old memory).finding_at(address) == finding)
-    }
-  }
-
-  placement = memory.write(address, bytes) catch _ { return none }
-  if placement is not :raw and flips.size >= 1 { memory.flip(address, flips[0]) }
-  if placement is not :raw and flips.size == 2 { memory.flip(address, flips[1]) }
-  proof finding_is_expected(line, address, flips)
-  proof one_line_moves(old memory, memory, address)
-  memory.coverage()
-}
-
-spec fn expected_finding(line: limbs.Limbs, address: Size, flips: [BitIndex]) -> Finding {
-  if rules.packing_for(line) is some(used) {
-    if flips.size == 2 and flips[0] % 4 == flips[1] % 4 { :damaged } else { :protected(used) }
-  } else if rules.is_misleading(line, hamming.salt_for(address)) {
-    :diverted
-  } else {
-    :raw
-  }
-}
-
-// The same after a burst, which never gets a line counted as raw unless it was written so.
-pub fn burst_is_reported(
-  edit memory: Memory,
-  address: Size,
-  bytes: [u8; line_size],
-  burst: Burst,
-) -> Coverage? {
-  require address < memory.line_count()
-
-  spec line = limbs.from_bytes(bytes)
-  spec written = expected_finding(line, address, [])
-  spec expected = if written is :protected(_) and hits_a_word_twice(burst) {
-    Finding.damaged
-  } else {
-    written
-  }
-
-  claim if result is some(report) {
-    every finding: Finding {
-      reported(report, finding) - Int(finding == expected)
-        == (old memory).count(finding, 0, (old memory).line_count())
-          - Int((old memory).finding_at(address) == finding)
-    }
-  }
-
-  placement = memory.write(address, bytes) catch _ { return none }
-  if placement is not :raw { flip_burst(edit memory, address, burst) }
-  proof finding_is_expected(line, address, [])
-  proof finding_after_burst(line, address, burst)
-  proof one_line_moves(old memory, memory, address)
-  memory.coverage()
-}
-
-// A scrub lists the lines that can't be read, and the report counts as many as damaged.
-pub fn report_and_scrub_agree(edit memory: Memory, address: Size) -> Bool {
-  require address < memory.line_count()
-
-  claim result
-
-  proof damaged_lines_are_counted(memory)
-  report = memory.coverage()
-  var scrubbed = copy memory
-  damaged = scrubbed.scrub()
-  if report.damaged != damaged.size { return false }
-
-  _ = memory.read(address) catch _ { return damaged.has(address) }
-  not damaged.has(address)
-}
-
-// A line in any row of README.md's table of packings is protected, so its write can't fail.
-pub fn slack_is_protected(edit memory: Memory, address: Size, bytes: [u8; line_size]) -> Bool {
-  require address < memory.line_count()
-
-  claim if has_slack(bytes) { result }
-
-  proof slack_has_a_packing(bytes)
-  proof packing.first_fit_is_used(limbs.from_bytes(bytes))
-  placement = memory.write(address, bytes) catch _ { return false }
-  placement is :protected
-}
-
-spec fn has_slack(bytes: [u8; line_size]) -> Bool {
-  (every i in 0..8 { bytes[8 * i + 7] == bytes[7] })
-    or (every i in 0..8 { bytes[8 * i + 7] & 0b0111_1100 == bytes[7] & 0b0111_1100 })
-    or bytes.is_ascii()
-    or (every i in 0..8 { rules.is_small_integer(bytes.load_le64(8 * i)) })
-    or (every i in 0..8 { rules.is_moderate_float(bytes.load_le64(8 * i)) })
-    or range_list(0, 32).count(pair => is_zero_pair(bytes, pair)) >= 3
-}
-
-spec fn is_zero_pair(bytes: [u8; line_size], pair: Int) -> Bool {
-  0 <= pair < 32 and bytes[2 * pair] == 0 and bytes[2 * pair + 1] == 0
-}
-
-// What a read of one byte gives, or none if it fails. It reads a copy, so it repairs nothing.
-fn byte_or_none(memory: Memory, at: Size) -> u8? {
-  require at < line_size * memory.line_count()
-
-  claim result == memory.byte_at(at)
-
-  var other = copy memory
-  some(other.read_span(at, 1)[0]) catch _ { none }
-}
+// Spans
 
 // Whatever has flipped, a byte reads as a span's write gave it, if the write succeeded and the byte
 // is in the span. Otherwise it reads as it would have before, or still can't be read.
@@ -641,49 +410,6 @@ pub fn span_write_is_all_or_nothing(
   proof freebits.written_byte_is_found(old memory, offset, bytes, at)
   byte_or_none(memory, at)
     == if offset <= at < offset + bytes.size { some(bytes[at - offset]) } else { before }
-}
-
-// With no flips in its line, a byte reads back as it was last written or erased, by any call.
-pub fn byte_reads_as_last_written(
-  line_count: Size,
-  side_capacity: Size?,
-  steps: [Step],
-  at: Size,
-) -> Bool {
-  require at < line_size * line_count
-
-  claim result
-
-  watched = at / line_size
-  proof freebits.written_line_is_found([0; 8], watched)
-  var memory = Memory(line_count, side_capacity), last_written: u8 = 0
-  for i, step in steps {
-    invariant freebits.after_read(memory.slot(watched), watched) == memory.slot(watched)
-    invariant memory.byte_at(at) == last_written
-
-    match step {
-      :write(address, bytes) if address == watched => {
-        _ = memory.write(address, bytes) catch _ { continue }
-        proof limbs.bytes_round_trip(bytes)
-        proof freebits.written_line_is_found(limbs.from_bytes(bytes), watched)
-        last_written = bytes[at % line_size]
-      }
-      :write_span(offset, bytes, must_protect) if is_inside(memory, offset, bytes.size) => {
-        proof freebits.written_byte_is_found(memory, offset, bytes, at)
-        _ = memory.write_span(offset, bytes, must_protect) catch _ { continue }
-        if offset <= at < offset + bytes.size { last_written = bytes[at - offset] }
-      }
-      :erase_span(offset, length) if is_inside(memory, offset, length) => {
-        proof freebits.written_byte_is_found(memory, offset, freebits.zero_run(length), at)
-        _ = memory.erase_span(offset, length) catch _ { continue }
-        if offset <= at < offset + length { last_written = 0 }
-      }
-      else => carry_on(edit memory, watched, steps[i..=i])
-    }
-  }
-
-  line = read_or_none(edit memory, watched) else return false
-  line[at % line_size] == last_written and byte_or_none(memory, at) == last_written
 }
 
 // A line that isn't raw is hit, and then a span is written. The line's other bytes are still right,
@@ -737,6 +463,8 @@ pub fn insisting_protects_every_line(edit memory: Memory, offset: Size, bytes: [
     and reported(report, :damaged) == 0
   report.protected() == report.line_count()
 }
+
+// Erasing
 
 // After an erase, a byte of its span reads as zero, whatever then happens to other lines.
 pub fn erased_byte_reads_as_zero(
@@ -814,4 +542,83 @@ pub fn whole_lines_can_be_erased(edit memory: Memory, address: Size, count: Size
 
   placed = memory.erase_span(line_size * address, line_size * count) catch _ { return false }
   placed.protected == count
+}
+
+// Scrubs and reports
+
+// A scrub lists the lines that can't be read, and the report counts as many as damaged.
+pub fn report_and_scrub_agree(edit memory: Memory, address: Size) -> Bool {
+  require address < memory.line_count()
+
+  claim result
+
+  proof damaged_lines_are_counted(memory)
+  report = memory.coverage()
+  var scrubbed = copy memory
+  damaged = scrubbed.scrub()
+  if report.damaged != damaged.size { return false }
+
+  _ = memory.read(address) catch _ { return damaged.has(address) }
+  not damaged.has(address)
+}
+
+// Returns the report after a write and up to two flips, or none if the write fails. The line has
+// moved from its old count to the right one, and no other count has changed.
+pub fn written_line_is_reported(
+  edit memory: Memory,
+  address: Size,
+  bytes: [u8; line_size],
+  flips: [BitIndex],
+) -> Coverage? {
+  require address < memory.line_count(),
+    flips.size < 2 or (flips.size == 2 and flips[0] != flips[1])
+
+  spec line = limbs.from_bytes(bytes)
+  claim if result is some(report) {
+    every finding: Finding {
+      reported(report, finding) - Int(finding == expected_finding(line, address, flips))
+        == (old memory).count(finding, 0, (old memory).line_count())
+          - Int((old memory).finding_at(address) == finding)
+    }
+  }
+
+  placement = memory.write(address, bytes) catch _ { return none }
+  if placement is not :raw and flips.size >= 1 { memory.flip(address, flips[0]) }
+  if placement is not :raw and flips.size == 2 { memory.flip(address, flips[1]) }
+  proof finding_is_expected(line, address, flips)
+  proof one_line_moves(old memory, memory, address)
+  memory.coverage()
+}
+
+// The same after a burst, which never gets a line counted as raw unless it was written so.
+pub fn burst_is_reported(
+  edit memory: Memory,
+  address: Size,
+  bytes: [u8; line_size],
+  burst: Burst,
+) -> Coverage? {
+  require address < memory.line_count()
+
+  spec line = limbs.from_bytes(bytes)
+  spec written = expected_finding(line, address, [])
+  spec expected = if written is :protected(_) and hits_a_word_twice(burst) {
+    Finding.damaged
+  } else {
+    written
+  }
+
+  claim if result is some(report) {
+    every finding: Finding {
+      reported(report, finding) - Int(finding == expected)
+        == (old memory).count(finding, 0, (old memory).line_count())
+          - Int((old memory).finding_at(address) == finding)
+    }
+  }
+
+  placement = memory.write(address, bytes) catch _ { return none }
+  if placement is not :raw { flip_burst(edit memory, address, burst) }
+  proof finding_is_expected(line, address, [])
+  proof finding_after_burst(line, address, burst)
+  proof one_line_moves(old memory, memory, address)
+  memory.coverage()
 }

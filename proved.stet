@@ -11,7 +11,7 @@ import ./src/coverage { Coverage, Finding, reported }
 import ./src/hamming
 import ./src/limbs
 import ./src/packing
-import ./src/rules { Burst, hits_a_word_twice }
+import ./src/rules { Burst }
 import ./src/span { Span }
 
 // Reading back
@@ -98,59 +98,13 @@ pub fn byte_reads_as_last_written(
 
 // Flips
 
-// Two flips in a protected line are repaired if they're in different words, and otherwise reported.
-pub fn two_flips_give_no_wrong_data(
+// A hit on a line that isn't raw is repaired, in the memory too. The one exception is a protected
+// line with a word that's hit twice, and then the read fails.
+pub fn hit_is_repaired_or_reported(
   edit memory: Memory,
   address: Size,
   bytes: [u8; line_size],
-  first: BitIndex,
-  second: BitIndex,
-) -> Bool {
-  require address < memory.line_count(), first != second
-
-  claim result
-
-  proof limbs.bytes_round_trip(bytes)
-  placement = memory.write(address, bytes) catch _ { return true }
-  if placement is not :protected { return true }
-
-  memory.flip(address, first)
-  memory.flip(address, second)
-  proof freebits.two_flips_never_mislead(limbs.from_bytes(bytes), address, first, second)
-  found = memory.read(address) catch _ { return first % 4 == second % 4 }
-  found == bytes and first % 4 != second % 4
-}
-
-// A diverted line survives any two flips in its marker, and a read puts the marker right.
-pub fn diverted_line_survives_two_flips(
-  edit memory: Memory,
-  address: Size,
-  bytes: [u8; line_size],
-  first: BitIndex,
-  second: BitIndex,
-) -> Bool {
-  require address < memory.line_count(), first != second
-
-  claim result
-
-  proof limbs.bytes_round_trip(bytes)
-  placement = memory.write(address, bytes) catch _ { return true }
-  if placement is not :diverted { return true }
-
-  marker = memory.stored_bytes(address)
-  memory.flip(address, first)
-  memory.flip(address, second)
-  proof freebits.two_flips_never_mislead(limbs.from_bytes(bytes), address, first, second)
-  found = memory.read(address) catch _ { return false }
-  found == bytes and memory.stored_bytes(address) == marker
-}
-
-// No burst gives wrong data. The read fails only if the line is protected and a word has two flips.
-pub fn burst_gives_no_wrong_data(
-  edit memory: Memory,
-  address: Size,
-  bytes: [u8; line_size],
-  burst: Burst,
+  hit: Hit,
 ) -> Bool {
   require address < memory.line_count()
 
@@ -160,10 +114,10 @@ pub fn burst_gives_no_wrong_data(
   if placement is :raw { return true }
 
   stored = memory.stored_bytes(address)
-  is_lost = placement is :protected and hits_a_word_twice(burst)
-  flip_burst(edit memory, address, burst)
+  is_lost = placement is :protected and hit.hits_a_word_twice()
+  strike(edit memory, address, hit)
   proof limbs.bytes_round_trip(bytes)
-  proof freebits.burst_never_misleads(limbs.from_bytes(bytes), address, burst)
+  proof hit_never_misleads(limbs.from_bytes(bytes), address, hit)
   found = memory.read(address) catch _ { return is_lost }
   found == bytes and memory.stored_bytes(address) == stored and not is_lost
 }
@@ -216,7 +170,7 @@ pub fn short_burst_is_repaired(
 
   stored = memory.stored_bytes(address)
   before = memory.repaired_bits
-  flip_burst(edit memory, address, burst)
+  strike(edit memory, address, :burst(burst))
   proof limbs.bytes_round_trip(bytes)
   proof freebits.burst_never_misleads(limbs.from_bytes(bytes), address, burst)
   found = memory.read(address) catch _ { return false }
@@ -288,10 +242,9 @@ pub fn repairs_are_counted(
   edit memory: Memory,
   address: Size,
   bytes: [u8; line_size],
-  first: BitIndex,
-  second: BitIndex?,
+  flips: Scatter,
 ) -> Bool {
-  require address < memory.line_count(), second != first
+  require address < memory.line_count()
 
   claim result
 
@@ -304,15 +257,10 @@ pub fn repairs_are_counted(
   if memory.repaired_bits != before { return false }
   if placement is :raw { return true }
 
-  var undone = 1
-  memory.flip(address, first)
-  proof freebits.line_survives_one_flip(line, address, first)
-  if second is some(bit) {
-    memory.flip(address, bit)
-    proof freebits.two_flips_never_mislead(line, address, first, bit)
-    undone = if bit % 4 == first % 4 { 0 } else { 2 }
-  }
-
+  strike(edit memory, address, :scatter(flips))
+  proof hit_never_misleads(line, address, :scatter(flips))
+  proof scatter_is_counted(line, address, flips)
+  undone = if flips.hits_a_word_twice() { 0 } else if flips.second is none { 1 } else { 2 }
   _ = memory.read(address) catch _ {}
   _ = memory.read(address) catch _ {}
   memory.repaired_bits - undone == before
@@ -562,63 +510,28 @@ pub fn report_and_scrub_agree(edit memory: Memory, address: Size) -> Bool {
   not damaged.has(address)
 }
 
-// Returns the report after a write and up to two flips, or none if the write fails. The line has
+// Returns the report after a write and perhaps a hit, or none if the write fails. The line has
 // moved from its old count to the right one, and no other count has changed.
 pub fn written_line_is_reported(
   edit memory: Memory,
   address: Size,
   bytes: [u8; line_size],
-  flips: [BitIndex],
-) -> Coverage? {
-  require address < memory.line_count(),
-    flips.size < 2 or (flips.size == 2 and flips[0] != flips[1])
-
-  spec line = limbs.from_bytes(bytes)
-  claim if result is some(report) {
-    every finding: Finding {
-      reported(report, finding) - Int(finding == expected_finding(line, address, flips))
-        == (old memory).count(finding, 0, (old memory).line_count())
-          - Int((old memory).finding_at(address) == finding)
-    }
-  }
-
-  placement = memory.write(address, bytes) catch _ { return none }
-  if placement is not :raw and flips.size >= 1 { memory.flip(address, flips[0]) }
-  if placement is not :raw and flips.size == 2 { memory.flip(address, flips[1]) }
-  proof finding_is_expected(line, address, flips)
-  proof one_line_moves(old memory, memory, address)
-  memory.coverage()
-}
-
-// The same after a burst, which never gets a line counted as raw unless it was written so.
-pub fn burst_is_reported(
-  edit memory: Memory,
-  address: Size,
-  bytes: [u8; line_size],
-  burst: Burst,
+  hit: Hit?,
 ) -> Coverage? {
   require address < memory.line_count()
 
   spec line = limbs.from_bytes(bytes)
-  spec written = expected_finding(line, address, [])
-  spec expected = if written is :protected(_) and hits_a_word_twice(burst) {
-    Finding.damaged
-  } else {
-    written
-  }
-
   claim if result is some(report) {
     every finding: Finding {
-      reported(report, finding) - Int(finding == expected)
+      reported(report, finding) - Int(finding == expected_finding(line, address, hit))
         == (old memory).count(finding, 0, (old memory).line_count())
           - Int((old memory).finding_at(address) == finding)
     }
   }
 
   placement = memory.write(address, bytes) catch _ { return none }
-  if placement is not :raw { flip_burst(edit memory, address, burst) }
-  proof finding_is_expected(line, address, [])
-  proof finding_after_burst(line, address, burst)
+  if placement is not :raw and hit is some(fault) { strike(edit memory, address, fault) }
+  proof finding_is_expected(line, address, hit)
   proof one_line_moves(old memory, memory, address)
   memory.coverage()
 }

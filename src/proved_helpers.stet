@@ -142,14 +142,25 @@ fn covers(offset: Size, length: Size, address: Size) -> Bool {
 // One or two flips, anywhere in a line.
 pub data Scatter { first: BitIndex, second: BitIndex? } where second != first
 
-// What hits a line between two reads of it.
+// Bits that are a multiple of four apart share a word.
+fn Scatter.hits_a_word_twice(self) -> Bool { @second is some(bit) and bit % 4 == @first % 4 }
+
+// Any of the faults that are covered, if it's all that hits a line between two reads of it.
 pub type Hit = scatter(Scatter) | burst(Burst)
+
+fn Hit.hits_a_word_twice(self) -> Bool {
+  match self {
+    :scatter(flips) => flips.hits_a_word_twice()
+    :burst(burst) => rules.hits_a_word_twice(burst)
+  }
+}
 
 fn strike(edit memory: Memory, address: Size, hit: Hit) {
   require address < memory.line_count()
 
   claim memory.slot(address) == with_hit((old memory).slot(address), hit)
-  claim memory.line_count() == (old memory).line_count()
+  claim memory.changes_only(address, old memory)
+  claim memory.repaired_bits == (old memory).repaired_bits
 
   match hit {
     :scatter(flips) => {
@@ -196,9 +207,10 @@ fn byte_or_none(memory: Memory, at: Size) -> u8? {
 
 // Expected answers
 
-spec fn expected_finding(line: limbs.Limbs, address: Size, flips: [BitIndex]) -> Finding {
+// What a report should count a written line as, after any hit.
+spec fn expected_finding(line: limbs.Limbs, address: Size, hit: Hit?) -> Finding {
   if rules.packing_for(line) is some(used) {
-    if flips.size == 2 and flips[0] % 4 == flips[1] % 4 { :damaged } else { :protected(used) }
+    if hit is some(fault) and fault.hits_a_word_twice() { :damaged } else { :protected(used) }
   } else if rules.is_misleading(line, hamming.salt_for(address)) {
     :diverted
   } else {
@@ -206,6 +218,7 @@ spec fn expected_finding(line: limbs.Limbs, address: Size, flips: [BitIndex]) ->
   }
 }
 
+// Whether a line is in any row of README.md's table of packings.
 spec fn has_slack(bytes: [u8; line_size]) -> Bool {
   (every i in 0..8 { bytes[8 * i + 7] == bytes[7] })
     or (every i in 0..8 { bytes[8 * i + 7] & 0b0111_1100 == bytes[7] & 0b0111_1100 })

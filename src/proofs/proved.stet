@@ -28,49 +28,31 @@ proof fn byte_rules_hold_of_limbs(line: limbs.Limbs, bytes: [u8; line_size]) {
   claim if (every i in 0..64 { bytes[i] < 128 }) { rules.has_text(line) } by bits
 }
 
-proof fn finding_is_expected(line: limbs.Limbs, address: Size, flips: [BitIndex]) {
-  require flips.size < 2 or (flips.size == 2 and flips[0] != flips[1])
-
+proof fn finding_is_expected(line: limbs.Limbs, address: Size, hit: Hit?) {
   spec slot = freebits.slot_for(line, address)
-  spec hit = if flips.size == 0 or freebits.placement_for(line, address) is :raw {
-    slot
-  } else if flips.size == 1 {
-    freebits.with_flip(slot, flips[0])
-  } else {
-    freebits.with_flip(freebits.with_flip(slot, flips[0]), flips[1])
-  }
-
-  claim freebits.finding_for(hit, address) == expected_finding(line, address, flips)
+  spec is_raw = freebits.placement_for(line, address) is :raw
+  spec struck = if not is_raw and hit is some(fault) { with_hit(slot, fault) } else { slot }
+  claim freebits.finding_for(struck, address) == expected_finding(line, address, hit)
 
   hamming.misleading_lines_look_protected(line, hamming.salt_for(address))
   packing.first_fit_is_used(line)
   freebits.written_line_is_counted(line, address)
-  if freebits.placement_for(line, address) is not :raw and flips.size > 0 {
-    freebits.written_line_is_found(line, address)
-    if flips.size == 1 {
-      freebits.line_survives_one_flip(line, address, flips[0])
-    } else {
-      freebits.two_flips_never_mislead(line, address, flips[0], flips[1])
-    }
-
-    freebits.damaged_means_unreadable(hit, address)
-  }
+  if not is_raw and hit is some(fault) { hit_changes_finding(line, address, fault) }
 }
 
-proof fn finding_after_burst(line: limbs.Limbs, address: Size, burst: Burst) {
-  spec slot = freebits.slot_for(line, address)
-  spec written = freebits.finding_for(slot, address)
-  claim if freebits.placement_for(line, address) is :raw {
-    written is :raw
-  } else {
-    freebits.finding_for(freebits.with_burst(slot, burst), address)
-      == if written is :protected(_) and hits_a_word_twice(burst) { :damaged } else { written }
-  }
+proof fn hit_changes_finding(line: limbs.Limbs, address: Size, hit: Hit) {
+  require freebits.placement_for(line, address) is not :raw
 
+  spec slot = freebits.slot_for(line, address)
+  spec is_lost = freebits.placement_for(line, address) is :protected and hit.hits_a_word_twice()
+  claim freebits.finding_for(with_hit(slot, hit), address)
+    == if is_lost { :damaged } else { freebits.finding_for(slot, address) }
+
+  freebits.written_line_is_found(line, address)
   freebits.written_line_is_counted(line, address)
-  if freebits.placement_for(line, address) is not :raw {
-    freebits.burst_never_misleads(line, address, burst)
-  }
+  hit_never_misleads(line, address, hit)
+  freebits.damaged_means_unreadable(with_hit(slot, hit), address)
+  if hit is :burst(burst) { freebits.burst_never_misleads(line, address, burst) }
 }
 
 // The flips of a burst that are in its first `count` bits.
@@ -126,10 +108,11 @@ proof fn hit_never_misleads(line: limbs.Limbs, address: Size, hit: Hit) {
 
   spec slot = freebits.slot_for(line, address)
   spec struck = with_hit(slot, hit)
-  claim if freebits.contents_of(struck, address) is some(found) {
-    found == line and freebits.after_read(struck, address) == slot
+  claim if freebits.placement_for(line, address) is :protected and hit.hits_a_word_twice() {
+    freebits.contents_of(struck, address) is none
+      and freebits.after_read(struck, address) == freebits.lost_slot(address)
   } else {
-    freebits.after_read(struck, address) == freebits.lost_slot(address)
+    freebits.contents_of(struck, address) == line and freebits.after_read(struck, address) == slot
   }
 
   match hit {
@@ -140,6 +123,18 @@ proof fn hit_never_misleads(line: limbs.Limbs, address: Size, hit: Hit) {
       }
     }
     :burst(burst) => freebits.burst_never_misleads(line, address, burst)
+  }
+}
+
+proof fn scatter_is_counted(line: limbs.Limbs, address: Size, flips: Scatter) {
+  require freebits.placement_for(line, address) is not :raw
+
+  claim freebits.repairs_in(with_hit(freebits.slot_for(line, address), :scatter(flips)), address)
+    == if flips.hits_a_word_twice() { 0 } else if flips.second is none { 1 } else { 2 }
+
+  freebits.line_survives_one_flip(line, address, flips.first)
+  if flips.second is some(bit) {
+    freebits.two_flips_never_mislead(line, address, flips.first, bit)
   }
 }
 

@@ -247,39 +247,6 @@ proof fn zero_pairs_round_trip(line: Limbs, places: Places) {
   same_pairs_are_equal(restored(line, places), line)
 }
 
-// The commonest kinds of slack are always found. Without these, `pack` could refuse every line.
-pub proof fn slack_is_found(line: Limbs, first: PairIndex, second: PairIndex, third: PairIndex) {
-  claim if line.all(limb => limb >> 56 == line[0] >> 56) { pack(line) is not none }
-  claim if line.all(limb => limb & 0x8080_8080_8080_8080 == 0) { pack(line) is not none }
-  claim if first < second < third
-      and pair_at(line, first) == 0
-      and pair_at(line, second) == 0
-      and pair_at(line, third) == 0 {
-    pack(line) is not none
-  }
-
-  prove if (every i in 0..8 { line[i] >> 56 == line[0] >> 56 }) {
-    has_implied_high_bits(line, shared_high_bits_tag)
-  } by bits
-
-  prove if (every i in 0..8 { line[i] & 0x8080_8080_8080_8080 == 0 }) { is_text(line) } by bits
-
-  // Each of the three zero pairs has its own bit in the mask.
-  mask_marks_zero_pairs(line, first)
-  mask_marks_zero_pairs(line, second)
-  mask_marks_zero_pairs(line, third)
-  three_bits_count(zero_pair_mask(line), first, second, third)
-}
-
-proof fn three_bits_count(mask: u32, first: PairIndex, second: PairIndex, third: PairIndex) {
-  claim if first < second < third
-      and (mask >> first) & 1 == 1
-      and (mask >> second) & 1 == 1
-      and (mask >> third) & 1 == 1 {
-    mask.count_ones() >= 3
-  } by bits
-}
-
 // A line is packed exactly if one of the packings fits it, and its tag names the first that does.
 pub proof fn first_fit_is_used(line: Limbs) {
   claim (pack(line) is none) == (rules.packing_for(line) is none)

@@ -6,8 +6,9 @@
 // chance is diverted to a small side table.
 //
 // hamming.stet and packing.stet are the plain code, which defines the format and handles the rare
-// cases. The code in src/fast/ handles the rest, and is proved to agree with it. The calls
-// here take whole lines, and src/span_reads.stet and src/span_writes.stet build on them.
+// cases. The code in src/fast/ handles the rest, and is proved to agree with it. So each call here
+// tries the fast code, and has a fallback that uses only the plain code. These calls take whole
+// lines, and src/span_reads.stet and src/span_writes.stet build on them.
 
 pub module
 

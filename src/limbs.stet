@@ -26,7 +26,8 @@ pub inline fn to_bytes(limbs: Limbs) -> [u8; 64] {
   bytes
 }
 
-const only_first: Limbs = [u64.max_value(), 0, 0, 0, 0, 0, 0, 0]
+// A mask for the first limb.
+pub const only_first: Limbs = [u64.max_value(), 0, 0, 0, 0, 0, 0, 0]
 
 // Replaces the first limb. With AVX2, a plain assignment makes a write three times as slow.
 pub inline fn with_first(limbs: Limbs, first: u64) -> Limbs {

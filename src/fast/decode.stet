@@ -8,7 +8,7 @@ part proofs/decode
 
 import ../coverage { Finding }
 import ../hamming { Parities }
-import ../limbs { Limbs, Shifts }
+import ../limbs { Limbs, Shifts, only_first }
 import ../packing { Packing }
 import ./checks
 import ./lanes { Pairs, Quads }
@@ -124,8 +124,6 @@ fn recipe_for(squeeze: Squeeze) -> Recipe {
 
   recipe
 }
-
-const only_first: Limbs = [u64.max_value(), 0, 0, 0, 0, 0, 0, 0]
 
 inline fn unsqueeze(stored: Limbs, recipe: Recipe) -> Limbs {
   var pieces = [u64(0); 8], twos = [u64(0); 8], fours = [u64(0); 8], header = [u64(0); 8]

@@ -1,6 +1,9 @@
 // Diverts lines and gets rid of them again, so that test/no_trace.py can search the process.
 //
 // It prints each line as eight decimal numbers, so that printing doesn't leave a copy of it.
+//
+// It isn't in test/, since stet takes a program there for a script. Directly in test/ it would be
+// run by itself, and in a subfolder it would be reported as a script that never ran.
 
 import freebits { Memory, line_size }
 import random

@@ -4,10 +4,10 @@
 from support.own_project import example_under, expect_equal, project, run
 
 OWN_TEXT = "Payroll is due on Friday."
-REPORT = "1024 of 1024 lines protected (100.0%), 0 raw, 0 diverted, 0 damaged"
 
-example = example_under("freebits")
+example, [shown, report] = example_under("freebits")
+expect_equal(shown, OWN_TEXT)
 with project(example) as folder:
     for text in [OWN_TEXT, "Café is due on Friday.", "Зарплата в пятницу.", "給料日は金曜日です。"]:
         (folder / "src/main.stet").write_text(example.replace(OWN_TEXT, text), encoding="utf-8")
-        expect_equal(run("stet", "run", folder=folder).splitlines(), [text, REPORT])
+        expect_equal(run("stet", "run", folder=folder).splitlines(), [text, report])

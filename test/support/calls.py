@@ -1,11 +1,14 @@
 """A use of each call in README.md's tables, by its name there."""
 
 import re
+import textwrap
 
-from .own_project import README, expect_equal, program_with
+from .own_project import README, expect_equal
 
 CALLS = {
-    "Memory": 'Console.print("{memory.line_count()} {memory.side_capacity}")',
+    "Memory": "_ = memory",
+    "line_count": 'Console.print("{memory.line_count()}")',
+    "side_capacity": 'Console.print("{memory.side_capacity}")',
     "write": 'Console.print(memory.write(7, "!".repeat(64)).name)',
     "read": "Console.print(memory.read(7).utf8_lossy())",
     "scrub": 'Console.print("{memory.scrub()}")',
@@ -35,6 +38,10 @@ expect_equal(list(CALLS), re.findall(r"`(\w+)[^`]*`", " ".join(first_cells)))
 
 def program_calling(names):
     """Returns a program that makes these calls on a new memory, and then prints "done"."""
-    only_looks = {"Memory", "coverage", "repaired_bits", "stored_bytes", "span_coverage"}
+    only_looks = {
+        "Memory", "line_count", "side_capacity", "coverage", "repaired_bits", "stored_bytes",
+        "span_coverage",
+    }
     start = ("" if only_looks.issuperset(names) else "var ") + "memory = Memory(1024)"
-    return program_with("\n".join([start, *(CALLS[name] for name in names), 'Console.print("done")']))
+    body = "\n".join([start, *(CALLS[name] for name in names), 'Console.print("done")'])
+    return f"import local/freebits {{ Memory }}\n\nfn main() {{\n{textwrap.indent(body, '  ')}\n}}\n"

@@ -26,13 +26,11 @@ def expect_equal(found, wanted):
 
 
 def example_under(heading):
-    """Returns the first block of code after a heading of README.md."""
+    """Returns the program that follows a heading of README.md, and the lines that it's said to print."""
     section = README[README.index(f"# {heading}\n"):]
-    return textwrap.dedent(re.search(r"\n\n(    .*\n(?:    .*\n|\n)*)", section)[1]).strip()
-
-
-def program_with(body):
-    return f"import local/freebits {{ Memory }}\n\nfn main() {{\n{textwrap.indent(body, '  ')}\n}}\n"
+    blocks = re.findall(r"\n\n(    .*\n(?:\n?    .*\n)*)", section)
+    source, printed = (textwrap.dedent(block) for block in blocks[:2])
+    return source, printed.splitlines()
 
 
 @contextlib.contextmanager

@@ -375,11 +375,7 @@ test "a scrub and a report reach both ends of every block" {
   for address in ends { memory.flip(address, 100) }
   expect memory.scrub() == [] and memory.repaired_bits == ends.size
 
-  for address in ends {
-    memory.flip(address, 100)
-    memory.flip(address, 104)
-  }
-
+  for address in ends { damage(edit memory, address) }
   expect memory.scrub() == ends
   expect memory.coverage().damaged == ends.size
   expect memory.coverage().line_count() == memory.line_count()

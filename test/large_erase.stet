@@ -17,6 +17,8 @@ fn erased_memory() -> Memory {
   for address in 0..line_count { memory.write(address, rng.bytes(line_size)) }
   for address in 1..line_count - 1 by 100_000 {
     memory.write(address, "Payroll is due on Friday.".pad_end(line_size))
+
+    // Two flips in one word are beyond repair.
     for bit in [8, 12] { memory.flip(address, bit) }
   }
 

@@ -117,7 +117,6 @@ fn damage_found_by(edit memory: Memory, call: Step) -> Size? {
       spec named = damaged.address
       prove (old memory).is_unreadable(named)
       prove memory.slot(named) == freebits.after_read((old memory).slot(named), named)
-      proof freebits.failed_read_leaves_line_lost((old memory).slot(named), named)
       return damaged.address
     }
   }

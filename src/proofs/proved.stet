@@ -52,7 +52,6 @@ proof fn hit_changes_finding(line: limbs.Limbs, address: Size, hit: Hit) {
   freebits.written_line_is_counted(line, address)
   hit_never_misleads(line, address, hit)
   freebits.damaged_means_unreadable(with_hit(slot, hit), address)
-  if hit is :burst(burst) { freebits.burst_never_misleads(line, address, burst) }
 }
 
 // The flips of a burst that are in its first `count` bits.

@@ -87,12 +87,13 @@ proof fn plan_is_counted(draft: Draft) {
 
   plan_has_three_parts(draft)
   placements_add_up(planned)
-  if size == 1 {
-    prove planned == [draft.first.placement]
-  } else {
+  if size > 1 {
     spec middle = planned[1..size - 1]
+
+    // Each count is then the sum of three.
     prove planned == [draft.first.placement] + middle + [draft.last.placement]
     if draft.bytes is none {
+      // An erase's lines between the ends are all protected, so they add to neither count.
       prove middle.count(placement => placement is :raw) == 0
       prove middle.count(placement => placement is :diverted) == 0
     } else {

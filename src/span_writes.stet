@@ -164,6 +164,7 @@ inline fn Memory.give_up_places(edit self, draft: Draft) {
       == (old self).places_used() - (old self).given_up(start, planned, address - start)
     invariant @has_given_up(draft, address, old self)
 
+    // `remove` looks the address up itself, so the quick test is enough here.
     if @side_table.may_have(address) and draft.placement(address) is not :diverted {
       @side_table.remove(address)
     }
@@ -209,6 +210,7 @@ simd fn Memory.store_lines(edit self, draft: Draft) {
       == (old self).places_used() + (old self).taken(start, planned, address - start)
     invariant @has_stored(draft, address, sealed)
 
+    // The steps in this loop keep its proof short enough for a user's release.
     proof taken_only_grows(old self, start, planned, address - start + 1)
     prove (old self).needs_place(start, planned, address - start)
       == (draft.placement(address) is :diverted and not @side_table.holds(address))

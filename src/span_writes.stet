@@ -172,7 +172,7 @@ inline fn Memory.give_up_places(edit self, draft: Draft) {
 }
 
 // Stores a draft's lines, once the side table has a place for each that needs one.
-simd fn Memory.store_lines(edit self, draft: Draft) {
+inline fn Memory.store_lines(edit self, draft: Draft) {
   require draft.span.end() <= @lines.size
 
   spec span = draft.span
@@ -218,14 +218,34 @@ simd fn Memory.store_lines(edit self, draft: Draft) {
       == (old self).taken(start, planned, address - start)
         + Int((old self).needs_place(start, planned, address - start))
     bytes = draft.line(address) else continue
-    prove placement_for(limbs.from_bytes(bytes), address) == draft.placement(address)
-      and draft.limbs_at(address) == limbs.from_bytes(bytes)
-    if draft.placement(address) is :raw {
-      // `write` would test the line again, which is nearly all that a raw one costs.
-      @lines[address] = limbs.from_bytes(bytes)
-    } else {
-      prove if draft.placement(address) is :diverted { @has_room_for(address) }
-      @write(address, bytes) catch _ { panic("the check found room for every line") }
+    @store_as(draft.placement(address), address, bytes) catch _ {
+      panic("the check found room for every line")
     }
+  }
+}
+
+// Does what `write` would, for a line that has no place to give up. Knowing its placement saves
+// testing it again, which is nearly all that a raw one costs.
+inline fn Memory.store_as(edit self, placement: Placement, address: Size, bytes: [u8])
+    fails SideTableFull {
+  require address < @lines.size, bytes.size == line_size
+
+  spec line = limbs.from_bytes(bytes)
+  proved require placement == placement_for(line, address)
+  proved require if placement is :diverted {
+    @has_room_for(address)
+  } else {
+    @places_used_by(address) == 0
+  }
+
+  claim succeeds and @slot(address) == slot_for(line, address)
+  claim @changes_only(address, old self)
+  claim @places_used()
+    == (old self).places_used() - (old self).places_used_by(address) + Int(placement is :diverted)
+
+  match placement {
+    :protected => @write(address, bytes)
+    :raw => @lines[address] = limbs.from_bytes(bytes)
+    :diverted => @divert(address, limbs.from_bytes(bytes))
   }
 }
